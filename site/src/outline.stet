@@ -99,8 +99,10 @@ proof fn rays_agree(outline: Outline, rect: Rect, p: Point, q: Point, edges: Int
 
 proof fn edge_agrees(a: Point, b: Point, rect: Rect, p: Point, q: Point) {
   require rect.holds(p) and rect.holds(q)
-  require max(a.x, b.x) < rect.left or min(a.x, b.x) > rect.right
-    or max(a.y, b.y) < rect.top or min(a.y, b.y) > rect.bottom
+  require max(a.x, b.x) < rect.left
+    or min(a.x, b.x) > rect.right
+    or max(a.y, b.y) < rect.top
+    or min(a.y, b.y) > rect.bottom
   claim (ray_crosses(p, a, b) != ray_crosses(q, a, b))
     == (is_in_strip(a, rect, p, q) != is_in_strip(b, rect, p, q))
 

@@ -1,0 +1,30 @@
+// Small slabs with round numbers, for the tests of the rules.
+import ./geometry { Extent, Point, Rect }
+import ./outline { Outline }
+import ./slab { Flaw, Slab, SlabId, Stroke }
+
+pub fn rect(left: Int, top: Int, right: Int, bottom: Int) -> Rect {
+  Rect { left, top, right, bottom }
+}
+
+// A plain rectangle of 3000 by 2000 from block 1, whose vein is horizontal.
+pub fn sample_slab(number: Int, take flaws: List<Flaw> = []) -> Slab {
+  corners = [(0, 0), (3000, 0), (3000, 2000), (0, 2000)].map(((x, y)) => Point { x, y })
+  Slab {
+    id: SlabId { block: 1, number },
+    extent: Extent { width: 3000, height: 2000 },
+    vein: :horizontal,
+    outline: Outline { corners },
+    flaws,
+  }
+}
+
+pub fn pit(x: Int, y: Int, radius: Int) -> Flaw {
+  Flaw { kind: :pit, strokes: [Stroke { from: Point { x, y }, to: Point { x, y } }], radius }
+}
+
+// A crack of no width, from the top of a sample slab to its bottom.
+pub fn crack_at(x: Int) -> Flaw {
+  stroke = Stroke { from: Point { x, y: 0 }, to: Point { x, y: 2000 } }
+  Flaw { kind: :crack, strokes: [stroke], radius: 0 }
+}

@@ -1,0 +1,99 @@
+// A slab of marble, its flaws, and which parts of it are sound.
+//
+// Positions are measured in the block, before it was sawn. So the same rectangle on two
+// neighboring slabs is the same stone, a slice apart.
+import json { Json }
+import ./geometry { Extent, Point, Rect, apart_is_distant, are_distant }
+import ./outline { Outline }
+
+// Slabs are numbered in the order that they were sawn from their block.
+pub data SlabId is Json { block: Int, number: Int }
+
+pub fn SlabId.follows(self, other: SlabId) -> Bool {
+  claim result == (@block == other.block and @number == other.number + 1)
+
+  @block == other.block and @number > other.number and @number - 1 == other.number
+}
+
+pub fn SlabId.label(self) -> Text { "{@block}-{@number}" }
+
+pub type Axis = horizontal | vertical
+
+pub table FlawKind | label: Str {
+  crack            | "Crack"
+  pit              | "Pit"
+  stain            | "Rust stain"
+}
+
+pub data Stroke { from: Point, to: Point }
+
+// A flaw is all the stone within `radius` of its strokes. A pit has one stroke, of no length.
+pub data Flaw { kind: FlawKind, strokes: List<Stroke>, radius: Int } where radius >= 0
+
+// `extent` is the face of the block, which the outline lies in.
+pub data Slab { id: SlabId, extent: Extent, vein: Axis, outline: Outline, flaws: List<Flaw> }
+
+// The width of the saw's cut.
+pub type Kerf = Int where 1 <= it <= 20
+
+pub fn Stroke.box(self) -> Rect { Rect.spanning(@from, @to) }
+
+// No point of the rectangle comes within the saw's width of the flaw.
+spec fn Flaw.is_clear_of(self, rect: Rect, kerf: Kerf) -> Bool {
+  every stroke in @strokes {
+    every p: Point, q: Point {
+      if rect.holds(p) and stroke.box().holds(q) { are_distant(p, q, @radius + kerf) }
+    }
+  }
+}
+
+// What it means for a rectangle to be fit to cut: every point of it, and of the saw's path around
+// it, is on the stone, and it's clear of every flaw.
+pub spec fn Slab.is_sound(self, rect: Rect, kerf: Kerf) -> Bool {
+  (every point: Point {
+    if rect.grown(kerf).holds(point) { @outline.is_around(point) }
+  }) and every flaw in @flaws { flaw.is_clear_of(rect, kerf) }
+}
+
+fn Flaw.misses(self, rect: Rect, kerf: Kerf) -> Bool {
+  claim if result { @is_clear_of(rect, kerf) }
+
+  gap = @radius + kerf
+  if not @strokes.all(stroke => rect.is_apart(stroke.box(), gap)) { return false }
+  prove every stroke in @strokes {
+    every p: Point, q: Point {
+      if rect.holds(p) and stroke.box().holds(q) { are_distant(p, q, gap) }
+    }
+  } by {
+    if rect.holds(p) and stroke.box().holds(q) { apart_is_distant(rect, stroke.box(), gap, p, q) }
+  }
+
+  true
+}
+
+// This errs on the safe side, since it keeps off the whole box around each edge and stroke.
+pub fn Slab.can_yield(self, rect: Rect, kerf: Kerf) -> Bool {
+  claim if result { @is_sound(rect, kerf) }
+
+  @outline.surrounds(rect.grown(kerf)) and @flaws.all(flaw => flaw.misses(rect, kerf))
+}
+
+// Every second slab is polished on its back, so that neighbors open like the pages of a book.
+pub fn Slab.is_turned_over(self) -> Bool { @id.number % 2 == 0 }
+
+// Where a rectangle is seen on the polished face.
+pub fn Slab.on_face(self, rect: Rect) -> Rect {
+  if not @is_turned_over() { return rect }
+  Rect { ..rect, left: @extent.width - rect.right, right: @extent.width - rect.left }
+}
+
+// The same rectangle on neighboring slabs is seen as a mirror image.
+pub proof fn neighbors_mirror(first: Slab, second: Slab, rect: Rect) {
+  require second.id.follows(first.id) and first.extent == second.extent
+  claim if first.on_face(rect) returns a and second.on_face(rect) returns b {
+    a.top == b.top
+      and a.bottom == b.bottom
+      and a.left + b.right == first.extent.width
+      and a.right + b.left == first.extent.width
+  }
+}

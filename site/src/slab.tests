@@ -1,0 +1,25 @@
+import ./samples { crack_at, pit, rect, sample_slab }
+
+test "a piece keeps the saw's width from the edge" {
+  expect sample_slab(1).can_yield(rect(5, 5, 2995, 1995), 4)
+  expect not sample_slab(1).can_yield(rect(3, 5, 2995, 1995), 4)
+  expect not sample_slab(1).can_yield(rect(5, 5, 2995, 1997), 4)
+}
+
+test "a piece keeps the saw's width from the rim of a pit" {
+  slab = sample_slab(1, flaws: [pit(1000, 500, 30)])
+  expect slab.can_yield(rect(100, 100, 966, 900), 4)
+  expect not slab.can_yield(rect(100, 100, 967, 900), 4)
+  expect not slab.can_yield(rect(100, 100, 2000, 900), 4)
+}
+
+test "a crack rules out a piece that holds neither of its ends" {
+  slab = sample_slab(1, flaws: [crack_at(1500)])
+  expect not slab.can_yield(rect(1000, 800, 2000, 1200), 4)
+  expect slab.can_yield(rect(1504, 800, 2500, 1200), 4)
+}
+
+test "an even slab shows its back" {
+  expect sample_slab(1).on_face(rect(100, 50, 700, 450)) == rect(100, 50, 700, 450)
+  expect sample_slab(2).on_face(rect(100, 50, 700, 450)) == rect(2300, 50, 2900, 450)
+}
