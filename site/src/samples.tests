@@ -1,5 +1,6 @@
 // Small slabs with round numbers, for the tests of the rules.
 import ./geometry { Extent, Point, Rect }
+import ./job { Job, Piece, Side, Vein }
 import ./outline { Outline }
 import ./slab { Flaw, Slab, SlabId, Stroke }
 
@@ -28,3 +29,15 @@ pub fn crack_at(x: Int) -> Flaw {
   stroke = Stroke { from: Point { x, y: 0 }, to: Point { x, y: 2000 } }
   Flaw { kind: :crack, strokes: [stroke], radius: 0 }
 }
+
+pub fn single(length: Side, width: Side, vein: Vein = :along) -> Piece {
+  Piece { name: "Top", length, width, vein, is_mirrored: false }
+}
+
+pub fn pair(length: Side, width: Side, vein: Vein = :along) -> Piece {
+  Piece { name: "Panel", length, width, vein, is_mirrored: true }
+}
+
+pub fn job_of(take pieces: List<Piece>) -> Job { Job { pieces, kerf: 4 } }
+
+pub fn frozen(slabs: [Slab]) -> List<Frozen<Slab>> { slabs.map(slab => Frozen.of(slab)) }
