@@ -13,6 +13,17 @@ pub fn Outline.edge_box(self, index: Int) -> Rect {
   Rect.spanning(@corners[index], @corner_after(index))
 }
 
+// In square millimeters, by the shoelace formula.
+pub fn Outline.area(self) -> Int {
+  var doubled = 0
+  for index, corner in @corners {
+    next = @corner_after(index)
+    doubled += corner.x * next.y - next.x * corner.y
+  }
+
+  doubled.abs() / 2
+}
+
 // Whether a ray that goes right from `point` crosses the edge from `a` to `b`.
 spec fn ray_crosses(point: Point, a: Point, b: Point) -> Bool {
   if (a.y > point.y) == (b.y > point.y) { return false }

@@ -22,3 +22,5 @@ test "a rectangle that's beside the outline, or around it, isn't inside" {
   expect not notched().surrounds(Rect { left: -10, top: -10, right: 110, bottom: 110 })
   expect not Outline { corners: [] }.surrounds(Rect { left: 0, top: 0, right: 1, bottom: 1 })
 }
+
+test "the area leaves out the notch" { expect notched().area() == 100 * 100 - 20 * 40 / 2 }
