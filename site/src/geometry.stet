@@ -45,6 +45,24 @@ pub fn Rect.holds(self, point: Point) -> Bool {
   @left <= point.x <= @right and @top <= point.y <= @bottom
 }
 
+pub fn Rect.covers(self, other: Rect) -> Bool {
+  @left <= other.left and other.right <= @right and @top <= other.top and other.bottom <= @bottom
+}
+
+pub fn Rect.fits(self, extent: Extent) -> Bool {
+  @width() >= extent.width and @height() >= extent.height
+}
+
+// If the two don't meet, the result's width or height is negative.
+pub fn Rect.overlap(self, other: Rect) -> Rect {
+  Rect {
+    left: max(@left, other.left),
+    top: max(@top, other.top),
+    right: min(@right, other.right),
+    bottom: min(@bottom, other.bottom),
+  }
+}
+
 // Whether a strip at least `gap` wide runs between the two rectangles.
 pub fn Rect.is_apart(self, other: Rect, gap: Int) -> Bool {
   @right + gap <= other.left
