@@ -143,3 +143,20 @@ pub fn Plan.pieces_on(self, slab: Size) -> List<Size> {
 }
 
 pub fn Plan.slab_ids(self) -> List<SlabId> { @slabs.map(slab => slab.id) }
+
+// Whether this rectangle of a slab is sound, and still whole once the pieces have been cut.
+pub spec fn Plan.leaves(self, slab: Int, rect: Rect) -> Bool {
+  0 <= slab < @slabs.size
+    and @slabs[slab].is_sound(rect, @job.kerf)
+    and every piece, place in @places {
+      if lies_on(@job, @places, piece, slab) { place.rect.is_apart(rect, @job.kerf) }
+    }
+}
+
+pub fn Plan.can_spare(self, slab: Size, rect: Rect) -> Bool {
+  require slab < @slabs.size
+  claim if result { @leaves(slab, rect) }
+
+  @slabs[slab].can_yield(rect, @job.kerf)
+    and @pieces_on(slab).all(piece => @places[piece].rect.is_apart(rect, @job.kerf))
+}

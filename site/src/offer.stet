@@ -1,0 +1,53 @@
+// A plan, with the remnant that it leaves on each slab.
+import ./geometry { Rect }
+import ./plan { Place, Plan }
+import ./remnant { is_useful, largest_useful }
+import ./space { Space }
+
+// `spaces` has each slab's sound room before any cut, which is slow to work out again.
+pub type Offer {
+  pub readonly plan: Plan,
+  pub readonly remnants: List<Rect?>,
+  spaces: List<Frozen<Space>>,
+}
+  claim @remnants.size == @plan.slabs.size
+  // A remnant that's promised is really there: large enough, sound and clear of every cut.
+  claim every slab, remnant in @remnants {
+    if remnant is some(rect) { is_useful(rect) and @plan.leaves(slab, rect) }
+  }
+
+pub fn Offer.new(take plan: Plan, take spaces: List<Frozen<Space>>) -> Offer {
+  claim result.plan == plan
+
+  var remnants = List<Rect?>()
+  for slab in 0..plan.slabs.size { remnants.push(find_remnant(plan, slab, spaces[slab])) }
+
+  Offer { plan, remnants, spaces }
+}
+
+pub fn Offer.surveying(take plan: Plan) -> Offer {
+  spaces = plan.slabs.map(slab => Frozen.of(Space.sound(slab)))
+  Offer(plan, spaces)
+}
+
+fn find_remnant(plan: Plan, slab: Size, sound: Space) -> Rect? {
+  require slab < plan.slabs.size
+  claim if result is some(rect) { is_useful(rect) and plan.leaves(slab, rect) }
+
+  rect = try largest_useful(room_around(plan, sound, plan.pieces_on(slab)).rects)
+  if is_useful(rect) and plan.can_spare(slab, rect) { rect } else { none }
+}
+
+// The room that these pieces leave, less what the saw takes.
+fn room_around(plan: Plan, sound: Space, pieces: [Size]) -> Space {
+  var space = sound.inset(plan.job.kerf)
+  for piece in pieces {
+    space = space.without(plan.places[piece].rect.grown(plan.job.kerf))
+  }
+
+  space
+}
+
+pub fn Offer.remnant_area(self) -> Int { @remnants.sum(remnant => remnant?.area() else 0) }
+
+pub fn Offer.block(self) -> Int { @plan.slabs[0].id.block }
