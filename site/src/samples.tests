@@ -1,6 +1,7 @@
 // Small slabs with round numbers, for the tests of the rules.
 import ./geometry { Extent, Point, Rect }
 import ./job { Job, Piece, Side, Vein }
+import ./ledger { Hold }
 import ./outline { Outline }
 import ./slab { Flaw, Slab, SlabId, Stroke }
 
@@ -41,3 +42,7 @@ pub fn pair(length: Side, width: Side, vein: Vein = :along) -> Piece {
 pub fn job_of(take pieces: List<Piece>) -> Job { Job { pieces, kerf: 4 } }
 
 pub fn frozen(slabs: [Slab]) -> List<Frozen<Slab>> { slabs.map(slab => Frozen.of(slab)) }
+
+pub fn hold_of(customer: Str, numbers: [Int]) -> Hold {
+  Hold { customer, slabs: numbers.map(number => SlabId { block: 1, number }) }
+}

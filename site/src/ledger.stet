@@ -1,0 +1,51 @@
+// Which slabs are reserved, and for whom.
+import json { Json }
+import ./job { Job }
+import ./plan { Place }
+import ./slab { SlabId }
+
+// A plan as it's saved. It has to pass `Plan.checked` again before it's drawn.
+pub data Layout is Json { job: Job, places: List<Place> }
+
+// The holds that the yard starts with have no layout.
+pub data Hold is Json { customer: Text, slabs: List<SlabId>, layout: Layout? = none }
+
+pub type Ledger { pub readonly holds: List<Hold> = [] }
+  // No slab is promised twice.
+  // allow(slow-guard): A yard has a few dozen slabs, and so no more holds than that.
+  claim every later in 0..@holds.size {
+    every earlier in 0..later {
+      every id in @holds[later].slabs { not @holds[earlier].slabs.has(id) }
+    }
+  }
+
+pub Ledger is Json
+
+pub fn Ledger.new() -> Ledger { Ledger {} }
+
+pub fn Ledger.is_reserved(self, id: SlabId) -> Bool {
+  claim result == any hold in @holds { hold.slabs.has(id) }
+
+  @holds.any(hold => hold.slabs.has(id))
+}
+
+pub fn Ledger.hold_on(self, id: SlabId) -> Hold? { @holds.first_where(hold => hold.slabs.has(id)) }
+
+// Reserves all of the hold's slabs. If any is taken, it reserves none and returns false.
+pub fn Ledger.reserve(edit self, hold: Hold) -> Bool {
+  claim result == every id in hold.slabs { not (old self).is_reserved(id) }
+  claim @holds == if result { old @holds + [hold] } else { old @holds }
+
+  if hold.slabs.any(id => @is_reserved(id)) { return false }
+  @holds.push(hold)
+  true
+}
+
+// The whole hold has to match, so a stale button can't release slabs that someone else has since
+// reserved.
+pub fn Ledger.release(edit self, hold: Hold) {
+  claim every other in old @holds { other == hold or @holds.has(other) }
+  claim every other in @holds { (old @holds).has(other) }
+
+  if @holds.find(hold) is some(index) { _ = @holds.remove(index) }
+}
