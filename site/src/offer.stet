@@ -51,3 +51,5 @@ fn room_around(plan: Plan, sound: Space, pieces: [Size]) -> Space {
 pub fn Offer.remnant_area(self) -> Int { @remnants.sum(remnant => remnant?.area() else 0) }
 
 pub fn Offer.block(self) -> Int { @plan.slabs[0].id.block }
+
+pub fn Offer.price(self) -> Int { @plan.slabs.sum(slab => slab.price()) }

@@ -6,13 +6,14 @@ import extra/perlin { Noise }
 import ./geometry { Extent, Point }
 import ./outline { Outline }
 import ./slab { Axis, Flaw, FlawKind, Slab, SlabId, Stroke }
+import ./stone { Stone }
 
 // How far the rough edge may stray from a straight line, and how far apart its corners are.
 const roughness = 55.0
 const edge_step = 85.0
 const crack_step = 45.0
 
-pub fn saw(id: SlabId, extent: Extent, vein: Axis) -> Slab {
+pub fn saw(id: SlabId, stone: Stone, extent: Extent, vein: Axis) -> Slab {
   var rng = random.new(id.block)
   outline = rough_outline(edit rng, id, extent)
   var flaws = List<Flaw>()
@@ -21,7 +22,7 @@ pub fn saw(id: SlabId, extent: Extent, vein: Axis) -> Slab {
     if seam.flaw_in(id.number, outline) is some(flaw) { flaws.push(flaw) }
   }
 
-  Slab { id, extent, vein, outline, flaws }
+  Slab { id, stone, extent, vein, outline, flaws }
 }
 
 fn between(edit rng: Rng, low: F64, high: F64) -> F64 { low + (high - low) * rng.float() }

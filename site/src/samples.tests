@@ -14,6 +14,7 @@ pub fn sample_slab(number: Int, take flaws: List<Flaw> = []) -> Slab {
   corners = [(0, 0), (3000, 0), (3000, 2000), (0, 2000)].map(((x, y)) => Point { x, y })
   Slab {
     id: SlabId { block: 1, number },
+    stone: :calacatta,
     extent: Extent { width: 3000, height: 2000 },
     vein: :horizontal,
     outline: Outline { corners },

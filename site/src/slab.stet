@@ -5,6 +5,7 @@
 import json { Json }
 import ./geometry { Extent, Point, Rect, apart_is_distant, are_distant }
 import ./outline { Outline }
+import ./stone { Stone }
 
 // Slabs are numbered in the order that they were sawn from their block.
 pub data SlabId is Json { block: Int, number: Int }
@@ -31,7 +32,17 @@ pub data Stroke { from: Point, to: Point }
 pub data Flaw { kind: FlawKind, strokes: List<Stroke>, radius: Int } where radius >= 0
 
 // `extent` is the face of the block, which the outline lies in.
-pub data Slab { id: SlabId, extent: Extent, vein: Axis, outline: Outline, flaws: List<Flaw> }
+pub data Slab {
+  id: SlabId,
+  stone: Stone,
+  extent: Extent,
+  vein: Axis,
+  outline: Outline,
+  flaws: List<Flaw>,
+}
+
+// A slab is sold whole, by the area inside its outline, to the nearest euro.
+pub fn Slab.price(self) -> Int { (@outline.area() * @stone.price + 500_000) / 1_000_000 }
 
 // The width of the saw's cut.
 pub type Kerf = Int where 1 <= it <= 20

@@ -23,3 +23,5 @@ test "an even slab shows its back" {
   expect sample_slab(1).on_face(rect(100, 50, 700, 450)) == rect(100, 50, 700, 450)
   expect sample_slab(2).on_face(rect(100, 50, 700, 450)) == rect(2300, 50, 2900, 450)
 }
+
+test "a slab is priced by its area" { expect sample_slab(1).price() == 6 * 420 }

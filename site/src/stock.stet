@@ -1,20 +1,8 @@
-// The made-up yard: which blocks it has, and what their stone costs.
+// The made-up yard: which blocks it has, and which of their slabs are still in stock.
 import ./geometry { Extent }
 import ./quarry
 import ./slab { Axis, Slab, SlabId }
-
-// Prices are in euros for a square meter.
-pub table Stone | label: Str        | origin: Str          | price: Int {
-  calacatta     | "Calacatta Oro"   | "Carrara, Italy"     | 420
-  marquina      | "Nero Marquina"   | "Markina, Spain"     | 210
-  statuario     | "Statuario"       | "Carrara, Italy"     | 480
-  verde         | "Verde Alpi"      | "Aosta, Italy"       | 300
-  rosa          | "Rosa Portogallo" | "Estremoz, Portugal" | 190
-  viola         | "Calacatta Viola" | "Stazzema, Italy"    | 520
-  bardiglio     | "Bardiglio"       | "Carrara, Italy"     | 160
-  emperador     | "Emperador"       | "Murcia, Spain"      | 150
-  siena         | "Giallo Siena"    | "Siena, Italy"       | 360
-}
+import ./stone { Stone }
 
 pub data Block { key number: Int, stone: Stone, slabs: List<Frozen<Slab>> }
 
@@ -39,12 +27,7 @@ fn sawn(number: Int, stone: Stone, width: Int, height: Int, vein: Axis, slabs: [
     number,
     stone,
     slabs: slabs.map(
-      slab => Frozen.of(quarry.saw(SlabId { block: number, number: slab }, extent, vein))
+      slab => Frozen.of(quarry.saw(SlabId { block: number, number: slab }, stone, extent, vein))
     ),
   }
-}
-
-// A slab is sold whole, by the area inside its outline, to the nearest euro.
-pub fn Stone.price_of(self, slab: Slab) -> Int {
-  (slab.outline.area() * @price + 500_000) / 1_000_000
 }

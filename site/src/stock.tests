@@ -1,5 +1,4 @@
 import ./geometry { Point, Rect }
-import ./samples { sample_slab }
 
 test "every slab fills most of its block's face, and stays within it" {
   for block in blocks() {
@@ -18,5 +17,3 @@ test "most slabs have a flaw, and every flaw starts on the stone" {
     expect slab.flaws.all(flaw => slab.outline.holds(flaw.strokes[0].from))
   }
 }
-
-test "a slab is priced by its area" { expect Stone.calacatta.price_of(sample_slab(1)) == 6 * 420 }

@@ -1,7 +1,7 @@
 // Makes up the veins of a block, as SVG paths. They're only for the eye: no rule depends on them.
 import random { Rng }
 import extra/perlin { Noise }
-import ./stock { Stone }
+import ./stone { Stone }
 
 // How a stone is veined: how many bold and fine veins it has, how wide the bold ones get, and how
 // far they lean from the vein's direction.

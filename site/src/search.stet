@@ -1,0 +1,79 @@
+// Searches one block for the fewest slabs that can take a job. A job isn't split between blocks,
+// since two blocks never quite match in color.
+import ./job { Job }
+import ./ledger { Ledger }
+import ./offer { Offer }
+import ./packing { pack }
+import ./plan { Place, Plan }
+import ./slab { Slab, SlabId }
+import ./space { Space }
+
+// A slab's room, which is the same for every job.
+pub data Survey { slab: Frozen<Slab>, on_paper: Frozen<Space>, sound: Frozen<Space> }
+
+pub fn Survey.of(slab: Frozen<Slab>) -> Survey {
+  on_paper = Space.on_paper(slab)
+  Survey { slab, sound: Frozen.of(on_paper.without_flaws(slab)), on_paper: Frozen.of(on_paper) }
+}
+
+// `on_paper` has the slabs that would have done for the job if no slab had a flaw.
+pub data Finding { offers: List<Offer> = [], on_paper: List<SlabId> = [] }
+
+pub fn search_block(job: Job, block: [Survey], ledger: Ledger) -> Finding {
+  var finding = Finding {}
+  if job.pieces.is_empty() { return finding }
+  free = block.filter(survey => not ledger.is_reserved(survey.slab.id))
+  for count in 1..=free.size {
+    runs = List.filled_by(free.size - count + 1, start => free[start..start + count].list())
+    finding.offers = runs.filter_map(run => offer_from(job, run))
+    if finding.on_paper.is_empty() {
+      finding.on_paper = runs.flat_map(run => slabs_needed_on_paper(job, run))
+    }
+
+    if not finding.offers.is_empty() { break }
+  }
+
+  finding
+}
+
+fn offer_from(job: Job, run: [Survey]) -> Offer? {
+  places = try pack(job, run.map(it => it.slab), run.map(it => it.sound))
+
+  // The customer doesn't pay for a slab that nothing is cut from.
+  used = used_slabs(job, places)
+  renumbered = places.map(place => Place { ..place, slab: used.count(slab => slab < place.slab) })
+  plan = try Plan.checked(job, used.map(slab => run[slab].slab), renumbered)
+  Offer(plan, used.map(slab => run[slab].sound))
+}
+
+fn slabs_needed_on_paper(job: Job, run: [Survey]) -> List<SlabId> {
+  places = pack(job, run.map(it => it.slab), run.map(it => it.on_paper)) else return []
+  used_slabs(job, places).map(slab => run[slab].slab.id)
+}
+
+fn used_slabs(job: Job, places: [Place]) -> List<Int> {
+  var used = List<Int>()
+  for piece, place in places {
+    for slab in place.slab..place.slab + job.pieces[piece].count() {
+      if not used.has(slab) { used.push(slab) }
+    }
+  }
+
+  used.sorted()
+}
+
+// What became of a slab in a search.
+pub type Verdict = offered | reserved(customer: Text) | flawed | no_neighbor | no_room
+
+pub fn Finding.verdict_on(self, id: SlabId, job: Job, block: [SlabId], ledger: Ledger) -> Verdict {
+  if ledger.hold_on(id) is some(hold) { return :reserved(hold.customer) }
+  if @offers.any(offer => offer.plan.slab_ids().has(id)) { return :offered }
+  if @on_paper.has(id) { return :flawed }
+  has_neighbor =
+    block.any(other => (other.follows(id) or id.follows(other)) and not ledger.is_reserved(other))
+  if job.pieces.any(piece => piece.is_mirrored) and not has_neighbor {
+    :no_neighbor
+  } else {
+    :no_room
+  }
+}

@@ -1,0 +1,43 @@
+import ./plan { Place, Plan }
+import ./samples { crack_at, frozen, hold_of, job_of, rect, sample_slab, single }
+import ./slab { Slab, SlabId }
+
+// A strip of 1000 down the left of each slab.
+fn offer_on(slabs: [Slab]) -> Offer {
+  job = job_of(slabs.map(_ => single(1000, 1900)))
+  places = List.filled_by(slabs.size, slab => Place { slab, rect: rect(10, 10, 1010, 1910) })
+  Offer.surveying(Plan.checked(job, frozen(slabs), places) else panic("the strips fit"))
+}
+
+const cheap = Slab {
+  ..sample_slab(1, flaws: [crack_at(2000)]),
+  id: SlabId { block: 2, number: 7 },
+  stone: :emperador,
+}
+
+fn offers() -> List<Offer> {
+  [
+    offer_on([sample_slab(3), sample_slab(4)]),
+    offer_on([sample_slab(1, flaws: [crack_at(2500)])]),
+    offer_on([cheap]),
+    offer_on([sample_slab(2)]),
+  ]
+}
+
+fn first_slabs(ranked: [Offer]) -> List<Int> { ranked.map(offer => offer.plan.slabs[0].id.number) }
+
+test "fewer slabs come first, and then larger remnants" {
+  ranked = shortlist(offers(), Ledger(), :remnant)
+  expect first_slabs(ranked) == [2, 1, 7, 3]
+  expect first_slabs(leaders(ranked)) == [2, 7]
+}
+
+test "by price, the remnant breaks a tie" {
+  expect first_slabs(shortlist(offers(), Ledger(), :price)) == [7, 2, 1, 3]
+}
+
+test "an offer goes when any one of its slabs is reserved" {
+  var ledger = Ledger()
+  expect ledger.reserve(hold_of("Ada", [2, 4]))
+  expect first_slabs(shortlist(offers(), ledger, :remnant)) == [1, 7]
+}
