@@ -1,18 +1,16 @@
 import ./marble { MarbleDefinitions }
-import ./slab_picture { SlabPicture }
-import ./stock
-
-live blocks = stock.blocks()
+import ./shortlist_view { Shortlist }
+import ./yard
 
 view Page() {
-  <MarbleDefinitions blocks={@blocks}/>
-  <main>
-    <h1>"Slabs for the Job"</h1>
-    for block in @blocks {
-      <h2>{block.stone.label}</h2>
-      <div class="rack">
-        for slab in block.slabs key slab.id.number { <SlabPicture slab={slab}></SlabPicture> }
-      </div>
-    }
-  </main>
+  <div class="app">
+    <MarbleDefinitions blocks={yard.blocks}/>
+    <aside>
+      <hgroup>
+        <h1>"Slabs for the Job"</h1>
+        <p>"Enter the pieces. See which marble they can really be cut from."</p>
+      </hgroup>
+    </aside>
+    <main><Shortlist/></main>
+  </div>
 }

@@ -1,6 +1,7 @@
-import test_tabs { css, open_tab }
+import test_tabs { css, open_tab, wait }
 
-test "every slab in the yard is drawn" with test_tabs {
+test "the first visit shows a shortlist" with test_tabs {
   tab = open_tab("/")
-  expect tab.count(css(".slab-picture")) == 54
+  wait(1s)
+  expect tab.count(css(".offer")) > 2
 }

@@ -113,7 +113,7 @@ fn Seam.flaw_in(self, number: Int, outline: Outline) -> Flaw? {
     :crack => Flaw {
       kind: :crack,
       strokes: @crack(x, y, scaled(strength, 6, 26), outline),
-      radius: 6,
+      radius: 9,
     }
     :pit => Flaw { kind: :pit, strokes: [spot], radius: scaled(strength, 20, 50) }
     :stain => Flaw { kind: :stain, strokes: [spot], radius: scaled(strength, 50, 130) }

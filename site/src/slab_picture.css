@@ -1,12 +1,14 @@
 .slab-picture { position: relative }
 .stone { display: block; width: 100%; will-change: transform }
 .stone.turned { transform: scaleX(-1) }
+.marks { position: absolute; inset: 0; width: 100%; height: 100%; overflow: visible }
 
-.edge { fill: none; stroke: rgb(150 142 130 / 0.7); stroke-width: 1px; vector-effect: non-scaling-stroke }
+.shade { fill: rgb(30 28 26 / 0.3); fill-rule: evenodd }
+.edge { fill: none; stroke: rgb(190 182 170 / 0.6); stroke-width: 1px; vector-effect: non-scaling-stroke }
 
-.crayon { fill: none; stroke: var(--flaw); stroke-linecap: round; vector-effect: non-scaling-stroke; stroke-width: 1.5px }
-.crack .crayon { stroke-width: 2.5px }
-.crack .mark { stroke: #3a0c06; stroke-linecap: round }
-.pit .mark { fill: #2c211b }
-.stain .mark { fill: #b3601d; opacity: 0.7 }
-.stain .crayon { fill: rgb(190 105 35 / 0.28) }
+/* A mark is as wide as its flaw, so no cut is ever drawn over one. */
+.crayon { fill: none; stroke: var(--flaw); stroke-linecap: round }
+.pit .blemish { fill: #2c211b }
+.pit .crayon { fill: rgb(255 90 60 / 0.55) }
+.stain .blemish { fill: #b3601d; opacity: 0.7 }
+.stain .crayon { fill: rgb(190 105 35 / 0.35) }

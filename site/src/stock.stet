@@ -9,13 +9,13 @@ pub data Block { key number: Int, stone: Stone, slabs: List<Frozen<Slab>> }
 // A number that's missing from a block is a slab that has been sold.
 pub fn blocks() -> List<Block> {
   [
-    sawn(114, :calacatta, 3200, 1900, :horizontal, [1, 2, 3, 4, 5, 6]),
+    sawn(114, :bardiglio, 3200, 1900, :horizontal, [1, 2, 3, 4, 5, 6]),
     sawn(127, :marquina, 3000, 1800, :horizontal, [1, 2, 3, 5, 6, 7]),
     sawn(203, :statuario, 3100, 1950, :horizontal, [2, 3, 4, 5, 6, 7]),
     sawn(218, :verde, 3050, 1850, :horizontal, [1, 2, 3, 4, 5, 6]),
     sawn(240, :rosa, 2700, 2050, :vertical, [1, 2, 3, 4, 5, 6]),
     sawn(305, :viola, 3150, 1850, :horizontal, [1, 2, 4, 5, 6, 7]),
-    sawn(322, :bardiglio, 3300, 2000, :horizontal, [1, 2, 3, 4, 5, 6]),
+    sawn(322, :calacatta, 3300, 2000, :horizontal, [1, 2, 3, 4, 5, 6]),
     sawn(351, :emperador, 2900, 1750, :horizontal, [3, 4, 5, 6, 7, 8]),
     sawn(409, :siena, 2300, 1500, :horizontal, [1, 2, 3, 4, 5, 6]),
   ]

@@ -1,0 +1,20 @@
+.easel { --columns: 3; display: flex; flex-wrap: wrap; justify-content: center; align-content: center; gap: 0.5rem 0.25rem }
+.easel:is([data-slabs="2"], [data-slabs="4"]) { --columns: 2 }
+.easel[data-slabs="1"] { --columns: 1.7 }
+figure { margin: 0; width: calc(100% / var(--columns) - 0.25rem); container-type: inline-size }
+figcaption { margin-top: 0.25rem; color: var(--on-stage); font-size: 0.75rem; text-align: center; font-variant-numeric: tabular-nums }
+
+rect { vector-effect: non-scaling-stroke; stroke-width: 2px }
+
+/* Text is measured in the slab's millimeters, so a smaller picture needs larger letters. */
+g { --letter: 170px }
+@container (width > 320px) { g { --letter: 100px } }
+@container (width > 500px) { g { --letter: 76px } }
+text { font-size: var(--letter); font-weight: 600; text-anchor: middle; dominant-baseline: central; user-select: none }
+
+.cut rect { fill: transparent; stroke: var(--tape) }
+.tag circle { r: calc(var(--letter) * 0.92); fill: var(--tape-dark) }
+.tag text { fill: white }
+
+.remnant rect { fill: rgb(150 245 190 / 0.13); stroke: var(--remnant); stroke-width: 1.5px; stroke-dasharray: 5 4 }
+.remnant text { fill: #d9ffe9; stroke: rgb(10 35 22 / 0.8); stroke-width: calc(var(--letter) / 4); stroke-linejoin: round; paint-order: stroke }

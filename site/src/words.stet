@@ -1,0 +1,38 @@
+// How the page writes its figures.
+import ./geometry { Rect }
+import ./plan { Plan }
+import ./slab { SlabId }
+
+// The mark on a piece, from its position in the job.
+pub fn letter(piece: Int) -> Text { "{Char(u8(65 + piece % 26))}" }
+
+// The halves of a mirrored pair are marked 1 and 2, in the order of their slabs.
+pub fn mark(plan: Plan, piece: Int, slab: Int) -> Text {
+  if not plan.job.pieces[piece].is_mirrored { return letter(piece) }
+  "{letter(piece)}{slab - plan.places[piece].slab + 1}"
+}
+
+// Rounds half up, in whole numbers, so that no float can tip it.
+pub fn square_meters(area: Int) -> Text {
+  hundredths = (area + 5000) / 10_000
+  "{hundredths / 100}.{(hundredths % 100).zero_pad(2)} m²"
+}
+
+pub fn euros(amount: Int) -> Text { "€{amount.with_commas()}" }
+
+// The longer side comes first, however the rectangle lies.
+pub fn size_of(rect: Rect) -> Text {
+  "{max(rect.width(), rect.height())} × {min(rect.width(), rect.height())} mm"
+}
+
+pub fn slab_numbers(ids: [SlabId]) -> Text {
+  numbers = ids.map(id => "{id.number}")
+  last = numbers.last() else return "no slabs"
+  if numbers.size == 1 { return "slab {last}" }
+  "slabs {numbers[..numbers.size - 1].join(", ")} and {last}"
+}
+
+expect square_meters(2_045_000) == "2.05 m²"
+expect square_meters(999_999) == "1.00 m²"
+expect euros(12_400) == "€12,400"
+expect slab_numbers([2, 3, 5].map(number => SlabId { block: 1, number })) == "slabs 2, 3 and 5"
