@@ -10,7 +10,7 @@
   --tape: #3d9bff;
   --tape-dark: #1462cf;
   --flaw: #ff5236;
-  --remnant: #6fe3a5;
+  --remnant: #25b868;
   --good: light-dark(#17703f, #6fe3a5);
 
   /* Slabs stand against a gray that sets off both white and black marble. */

@@ -1,3 +1,5 @@
+import widgets/toasts
+import ./job_form { JobForm }
 import ./marble { MarbleDefinitions }
 import ./shortlist_view { Shortlist }
 import ./yard
@@ -10,7 +12,9 @@ view Page() {
         <h1>"Slabs for the Job"</h1>
         <p>"Enter the pieces. See which marble they can really be cut from."</p>
       </hgroup>
+      <JobForm/>
     </aside>
     <main><Shortlist/></main>
+    <toasts.ToastList/>
   </div>
 }

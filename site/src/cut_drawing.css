@@ -16,5 +16,5 @@ text { font-size: var(--letter); font-weight: 600; text-anchor: middle; dominant
 .tag circle { r: calc(var(--letter) * 0.92); fill: var(--tape-dark) }
 .tag text { fill: white }
 
-.remnant rect { fill: rgb(150 245 190 / 0.13); stroke: var(--remnant); stroke-width: 1.5px; stroke-dasharray: 5 4 }
+.remnant rect { fill: rgb(150 245 190 / 0.13); stroke: var(--remnant); stroke-dasharray: 6 4 }
 .remnant text { fill: #d9ffe9; stroke: rgb(10 35 22 / 0.8); stroke-width: calc(var(--letter) / 4); stroke-linejoin: round; paint-order: stroke }

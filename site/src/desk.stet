@@ -1,11 +1,52 @@
-// The job that's on the salesperson's desk.
-import ./job { Job, Piece }
+// The job that's on the salesperson's desk, which is saved as it's typed.
+import storage
+import widgets/toasts
+import ./draft { Draft, Row }
+import ./examples { Example }
+import ./slab { Kerf }
 
-pub live job: Job? = Job {
-  pieces: [
-    Piece { name: "Island top", length: 2100, width: 950, vein: :along, is_mirrored: false },
-    Piece { name: "Counter", length: 1800, width: 620, vein: :along, is_mirrored: false },
-    Piece { name: "Backsplash", length: 1200, width: 600, vein: :along, is_mirrored: true },
-  ],
-  kerf: 4,
+live saved = storage.slot("job", first_draft())
+
+pub live draft = @saved.value
+pub live job = @draft.job()
+
+fn first_draft() -> Draft {
+  var first = Draft {}
+  first.replace_rows(Example.kitchen.rows())
+  first
+}
+
+pub fn set_kerf(kerf: Kerf) { @saved.change(it => it.kerf = kerf) }
+
+pub fn add_row() { @saved.change(it => it.insert(it.rows.size, Row { id: 0 })) }
+
+pub fn update_row(row: Row) {
+  @saved.change(it => {
+    if it.rows.find_where(other => other.id == row.id) is some(index) { it.rows[index] = row }
+  })
+}
+
+pub action remove_row(id: Int) {
+  overlap if running
+
+  index = @draft.rows.find_where(row => row.id == id) else return
+  row = copy @draft.rows[index]
+  @saved.change(it => it.rows.retain(other => other.id != id))
+  if row.is_blank() { return }
+  name = if row.name.is_blank() { "the piece" } else { row.name.trim() }
+  if await toasts.show_with_button("Removed {name}.", "Undo") {
+    @saved.change(it => it.insert(index, row))
+  }
+}
+
+pub action start_over(example: Example?) {
+  overlap if running
+
+  before = copy @draft.rows
+  rows = example?.rows() else [Row { id: 0 }]
+  @saved.change(it => it.replace_rows(rows))
+  if before.all(row => row.is_blank()) { return }
+  if await toasts.show_with_button("Replaced the job's pieces.", "Undo") {
+    @saved.change(it => it.replace_rows(before))
+  }
 }

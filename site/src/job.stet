@@ -10,8 +10,8 @@ pub type Side = Int where shortest_side <= it <= longest_side
 
 // Which way the vein has to run through a piece.
 pub table Vein | label: Str {
-  along        | "Along the length"
-  across       | "Across the width"
+  along        | "Lengthwise"
+  across       | "Crosswise"
   either       | "Either way"
 }
 

@@ -1,5 +1,6 @@
 // The best offer from each block that can take the job.
 import ./cut_drawing { CutDrawing }
+import ./desk
 import ./offer { Offer }
 import ./remnant { best_use }
 import ./shortlist { Order }
@@ -7,6 +8,16 @@ import ./words
 import ./yard
 
 pub view Shortlist() {
+  if desk.job is none {
+    <p class="empty">"Finish the piece that's marked in red, and the search will go on."</p>
+    return
+  }
+
+  if desk.job?.pieces.size == 0 {
+    <p class="empty">"Enter a piece's length and width to see which slabs it can be cut from."</p>
+    return
+  }
+
   if not yard.has_searched {
     <p class="empty" role="status">"Laying out the pieces…"</p>
     return

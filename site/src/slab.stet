@@ -44,8 +44,10 @@ pub data Slab {
 // A slab is sold whole, by the area inside its outline, to the nearest euro.
 pub fn Slab.price(self) -> Int { (@outline.area() * @stone.price + 500_000) / 1_000_000 }
 
+pub const widest_kerf = 12
+
 // The width of the saw's cut.
-pub type Kerf = Int where 1 <= it <= 20
+pub type Kerf = Int where 1 <= it <= widest_kerf
 
 pub fn Stroke.box(self) -> Rect { Rect.spanning(@from, @to) }
 

@@ -20,7 +20,7 @@ pub var order = Order.remnant
 pub live is_current =
   @results is some(results) and desk.job == results.job and @ledger == results.ledger
 
-pub live has_searched = @results is not none
+pub live has_searched = @results is some(results) and not results.job.pieces.is_empty()
 
 live found = if @results is some(results) {
   results.findings.values().flat_map(it => it.offers)
@@ -37,7 +37,7 @@ pub fn sort_by(order: Order) { @order = order }
 task search {
   restart on desk.job, @ledger
 
-  job = desk.job else return
+  job = copy (desk.job else return)
   if @has_searched { await sleep(150ms) }
   var findings = Map<Int, Finding>()
   for block in copy @blocks {

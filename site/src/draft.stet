@@ -1,0 +1,81 @@
+// A job as it's being typed, which may be half finished.
+import json { Json }
+import ./job { Job, Piece, Side, Vein, longest_side, shortest_side }
+import ./slab { Kerf }
+import ./words
+
+// Pieces are marked from A to Z.
+pub const most_rows = 26
+
+pub data Row is Json {
+  key id: Int,
+  name: Text = "",
+  length: Text = "",
+  width: Text = "",
+  vein: Vein = :along,
+  is_mirrored: Bool = false,
+}
+
+pub data Draft is Json { rows: List<Row> = [], kerf: Kerf = 4, next_id: Int = 0 }
+  where rows.size <= most_rows
+
+pub fn read_side(text: Str) -> Side? { Side.of(try text.trim().parse_digits(10)) }
+
+// A row that has no sizes yet doesn't hold up the search.
+pub fn Row.is_blank(self) -> Bool { @length.is_blank() and @width.is_blank() }
+
+pub fn Row.problem(self) -> Text? {
+  if @is_blank() { return none }
+  for (side, text) in [("length", @length), ("width", @width)] {
+    if text.is_blank() { return "Add its {side}." }
+    if read_side(text) is none {
+      return "Give the {side} in whole millimeters, from {shortest_side} to {longest_side}."
+    }
+  }
+
+  none
+}
+
+fn Row.piece(self, position: Int) -> Piece? {
+  Piece {
+    name: if @name.is_blank() { "Piece {words.letter(position)}" } else { @name.trim() },
+    length: try read_side(@length),
+    width: try read_side(@width),
+    vein: @vein,
+    is_mirrored: @is_mirrored,
+  }
+}
+
+// This is none while a row has a problem, since slabs for part of a job could mislead.
+pub fn Draft.job(self) -> Job? {
+  claim if result is some(job) {
+    job.kerf == @kerf and job.pieces.size == @rows.count(row => not row.is_blank())
+  }
+
+  var pieces = List<Piece>()
+  for index, row in @rows {
+    invariant pieces.size == @rows[..index].count(row => not row.is_blank())
+
+    if not row.is_blank() { pieces.push(try row.piece(pieces.size)) }
+  }
+
+  Job { pieces, kerf: @kerf }
+}
+
+// The letter that a row's piece has in the drawings. A blank row has no piece.
+pub fn Draft.letter_at(self, index: Size) -> Text? {
+  if @rows[index].is_blank() { return none }
+  words.letter(@rows[..index].count(row => not row.is_blank()))
+}
+
+// Adds a row under a new id, if there's room for it.
+pub fn Draft.insert(edit self, index: Size, row: Row) {
+  if @rows.size >= most_rows { return }
+  @rows.insert(min(index, @rows.size), Row { ..row, id: @next_id })
+  @next_id += 1
+}
+
+pub fn Draft.replace_rows(edit self, rows: [Row]) {
+  @rows.clear()
+  for row in rows { @insert(@rows.size, row) }
+}

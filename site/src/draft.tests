@@ -1,0 +1,23 @@
+fn draft_of(sizes: [(Str, Str)]) -> Draft {
+  var draft = Draft {}
+  draft.replace_rows(sizes.map(((length, width)) => Row { id: 0, length, width }))
+  draft
+}
+
+test "a blank row is skipped, and the letters close up" {
+  draft = draft_of([("900", "600"), ("", " "), (" 1200 ", "50")])
+  expect draft.job()?.pieces.map(piece => (piece.name, piece.length, piece.width))
+    == [("Piece A", 900, 600), ("Piece B", 1200, 50)]
+  expect [0, 1, 2].map(index => draft.letter_at(index)) == ["A", none, "B"]
+}
+
+test "a size that can't be read holds up the whole job" {
+  text = each("", "49", "5001", "-600", "2.4", "2,400", "60cm", "99999999999999999999")
+  draft = draft_of([("900", "600"), ("900", text)])
+  expect draft.job() is none and draft.rows[1].problem() is not none
+}
+
+test "there's no job just when some row says why" (sizes: List<(Text, Text)>) {
+  draft = draft_of(sizes.map(it => (it.0[..], it.1[..])))
+  expect (draft.job() is none) == draft.rows.any(row => row.problem() is not none)
+}

@@ -1,0 +1,56 @@
+import test_tabs { css }
+import ./pages { enter_piece, first_marks, open_page, settle, start_from }
+
+with test_tabs
+
+test "the total counts both halves of a pair" {
+  tab = open_page()
+
+  // 2.1 × 0.95 + 1.8 × 0.62 + 2 × 1.2 × 0.6 = 4.551
+  expect tab.texts(css(".total")) == ["4 pieces to cut, 4.55 m² in all"]
+  expect first_marks(tab) == ["A", "B", "C1", "C2"]
+  tab.click("Mirrored pair of piece 3")
+  settle()
+  expect tab.texts(css(".total")) == ["3 pieces to cut, 3.83 m² in all"]
+  expect first_marks(tab) == ["A", "B", "C"]
+}
+
+test "a half-filled piece says what it needs, and nothing is offered until it's finished" {
+  tab = open_page()
+  tab.click("Add a piece")
+  expect tab.is_focused("Name of piece 4") and tab.count(css(".offer")) > 0
+  enter_piece(tab, 4, "600", "")
+  expect tab.is_visible("Add its width.") and tab.count(css(".offer")) == 0
+  enter_piece(tab, 4, "600", "0.3")
+  expect tab.is_visible("Give the width in whole millimeters, from 50 to 5000.")
+  enter_piece(tab, 4, "600", "300")
+  expect first_marks(tab) == ["A", "B", "C1", "C2", "D"]
+}
+
+test "a removed piece can be put back in its place" {
+  tab = open_page()
+  tab.click("Remove piece 2")
+  settle()
+  expect first_marks(tab) == ["A", "B1", "B2"]
+  tab.click("Undo")
+  expect tab.value("Name of piece 2") == "Counter" and tab.value("Length of piece 2") == "1800"
+}
+
+test "an empty job asks for a piece, and Undo brings the old job back" {
+  tab = open_page()
+  start_from(tab, "An empty job")
+  expect tab.is_visible("Enter a piece's length and width to see which slabs it can be cut from.")
+  tab.click("Undo")
+  settle()
+  expect first_marks(tab) == ["A", "B", "C1", "C2"]
+}
+
+test "the job is still there after a reload, even half typed" {
+  tab = open_page()
+  tab.type("Saw width", "9")
+  tab.type("Vein of piece 2", "Crosswise")
+  tab.type("Width of piece 1", "9")
+  tab.reload()
+  expect tab.texts(css("output")) == ["9 mm"] and tab.value("Width of piece 1") == "9"
+  expect tab.value("Vein of piece 2") == "across"
+}
