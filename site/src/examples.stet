@@ -23,7 +23,7 @@ pub fn Example.rows(self) -> List<Row> {
       single("Threshold", 820, 120),
       single("Niche shelf", 600, 150, vein: :either),
     ]
-    :lobby => [pair("Wall panels", 2400, 1200), single("Desk front", 1500, 400, vein: :either)]
+    :lobby => [pair("Wall panels", 2000, 1050), single("Desk front", 1500, 400, vein: :either)]
     :table_top => [single("Table top", 2400, 1100)]
   }
 }

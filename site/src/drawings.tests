@@ -1,0 +1,155 @@
+// Reads a drawing back from the page, and judges it as a person with a tape measure would. This
+// deliberately shares no geometry with the page's own code.
+import test_tabs { BrowserTab, css }
+
+pub data Box { x: F64, y: F64, width: F64, height: F64 }
+
+data Spot { x: F64, y: F64, radius: F64 = 0.0 }
+
+// Everything is as it's seen, after the slab has been turned over if it is.
+pub data DrawnSlab {
+  label: Text,
+  width: F64,
+  cuts: Map<Text, Box>,
+  remnant: Box?,
+  outline: List<Spot>,
+  flaws: List<Spot>,
+}
+
+fn text_at(tab: BrowserTab, selector: Str, name: Str) -> Text {
+  tab.attribute(css(selector), name) else panic("{selector} has no {name}")
+}
+
+fn numbers_at(tab: BrowserTab, selector: Str, name: Str) -> List<F64> {
+  var text = text_at(tab, selector, name)
+  for separator in ["M", "L", ",", "matrix(", "scale(", ")"] { text = text.replace(separator, " ") }
+  text.words().list().map(word => word.to_float() else panic("{word} isn't a number"))
+}
+
+pub fn box_at(tab: BrowserTab, selector: Str) -> Box {
+  sides = ["x", "y", "width", "height"].map(name => numbers_at(tab, selector, name)[0])
+  Box { x: sides[0], y: sides[1], width: sides[2], height: sides[3] }
+}
+
+fn spots_along(from: Spot, to: Spot) -> List<Spot> {
+  List.filled_by(11, step => {
+    share = F64(step) / 10.0
+    Spot { ..from, x: from.x + (to.x - from.x) * share, y: from.y + (to.y - from.y) * share }
+  })
+}
+
+fn read_flaws(tab: BrowserTab, figure: Str) -> List<Spot> {
+  var spots = List<Spot>()
+  for nth in 1..=tab.count(css("{figure} .flaw")) {
+    crayon = "{figure} .flaw:nth-of-type({nth}) .crayon"
+    radius = numbers_at(tab, crayon, "stroke-width")[0] / 2.0
+    if tab.attribute(css(crayon), "d") is none {
+      circle = ["cx", "cy", "r"].map(name => numbers_at(tab, crayon, name)[0])
+      spots.push(Spot { x: circle[0], y: circle[1], radius: circle[2] + radius })
+      continue
+    }
+
+    for line in numbers_at(tab, crayon, "d").chunks(4) {
+      spots.extend(
+        spots_along(Spot { x: line[0], y: line[1], radius }, Spot { x: line[2], y: line[3] })
+      )
+    }
+  }
+
+  spots
+}
+
+fn read_slab(tab: BrowserTab, figure: Str) -> DrawnSlab {
+  turn = numbers_at(tab, "{figure} .face", "transform")
+  (scale, shift) = (turn[0], turn.get(4) else 0.0)
+  expect (scale < 0.0) == (tab.count(css("{figure} .stone.turned")) == 1)
+  corners = numbers_at(tab, "{figure} .edge", "points").chunks(2)
+  DrawnSlab {
+    label: tab.texts(css("{figure} figcaption"))[0],
+    width: numbers_at(tab, "{figure} .marks", "viewBox")[2],
+    cuts: Map.of(
+      tab.texts(css("{figure} .tag")),
+      mark => (mark, box_at(tab, "{figure} [data-mark={mark}] rect")),
+    ),
+    remnant: if tab.count(css("{figure} .remnant")) == 0 {
+      none
+    } else {
+      box_at(tab, "{figure} .remnant rect")
+    },
+    outline: corners.map(it => Spot { x: it[0] * scale + shift, y: it[1] }),
+    flaws: read_flaws(tab, figure).map(it => Spot { ..it, x: it.x * scale + shift }),
+  }
+}
+
+pub fn read_slabs(tab: BrowserTab, within: Str) -> List<DrawnSlab> {
+  count = tab.count(css("{within} .easel figure"))
+  List.filled_by(count, index => read_slab(tab, "{within} .easel figure:nth-of-type({index + 1})"))
+}
+
+fn Box.distance_to(self, other: Box) -> F64 {
+  dx = max(0.0, max(@x - other.x - other.width, other.x - @x - @width))
+  dy = max(0.0, max(@y - other.y - other.height, other.y - @y - @height))
+  (dx * dx + dy * dy).sqrt()
+}
+
+fn Box.clears(self, spot: Spot, gap: F64) -> Bool {
+  @distance_to(Box { x: spot.x, y: spot.y, width: 0.0, height: 0.0 }) >= spot.radius + gap
+}
+
+// The outline goes once around the box's middle, and never comes within the gap of the box.
+fn DrawnSlab.holds(self, box: Box, gap: F64) -> Bool {
+  (x, y) = (box.x + box.width / 2.0, box.y + box.height / 2.0)
+  var angle = 0.0
+  for index, from in @outline {
+    to = @outline[(index + 1) % @outline.size]
+    if not spots_along(from, to).all(spot => box.clears(spot, gap)) { return false }
+    cross = (from.x - x) * (to.y - y) - (from.y - y) * (to.x - x)
+    angle += cross.atan2((from.x - x) * (to.x - x) + (from.y - y) * (to.y - y))
+  }
+
+  angle.abs() > 6.0
+}
+
+pub fn DrawnSlab.number(self) -> Int {
+  (@label.cut('-').1 else "").to_int() else panic("a slab's label ends with its number")
+}
+
+// Checks the brief's rules on the drawing.
+pub fn expect_lawful(slabs: [DrawnSlab], kerf: F64) {
+  for index, slab in slabs {
+    expect slab.label.cut('-').0 == slabs[0].label.cut('-').0 and slab.cuts.size > 0
+    var boxes = slab.cuts.values()
+    if slab.remnant is some(box) { boxes.push(box) }
+    for later, box in boxes {
+      expect slab.holds(box, kerf) and slab.flaws.all(flaw => box.clears(flaw, kerf))
+      expect boxes[..later].all(other => box.distance_to(other) >= kerf)
+    }
+
+    for mark, box in slab.cuts {
+      letter = mark.strip_suffix("1") else continue
+      next = slabs[index + 1]
+      expect next.number() == slab.number() + 1
+      expect next.cuts.get("{letter}2") == Box { ..box, x: slab.width - box.x - box.width }
+    }
+  }
+}
+
+// In square meters, added up in upright strips.
+pub fn DrawnSlab.area(self) -> F64 {
+  var area = 0.0
+  for index, from in @outline {
+    to = @outline[(index + 1) % @outline.size]
+    area += (to.x - from.x) * (to.y + from.y) / 2.0
+  }
+
+  area.abs() / 1e6
+}
+
+pub fn DrawnSlab.remnant_area(self) -> F64 {
+  @remnant.map(box => box.width * box.height / 1e6) else 0.0
+}
+
+pub fn cut_marked(slabs: [DrawnSlab], mark: Str) -> Box {
+  slabs.filter_map(slab => slab.cuts.get(mark).map(box => box)).first()
+    else panic("no cut is marked {mark}")
+}
