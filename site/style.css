@@ -24,7 +24,8 @@ h1, h2, h3 { font-family: var(--font-heading); font-weight: 600; letter-spacing:
 .app > aside { display: grid; align-content: start; gap: 1rem; padding: 1.25rem; border-right: 1px solid var(--border); background: var(--card) }
 .app > aside h1 { font-size: 1.75rem }
 .app > aside hgroup p { margin: 0.25rem 0 0; color: var(--muted-foreground) }
-.app > main { width: 100%; max-width: 90rem; margin-inline: auto; padding: 1rem 1.5rem 3rem }
+.app > main { width: 100%; max-width: 90rem; margin-inline: auto; padding: 0.5rem 1.5rem 3rem }
+[role="tabpanel"] { padding-top: 1rem }
 
 @media screen and (width >= 52rem) {
   .app > aside { position: sticky; top: 0; height: 100dvh; overflow-y: auto }

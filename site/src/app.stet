@@ -1,10 +1,19 @@
+import widgets/tabs
 import widgets/toasts
 import ./job_form { JobForm }
 import ./marble { MarbleDefinitions }
 import ./shortlist_view { Shortlist }
 import ./yard
+import ./yard_view { Racks }
+
+table Screen | label: Str {
+  shortlist  | "Shortlist"
+  racks      | "The yard"
+}
 
 view Page() {
+  var screen = Screen.shortlist
+
   <div class="app">
     <MarbleDefinitions blocks={yard.blocks}/>
     <aside>
@@ -14,7 +23,23 @@ view Page() {
       </hgroup>
       <JobForm/>
     </aside>
-    <main><Shortlist/></main>
+    <main>
+      <tabs.Tabs
+        id="screens"
+        aria-label="Screens"
+        items={Screen.all}
+        selected={@screen}
+        on.select={@screen = value}
+      >
+        view label(tab) { {tab.label} }
+      </tabs.Tabs>
+      <tabs.Panel id="screens">
+        match @screen {
+          :shortlist => <Shortlist/>
+          :racks => <Racks/>
+        }
+      </tabs.Panel>
+    </main>
     <toasts.ToastList/>
   </div>
 }

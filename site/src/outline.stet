@@ -13,6 +13,16 @@ pub fn Outline.edge_box(self, index: Int) -> Rect {
   Rect.spanning(@corners[index], @corner_after(index))
 }
 
+pub fn Outline.bounds(self) -> Rect {
+  (xs, ys) = (@corners.map(corner => corner.x), @corners.map(corner => corner.y))
+  Rect {
+    left: xs.min() else 0,
+    top: ys.min() else 0,
+    right: xs.max() else 0,
+    bottom: ys.max() else 0,
+  }
+}
+
 // In square millimeters, by the shoelace formula.
 pub fn Outline.area(self) -> Int {
   var doubled = 0

@@ -23,4 +23,7 @@ test "a rectangle that's beside the outline, or around it, isn't inside" {
   expect not Outline { corners: [] }.surrounds(Rect { left: 0, top: 0, right: 1, bottom: 1 })
 }
 
-test "the area leaves out the notch" { expect notched().area() == 100 * 100 - 20 * 40 / 2 }
+test "the area leaves out the notch, and the bounds don't" {
+  expect notched().bounds() == Rect { left: 0, top: 0, right: 100, bottom: 100 }
+  expect notched().area() == 100 * 100 - 20 * 40 / 2
+}

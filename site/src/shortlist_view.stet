@@ -3,6 +3,7 @@ import ./cut_drawing { CutDrawing }
 import ./desk
 import ./offer { Offer }
 import ./remnant { best_use }
+import ./ruled_out { RuledOut }
 import ./shortlist { Order }
 import ./words
 import ./yard
@@ -36,10 +37,17 @@ pub view Shortlist() {
         }
       </div>
     </header>
-    <Legend/>
+    if yard.best_offers.is_empty() {
+      <p class="empty">
+        "Try splitting the largest piece at a seam, or letting its vein run either way."
+      </p>
+    } else {
+      <Legend/>
+    }
     <ol class="offers">
       for offer in yard.best_offers key offer.block() { <OfferCard offer={offer}/> }
     </ol>
+    <RuledOut/>
   </div>
 }
 

@@ -20,11 +20,7 @@ pub fn SlabId.label(self) -> Text { "{@block}-{@number}" }
 
 pub type Axis = horizontal | vertical
 
-pub table FlawKind | label: Str {
-  crack            | "Crack"
-  pit              | "Pit"
-  stain            | "Rust stain"
-}
+pub type FlawKind = crack | pit | stain
 
 pub data Stroke { from: Point, to: Point }
 

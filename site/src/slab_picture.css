@@ -1,5 +1,5 @@
 .slab-picture { position: relative }
-.stone { display: block; width: 100%; will-change: transform }
+.stone { display: block; width: 100% }
 .stone.turned { transform: scaleX(-1) }
 .marks { position: absolute; inset: 0; width: 100%; height: 100%; overflow: visible }
 

@@ -2,9 +2,10 @@
 import ./desk
 import ./job { Job }
 import ./ledger { Ledger }
-import ./search { Finding, Survey, search_block }
+import ./search { Finding, Survey, Verdict, search_block }
 import ./shortlist { Order, leaders, shortlist }
-import ./stock
+import ./slab { SlabId }
+import ./stock { Block }
 
 pub live blocks = stock.blocks()
 pub live ledger = Ledger()
@@ -30,6 +31,22 @@ live found = if @results is some(results) {
 
 pub live offers = shortlist(@found, @ledger, @order)
 pub live best_offers = leaders(@offers)
+
+pub live ruled_out =
+  @blocks.filter(block => not @offers.any(offer => offer.block() == block.number))
+
+// While there's no job to judge a slab by, only a reserved one has a verdict.
+pub fn verdict_on(block: Block, id: SlabId) -> Verdict? {
+  if @ledger.hold_on(id) is some(hold) { return :reserved(hold.customer) }
+  latest = try @results
+  if desk.job is none or latest.job.pieces.is_empty() { return none }
+  latest.findings[block.number].verdict_on(
+    id,
+    latest.job,
+    block.slabs.map(slab => slab.id),
+    @ledger,
+  )
+}
 
 pub fn sort_by(order: Order) { @order = order }
 

@@ -1,0 +1,51 @@
+import test_tabs { css }
+import ./pages { enter_piece, open_page, settle, start_from }
+
+with test_tabs
+
+test "a piece that only flaws stand in the way of says so" {
+  tab = open_page()
+  start_from(tab, "An empty job")
+
+  // Block 409 is too small for this, and block 240's vein runs the short way.
+  enter_piece(tab, 1, "2500", "1500")
+  no_fit = "No way was found to fit every piece on its free slabs."
+  expect tab.texts(css("[data-block='409'] .reason")) == [no_fit]
+  expect tab.texts(css("[data-block='240'] .reason")) == [no_fit]
+  expect tab.texts(css("[data-block='322'] .reason"))
+    == ["Large enough on paper, but flaws are in the way."]
+  expect tab.count(css(".offer")) + tab.count(css(".reason")) == 9
+  tab.click("The yard")
+  expect tab.count(css(".slab-picture")) == 54
+  expect tab.texts(css("[data-block='409'] .verdict")).has("No fit found")
+  expect tab.texts(css("[data-block='322'] .verdict")).has("Flaws in the way")
+}
+
+test "a piece that's larger than any slab gets advice" {
+  tab = open_page()
+  enter_piece(tab, 1, "4000", "900")
+  expect tab.is_visible("0 of 9 blocks can take this job") and tab.count(css(".reason")) == 9
+  expect tab.is_visible(
+    "Try splitting the largest piece at a seam, or letting its vein run either way."
+  )
+}
+
+test "no slab is said to fit a job that's half typed" {
+  tab = open_page()
+  tab.click("The yard")
+  expect tab.is_visible("Fits the job")
+  tab.type("Width of piece 1", "")
+  settle()
+  expect not tab.is_visible("Fits the job")
+}
+
+test "a slab can be inspected" {
+  tab = open_page()
+  tab.click("The yard")
+  tab.click("Inspect slab 322-3")
+  expect tab.texts(css("dialog dd"))
+    == ["3231 × 1939 mm", "6.03 m²", "€2,534", "Side to side", "1 crack, 2 pits"]
+  expect tab.count(css("dialog .crack")) == 1 and tab.count(css("dialog .pit")) == 2
+  tab.click("Close")
+  expect tab.count(css("dialog")) == 0
+}
