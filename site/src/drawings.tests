@@ -153,3 +153,10 @@ pub fn cut_marked(slabs: [DrawnSlab], mark: Str) -> Box {
   slabs.filter_map(slab => slab.cuts.get(mark).map(box => box)).first()
     else panic("no cut is marked {mark}")
 }
+
+// How far a box is from the slab's leftmost and topmost points.
+pub fn DrawnSlab.offset_of(self, box: Box) -> (Int, Int) {
+  left = @outline.map(spot => spot.x.to_int() else 0).min() else 0
+  top = @outline.map(spot => spot.y.to_int() else 0).min() else 0
+  ((box.x.to_int() else 0) - left, (box.y.to_int() else 0) - top)
+}

@@ -1,7 +1,7 @@
 .results { display: grid; gap: 0.75rem; transition: opacity 0.15s }
 .results[aria-busy="true"] { opacity: 0.45 }
 header { display: flex; flex-wrap: wrap; align-items: center; justify-content: space-between; gap: 0.5rem 1rem }
-h2 { font-size: 1.5rem }
+h2 { margin: 0; font-size: 1.5rem }
 
 .legend { display: flex; flex-wrap: wrap; gap: 0.25rem 1.25rem; margin: 0; padding: 0; list-style: none; color: var(--muted-foreground); font-size: 0.8125rem }
 .legend li { display: flex; align-items: center; gap: 0.4rem }
@@ -17,8 +17,13 @@ h2 { font-size: 1.5rem }
 
 .summary { display: grid; grid-template-columns: 1fr auto; align-items: baseline; gap: 0.1rem 1rem; padding: 0.75rem 1rem 0.875rem }
 .summary p { margin: 0 }
-h3 { font-size: 1.2rem }
-.price { font-weight: 600; font-variant-numeric: tabular-nums }
-.slabs { grid-column: 1 / -1; color: var(--muted-foreground) }
-.leftover { grid-column: 1 / -1; color: var(--good); font-weight: 500 }
+h3 { margin: 0; font-size: 1.2rem }
+.price { text-align: end; font-weight: 600; font-variant-numeric: tabular-nums }
+.slabs { color: var(--muted-foreground) }
+.leftover { color: var(--good); font-weight: 500 }
 .leftover.none { color: var(--muted-foreground); font-weight: 400 }
+
+/* The button's ::after covers its card, so a click anywhere on that opens it. */
+.summary button { position: static; grid-area: 2 / 2 / 4; align-self: end; transform: none; scale: none; translate: none }
+.summary button::after { content: ""; position: absolute; inset: 0 }
+.offer:hover { border-color: var(--muted-foreground); box-shadow: 0 3px 12px rgb(0 0 0 / 0.14) }

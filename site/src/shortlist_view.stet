@@ -2,13 +2,20 @@
 import ./cut_drawing { CutDrawing }
 import ./desk
 import ./offer { Offer }
-import ./remnant { best_use }
+import ./offer_dialog { OfferDialog }
 import ./ruled_out { RuledOut }
 import ./shortlist { Order }
 import ./words
 import ./yard
 
 pub view Shortlist() {
+  var opened: Offer? = none
+
+  <Results on.open={@opened = value}/>
+  if @opened is some(offer) { <OfferDialog first={offer} on.close={@opened = none}/> }
+}
+
+view Results(on.open: Offer) {
   if desk.job is none {
     <p class="empty">"Finish the piece that's marked in red, and the search will go on."</p>
     return
@@ -45,7 +52,9 @@ pub view Shortlist() {
       <Legend/>
     }
     <ol class="offers">
-      for offer in yard.best_offers key offer.block() { <OfferCard offer={offer}/> }
+      for offer in yard.best_offers key offer.block() {
+        <OfferCard offer={offer} on.open={on.open(offer)}/>
+      }
     </ol>
     <RuledOut/>
   </div>
@@ -59,7 +68,7 @@ view Legend() {
   </ul>
 }
 
-view OfferCard(offer: Offer) {
+view OfferCard(offer: Offer, on.open) {
   live stone = offer.plan.slabs[0].stone
 
   <li class="offer" data-block={offer.block()}>
@@ -67,14 +76,16 @@ view OfferCard(offer: Offer) {
     <div class="summary">
       <h3>{@stone.label}</h3>
       <p class="price">{words.euros(offer.price())}</p>
-      <p class="slabs">"Block {offer.block()}, {words.slab_numbers(offer.plan.slab_ids())}"</p>
-      <p class="leftover" class.none={offer.remnant_area() == 0}>{describe_leftover(offer)}</p>
+      <p class="slabs">{words.whereabouts(offer.plan.slab_ids())}</p>
+      <p class="leftover" class.none={offer.remnant_area() == 0}>{words.leftover(offer)}</p>
+      <button
+        class="small"
+        aria-label="Open {@stone.label}"
+        disabled={not yard.is_current}
+        on.click={on.open()}
+      >
+        "Open layout"
+      </button>
     </div>
   </li>
-}
-
-fn describe_leftover(offer: Offer) -> Text {
-  use = offer.remnants.filter_map(remnant => best_use(try remnant)).min_by(it => Int(it))
-    else return "Leaves no useful remnant"
-  "Leaves {words.square_meters(offer.remnant_area())}, enough for {use.label}"
 }

@@ -52,7 +52,7 @@ test "the first card's words agree with its drawing" {
   expect slabs.map(slab => slab.label) == ["322-3", "322-4"]
   price = slabs.sum(slab => (slab.area() * 420.0).round().to_int() else 0)
   leftover = slabs.sum(slab => slab.remnant_area()).to_fixed(2)
-  expect tab.texts(css(".offer:first-child .summary > *")) == [
+  expect tab.texts(css(".offer:first-child .summary > :not(button)")) == [
     "Calacatta Oro",
     "€{price.with_commas()}",
     "Block 322, slabs 3 and 4",

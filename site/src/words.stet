@@ -1,6 +1,8 @@
 // How the page writes its figures.
 import ./geometry { Rect }
+import ./offer { Offer }
 import ./plan { Plan }
+import ./remnant { best_use }
 import ./slab { SlabId }
 
 // The mark on a piece, from its position in the job.
@@ -30,6 +32,17 @@ pub fn slab_numbers(ids: [SlabId]) -> Text {
   last = numbers.last() else return "no slabs"
   if numbers.size == 1 { return "slab {last}" }
   "slabs {numbers[..numbers.size - 1].join(", ")} and {last}"
+}
+
+pub fn whereabouts(ids: [SlabId]) -> Text {
+  first = ids.first() else return "No slabs"
+  "Block {first.block}, {slab_numbers(ids)}"
+}
+
+pub fn leftover(offer: Offer) -> Text {
+  use = offer.remnants.filter_map(remnant => best_use(try remnant)).min_by(it => Int(it))
+    else return "Leaves no useful remnant"
+  "Leaves {square_meters(offer.remnant_area())}, enough for {use.label}"
 }
 
 expect square_meters(2_045_000) == "2.05 m²"

@@ -1,0 +1,52 @@
+// The table that the sawyer works from.
+import fields
+import extra/data_table
+import ./plan { Plan }
+import ./words
+
+// `left` and `top` are measured on the polished face, from the slab's outermost points.
+data Line { mark: Text, name: Text, size: Text, vein: Text, slab: Text, left: Int, top: Int }
+pub Line is fields.Fields
+
+fn lines_of(plan: Plan) -> List<Line> {
+  var lines = List<Line>()
+  for index, slab in plan.slabs {
+    bounds = slab.on_face(slab.outline.bounds())
+    for position in plan.pieces_on(index) {
+      piece = plan.job.pieces[position]
+      rect = slab.on_face(plan.places[position].rect)
+      lines.push(Line {
+        mark: words.mark(plan, position, index),
+        name: piece.name,
+        size: "{piece.length} × {piece.width}",
+        vein: piece.vein.label,
+        slab: slab.id.label(),
+        left: rect.left - bounds.left,
+        top: rect.top - bounds.top,
+      })
+    }
+  }
+
+  lines
+}
+
+pub view CutList(plan: Plan) {
+  live columns = [
+    data_table.column("mark", "Mark"),
+    data_table.column("name", "Piece"),
+    data_table.column("size", "Size", sortable: false),
+    data_table.column("vein", "Vein", sortable: false),
+    data_table.column("slab", "Slab"),
+    data_table.column("left", "From left", numeric: true),
+    data_table.column("top", "From top", numeric: true),
+  ]
+  live table = data_table.table(
+    lines_of(plan),
+    line => line.mark,
+    @columns,
+    default_sort: "mark",
+    is_paged: false,
+  )
+
+  <data_table.Table table={@table} label="Cut list"/>
+}

@@ -1,0 +1,55 @@
+import test_tabs { css }
+import ./drawings { cut_marked, expect_lawful, read_slabs }
+import ./pages { open_page }
+
+with test_tabs
+
+test "the cut list gives each piece where it's drawn" {
+  tab = open_page()
+  tab.click("Open Calacatta Oro")
+  slabs = read_slabs(tab, "dialog")
+  expect slabs == read_slabs(tab, ".offer:first-child")
+  pieces = [
+    ("A", "Island top", "2100 × 950"),
+    ("B", "Counter", "1800 × 620"),
+    ("C1", "Backsplash", "1200 × 600"),
+    ("C2", "Backsplash", "1200 × 600"),
+  ]
+  var expected = List<Text>()
+  for (mark, name, size) in pieces {
+    slab = slabs.first_where(it => it.cuts.has(mark)) else panic("{mark} isn't drawn")
+    (left, top) = slab.offset_of(cut_marked(slabs, mark))
+    expected.extend([mark, name, size, "Lengthwise", slab.label, "{left}", "{top}"])
+  }
+
+  expect tab.texts(css("dialog tbody td")) == expected
+}
+
+test "each finished piece shows the stone that it's cut from, and a pair's halves face each other" {
+  tab = open_page()
+  tab.click("Open Calacatta Oro")
+  first_half = cut_marked(read_slabs(tab, "dialog"), "C1")
+  for half in [1, 2] {
+    cutout = "dialog li:nth-child(3) .cutout:nth-child({half})"
+    expect tab.attribute(css(cutout), "viewBox")
+      == "{first_half.x.to_fixed(0)} {first_half.y.to_fixed(0)} 1200 600"
+    expect tab.count(css("{cutout}.turned")) == half - 1
+    expect tab.attribute(css("{cutout} use"), "href") == "#marble-322"
+  }
+}
+
+test "the block's other slabs that fit can be chosen" {
+  tab = open_page()
+  tab.click("Open Calacatta Oro")
+  tab.click("322-4 + 322-5")
+  slabs = read_slabs(tab, "dialog")
+  expect slabs.map(slab => slab.label) == ["322-4", "322-5"]
+  expect_lawful(slabs, 4.0)
+  expect tab.has_text(css("dialog .slabs"), "Block 322, slabs 4 and 5")
+}
+
+test "an offer for the job as it was can't be opened" {
+  tab = open_page()
+  tab.type("Length of piece 1", "2000")
+  expect tab.is_disabled("Open Calacatta Oro")
+}
