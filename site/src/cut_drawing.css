@@ -18,3 +18,11 @@ text { font-size: var(--letter); font-weight: 600; text-anchor: middle; dominant
 
 .remnant rect { fill: rgb(150 245 190 / 0.13); stroke: var(--remnant); stroke-dasharray: 6 4 }
 .remnant text { fill: #d9ffe9; stroke: rgb(10 35 22 / 0.8); stroke-width: calc(var(--letter) / 4); stroke-linejoin: round; paint-order: stroke }
+
+/* The stone gets a layer of its own, so that a drag doesn't paint it again. */
+.movable :global(.stone) { will-change: transform }
+.movable :global(.marks) { touch-action: pinch-zoom }
+.movable .cut { cursor: grab; outline: none }
+.movable .cut:active { cursor: grabbing }
+.movable .cut:is(:hover, :focus-visible) rect { stroke-width: 4px }
+.movable .cut:focus-visible circle { stroke: white; stroke-width: 14px }

@@ -4,28 +4,109 @@ import ./offer { Offer }
 import ./slab_picture { SlabPicture }
 import ./words
 
-pub view CutDrawing(offer: Offer) {
-  <div class="easel" data-slabs={min(offer.plan.slabs.size, 5)}>
+// Where someone would like a piece to be, in the block's measurements.
+pub data Move { piece: Size, wanted: Rect }
+
+pub view CutDrawing(offer: Offer, is_movable: Bool = false, on.move: Move) {
+  <div class="easel" class.movable={is_movable} data-slabs={offer.plan.slabs.size}>
     for index, slab in offer.plan.slabs key slab.id.label() {
-      pieces = offer.plan.pieces_on(index)
-      <figure>
-        <SlabPicture slab={slab} cuts={pieces.map(piece => offer.plan.places[piece].rect)}>
-          if offer.remnants[index] is some(rect) { <Remnant rect={slab.on_face(rect)}/> }
-          for piece in pieces {
-            <Cut
-              rect={slab.on_face(offer.plan.places[piece].rect)}
-              mark={words.mark(offer.plan, piece, index)}
-            />
-          }
-        </SlabPicture>
-        <figcaption>{slab.id.label()}</figcaption>
-      </figure>
+      <SlabWithCuts offer={offer} index={index} is_movable={is_movable} on.move={on.move(value)}/>
     }
   </div>
 }
 
-view Cut(rect: Rect, mark: Str) {
-  <g class="cut" data-mark={mark}>
+// A piece that's being dragged: where it was, and where the pointer took hold of it.
+data Grip { piece: Size, start: Rect, pointer: Int, client_x: F64, client_y: F64 }
+
+view SlabWithCuts(offer: Offer, index: Size, is_movable: Bool, on.move: Move) {
+  var grip: Grip? = none
+
+  live slab = offer.plan.slabs[index]
+  live pieces = offer.plan.pieces_on(index)
+
+  fn rect_of(piece: Size) -> Rect { offer.plan.places[piece].rect }
+
+  // The shift is as it's seen, so it's the other way round on a slab that's turned over.
+  fn shift(piece: Size, from: Rect, dx: Int, dy: Int) {
+    on.move(Move { piece, wanted: @slab.on_face(@slab.on_face(from).shifted(dx, dy)) })
+  }
+
+  fn grab(piece: Size, event: PointerEvent) {
+    if event.button != 0 { return }
+    @grip = Grip {
+      piece,
+      start: rect_of(piece),
+      pointer: event.id,
+      client_x: event.client_x,
+      client_y: event.client_y,
+    }
+  }
+
+  fn drag(event: PointerEvent) {
+    held = copy (@grip else return)
+    if event.id != held.pointer { return }
+    scale = F64(@slab.extent.width) / event.width
+    dx = ((event.client_x - held.client_x) * scale).round().to_int() else return
+    dy = ((event.client_y - held.client_y) * scale).round().to_int() else return
+    shift(held.piece, held.start, dx, dy)
+  }
+
+  fn let_go(event: PointerEvent, puts_back: Bool) {
+    held = copy (@grip else return)
+    if event.id != held.pointer { return }
+    @grip = none
+    if puts_back { shift(held.piece, held.start, 0, 0) }
+  }
+
+  fn nudge(piece: Size, event: KeyEvent) {
+    step = if event.shift { 100 } else { 10 }
+    (dx, dy) = direction_of(event.key) else return
+    event.prevent_default()
+    shift(piece, rect_of(piece), dx * step, dy * step)
+  }
+
+  <figure>
+    <SlabPicture
+      slab={@slab}
+      cuts={@pieces.map(piece => offer.plan.places[piece].rect)}
+      on.pointermove={drag(event)}
+      on.pointerup={let_go(event, puts_back: false)}
+      on.pointercancel={let_go(event, puts_back: true)}
+    >
+      if offer.remnants[index] is some(rect) { <Remnant rect={@slab.on_face(rect)}/> }
+      for piece in @pieces {
+        mark = words.mark(offer.plan, piece, index)
+        rect = @slab.on_face(offer.plan.places[piece].rect)
+        if is_movable {
+          <Cut
+            rect={rect}
+            mark={mark}
+            role="button"
+            tabindex="0"
+            aria-label="Move {mark}"
+            on.pointerdown={grab(piece, event)}
+            on.pointermove={}
+            on.keydown={nudge(piece, event)}
+          />
+        } else {
+          <Cut rect={rect} mark={mark}/>
+        }
+      }
+    </SlabPicture>
+    <figcaption>{@slab.id.label()}</figcaption>
+  </figure>
+}
+
+table direction_of(key: Str) -> (Int, Int)? {
+  "ArrowLeft"  => (-1, 0)
+  "ArrowRight" => (1, 0)
+  "ArrowUp"    => (0, -1)
+  "ArrowDown"  => (0, 1)
+  else         => none
+}
+
+view Cut(rect: Rect, mark: Str, ...g) {
+  <g class="cut" data-mark={mark} ...>
     <Frame rect={rect}/>
     <g class="tag" transform={to_center(rect)}><circle/><text>{mark}</text></g>
   </g>

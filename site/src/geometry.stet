@@ -31,6 +31,10 @@ pub fn Rect.area(self) -> Int { @width() * @height() }
 
 pub fn Rect.corner(self) -> Point { Point { x: @left, y: @top } }
 
+pub fn Rect.shifted(self, dx: Int, dy: Int) -> Rect {
+  Rect { left: @left + dx, top: @top + dy, right: @right + dx, bottom: @bottom + dy }
+}
+
 // A negative margin shrinks the rectangle.
 pub fn Rect.grown(self, margin: Int) -> Rect {
   Rect {

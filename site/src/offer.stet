@@ -53,3 +53,27 @@ pub fn Offer.remnant_area(self) -> Int { @remnants.sum(remnant => remnant?.area(
 pub fn Offer.block(self) -> Int { @plan.slabs[0].id.block }
 
 pub fn Offer.price(self) -> Int { @plan.slabs.sum(slab => slab.price()) }
+
+// Moves a piece as near to `wanted` as the rules allow. Both halves of a pair move together.
+pub fn Offer.move_piece(edit self, piece: Size, wanted: Rect) {
+  require piece < @plan.places.size
+  claim @plan.job == old @plan.job and @plan.slabs == old @plan.slabs
+  claim every other, place in old @plan.places { other == piece or @plan.places[other] == place }
+
+  rect = @room_for(piece).nearest(wanted) else return
+  var places = copy @plan.places
+  places[piece].rect = rect
+  moved = Plan.checked(@plan.job, @plan.slabs, places) else return
+  self = Offer(moved, @spaces)
+}
+
+fn Offer.room_for(self, piece: Size) -> Space {
+  place = @plan.places[piece]
+  room = @room_without(piece, place.slab)
+  if not @plan.job.pieces[piece].is_mirrored { return room }
+  room.shared_with(@room_without(piece, place.slab + 1), place.rect.extent())
+}
+
+fn Offer.room_without(self, piece: Size, slab: Size) -> Space {
+  room_around(@plan, @spaces[slab], @plan.pieces_on(slab).filter(other => other != piece))
+}

@@ -20,3 +20,20 @@ test "a slab that's nearly used up has no remnant" {
   expect offer.remnants == [none]
   expect offer.remnant_area() == 0
 }
+
+test "a moved piece stops a saw's width from its neighbor, and the remnant follows" {
+  pieces: List<Piece> = [single(1000, 1900), single(1000, 1900)]
+  places: List<(Size, Rect)> = [(0, rect(10, 10, 1010, 1910)), (0, rect(1500, 10, 2500, 1910))]
+  var offer = offer_of(pieces, [sample_slab(1)], places)
+  expect offer.remnants == [none]
+  offer.move_piece(1, rect(700, 20, 1700, 1920))
+  expect offer.plan.places[1].rect == rect(1014, 20, 2014, 1920)
+  expect offer.remnants == [rect(2018, 5, 2995, 1995)]
+}
+
+test "a moved pair stops at a crack in its second slab" {
+  slabs = [sample_slab(1), sample_slab(2, flaws: [crack_at(2200)])]
+  var offer = offer_of([pair(1000, 600)], slabs, [(0, rect(10, 10, 1010, 610))])
+  offer.move_piece(0, rect(1500, 300, 2500, 900))
+  expect offer.plan.places[0].rect == rect(1196, 300, 2196, 900)
+}

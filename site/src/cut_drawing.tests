@@ -1,0 +1,95 @@
+import test_tabs { BrowserTab, css }
+import ./drawings { Box, box_at, expect_lawful, read_slabs }
+import ./pages { open_page }
+
+with test_tabs
+
+// Slab 322-3 has C1 at its bottom left, and slab 322-4 has A above B and C2.
+fn open_layout() -> BrowserTab {
+  tab = open_page()
+  tab.click("Open Calacatta Oro")
+  tab
+}
+
+fn cut(tab: BrowserTab, mark: Str) -> Box { box_at(tab, "dialog [data-mark={mark}] rect") }
+
+// Points at a place on a slab, which is given in millimeters.
+fn point_at(tab: BrowserTab, slab: Str, x: F64, y: F64) {
+  tab.point_at(css("dialog [data-slab='{slab}'] .marks"), x, y)
+}
+
+test "a piece follows the pointer on a slab that's turned over, until it's let go" {
+  tab = open_layout()
+  before = cut(tab, "A")
+  point_at(tab, "322-4", 2000.0, 600.0)
+  tab.pointer_down()
+  point_at(tab, "322-4", 1700.0, 600.0)
+  tab.pointer_up()
+  point_at(tab, "322-4", 1000.0, 600.0)
+  after = cut(tab, "A")
+
+  // A pixel is about five and a half millimeters.
+  expect (after.x - (before.x - 300.0)).abs() < 6.0 and after.y == before.y
+  expect_lawful(read_slabs(tab, "dialog"), 4.0)
+  tab.click("Put the pieces back")
+  expect cut(tab, "A") == before
+}
+
+test "a piece that's dragged at a crack stops short of it" {
+  tab = open_layout()
+  point_at(tab, "322-4", 2000.0, 600.0)
+  tab.pointer_down()
+  point_at(tab, "322-4", 1500.0, 600.0)
+
+  // The crack reaches x = 779, and the saw takes 4 more.
+  expect cut(tab, "A").x == 783.0
+}
+
+test "wherever a piece is dragged, the drawing keeps the rules" {
+  set_time_limit(2m)
+  tab = open_layout()
+  before = cut(tab, "C2")
+  point_at(tab, "322-3", 600.0, 1600.0)
+  tab.pointer_down()
+  for (x, y) in [(2200.0, 1400.0), (900.0, 1150.0), (3250.0, 30.0)] {
+    point_at(tab, "322-3", x, y)
+    expect_lawful(read_slabs(tab, "dialog"), 4.0)
+  }
+
+  expect cut(tab, "C2") != before
+}
+
+test "the arrow keys move a piece, and a pair's other half goes the opposite way" {
+  tab = open_layout()
+  tab.press_in("Move B", "shift+left")
+  (first, second) = (cut(tab, "C1"), cut(tab, "C2"))
+  tab.press_in("Move C1", "right")
+  tab.press("right")
+  expect cut(tab, "C1") == Box { ..first, x: first.x + 20.0 }
+  expect cut(tab, "C2") == Box { ..second, x: second.x - 20.0 }
+}
+
+test "a touch that's interrupted puts the piece back" {
+  tab = open_layout()
+  before = cut(tab, "A")
+  marks = css("dialog [data-slab='322-4'] .marks")
+  tab.finger_down(marks, 2000.0, 600.0)
+  tab.finger_move(marks, 1700.0, 600.0)
+  expect cut(tab, "A").x < before.x - 290.0
+  tab.cancel_touch()
+  expect cut(tab, "A") == before
+}
+
+test "closing in the middle of a drag leaves the shortlist as it was" {
+  tab = open_layout()
+  before = cut(tab, "A")
+  point_at(tab, "322-4", 2000.0, 600.0)
+  tab.pointer_down()
+  point_at(tab, "322-4", 1700.0, 600.0)
+  expect cut(tab, "A") != before
+  tab.press("escape")
+  tab.pointer_up()
+  tab.click("Open Calacatta Oro")
+  point_at(tab, "322-4", 1800.0, 600.0)
+  expect cut(tab, "A") == before
+}
