@@ -2,6 +2,8 @@ import widgets/tabs
 import widgets/toasts
 import ./job_form { JobForm }
 import ./marble { MarbleDefinitions }
+import ./reservations
+import ./reserved_view { Reserved }
 import ./shortlist_view { Shortlist }
 import ./yard
 import ./yard_view { Racks }
@@ -9,6 +11,7 @@ import ./yard_view { Racks }
 table Screen | label: Str {
   shortlist  | "Shortlist"
   racks      | "The yard"
+  reserved   | "Reserved"
 }
 
 view Page() {
@@ -31,12 +34,18 @@ view Page() {
         selected={@screen}
         on.select={@screen = value}
       >
-        view label(tab) { {tab.label} }
+        view label(tab) {
+          {tab.label}
+          if tab == :reserved {
+            <span class="badge">"{reservations.ledger.holds.size}"</span>
+          }
+        }
       </tabs.Tabs>
       <tabs.Panel id="screens">
         match @screen {
           :shortlist => <Shortlist/>
           :racks => <Racks/>
+          :reserved => <Reserved/>
         }
       </tabs.Panel>
     </main>

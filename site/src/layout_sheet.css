@@ -16,4 +16,4 @@ p { margin: 0 }
   .stage :global(.easel figure) { width: 100% }
 }
 
-@media print { header button, .actions { display: none } }
+@media print { header button, .actions :global(:is(button, form)) { display: none } }

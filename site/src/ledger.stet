@@ -1,14 +1,21 @@
 // Which slabs are reserved, and for whom.
 import json { Json }
 import ./job { Job }
-import ./plan { Place }
-import ./slab { SlabId }
+import ./plan { Place, Plan }
+import ./slab { Slab, SlabId }
 
 // A plan as it's saved. It has to pass `Plan.checked` again before it's drawn.
 pub data Layout is Json { job: Job, places: List<Place> }
 
 // The holds that the yard starts with have no layout.
 pub data Hold is Json { customer: Text, slabs: List<SlabId>, layout: Layout? = none }
+
+// The saved layout on the hold's slabs, if it has one that still keeps the rules.
+pub fn Hold.plan_on(self, slabs: [Frozen<Slab>]) -> Plan? {
+  layout = try @layout
+  if slabs.is_empty() or slabs.map(slab => slab.id) != @slabs { return none }
+  Plan.checked(layout.job, slabs, layout.places)
+}
 
 pub type Ledger { pub readonly holds: List<Hold> = [] }
   // No slab is promised twice.

@@ -1,8 +1,12 @@
-// A block's offers, one at a time.
+// A block's offers, one at a time, to adjust and to reserve.
 import widgets/dialog
+import widgets/toasts
 import ./cut_drawing { CutDrawing }
 import ./layout_sheet { LayoutSheet }
 import ./offer { Offer }
+import ./reservations
+import ./shortlist { is_available }
+import ./words
 import ./yard
 
 pub view OfferDialog(first: Offer, on.close) {
@@ -10,34 +14,97 @@ pub view OfferDialog(first: Offer, on.close) {
   var chosen = first
   var offer = first
 
-  live choices = yard.offers.filter(other => other.block() == first.block())
-
   fn choose(choice: Offer) {
     if choice.plan.slab_ids() != @offer.plan.slab_ids() { (@chosen, @offer) = (choice, choice) }
   }
 
+  fn reserve(customer: Str) {
+    if not reservations.reserve(@offer.plan, customer) { return }
+    toasts.show(
+      "{words.whereabouts(@offer.plan.slab_ids())}: reserved for {customer}.",
+      kind: :success,
+    )
+    on.close()
+  }
+
+  if not is_available(@offer, reservations.ledger) {
+    <Taken on.close={on.close()}/>
+    return
+  }
+
   <dialog.Dialog class="layout" aria-label="Layout" on.close={on.close()}>
     <LayoutSheet offer={@offer} on.close={on.close()}>
-      view drawing() { <CutDrawing offer={@offer} is_movable={true} on.move={@offer.move_piece(value.piece, value.wanted)}/> }
+      view drawing() {
+        <CutDrawing
+          offer={@offer}
+          is_movable={true}
+          on.move={@offer.move_piece(value.piece, value.wanted)}
+        />
+      }
       view actions() {
-        if @choices.size > 1 {
-          <div class="segmented" role="group" aria-label="Slabs in this block that fit">
-            for index, choice in @choices key index {
-              ids = choice.plan.slab_ids()
-              <button aria-pressed={ids == @offer.plan.slab_ids()} on.click={choose(choice)}>
-                {ids.map(id => id.label()).join(" + ")}
-              </button>
-            }
-          </div>
-        }
+        <Choices current={@offer} on.choose={choose(value)}/>
         <p class="hint">
           if @offer.plan.places == @chosen.plan.places {
-            "Drag a piece to choose its veins, or use the arrow keys."
+            "Drag a piece to choose its veins."
           } else {
             <button class="link" on.click={@offer = @chosen}>"Put the pieces back"</button>
           }
         </p>
+        <ReserveForm on.reserve={reserve(value)}/>
       }
     </LayoutSheet>
+  </dialog.Dialog>
+}
+
+// The other slabs of the same block that would do for the same job.
+view Choices(current: Offer, on.choose: Offer) {
+  live choices =
+    yard.offers.filter(it => it.block() == current.block() and it.plan.job == current.plan.job)
+
+  if @choices.size > 1 {
+    <div class="segmented" role="group" aria-label="Slabs in this block that fit">
+      for index, choice in @choices key index {
+        ids = choice.plan.slab_ids()
+        <button aria-pressed={ids == current.plan.slab_ids()} on.click={on.choose(choice)}>
+          {ids.map(id => id.label()).join(" + ")}
+        </button>
+      }
+    </div>
+  }
+}
+
+view ReserveForm(on.reserve: Text) {
+  var customer = ""
+  var has_tried = false
+
+  live lacks_name = @has_tried and @customer.is_blank()
+
+  fn submit() {
+    @has_tried = true
+    if @customer.is_blank() { Window.focus("customer") } else { on.reserve(@customer.trim()) }
+  }
+
+  <form on.submit={submit()}>
+    <input
+      id="customer"
+      aria-label="Customer"
+      placeholder="Customer's name"
+      maxlength="60"
+      autocomplete="off"
+      aria-invalid={@lacks_name}
+      value={edit @customer}
+    />
+    <button class="primary">"Reserve"</button>
+    if @lacks_name {
+      <p class="problem" role="alert">"Say who the slabs are for."</p>
+    }
+  </form>
+}
+
+view Taken(on.close) {
+  <dialog.Dialog aria-label="No longer on offer" on.close={on.close()}>
+    <h2>"No longer on offer"</h2>
+    <p>"A slab in this layout has just been reserved in another tab."</p>
+    <button class="primary" on.click={on.close()}>"Back to the shortlist"</button>
   </dialog.Dialog>
 }

@@ -1,5 +1,6 @@
 // The made-up yard: which blocks it has, and which of their slabs are still in stock.
 import ./geometry { Extent }
+import ./ledger { Hold, Ledger }
 import ./quarry
 import ./slab { Axis, Slab, SlabId }
 import ./stone { Stone }
@@ -30,4 +31,22 @@ fn sawn(number: Int, stone: Stone, width: Int, height: Int, vein: Axis, slabs: [
       slab => Frozen.of(quarry.saw(SlabId { block: number, number: slab }, stone, extent, vein))
     ),
   }
+}
+
+// What other customers have reserved before the first visit.
+pub fn opening_ledger() -> Ledger {
+  var ledger = Ledger()
+  for hold in [
+    held("Hotel Miramare", 203, [6, 7]),
+    held("Studio Bianchi", 218, [2]),
+    held("Okafor Kitchens", 351, [4, 5]),
+  ] {
+    if not ledger.reserve(hold) { panic("two opening holds share a slab") }
+  }
+
+  ledger
+}
+
+fn held(customer: Str, block: Int, numbers: [Int]) -> Hold {
+  Hold { customer, slabs: numbers.map(number => SlabId { block, number }) }
 }

@@ -2,13 +2,14 @@
 import ./desk
 import ./job { Job }
 import ./ledger { Ledger }
+import ./reservations
 import ./search { Finding, Survey, Verdict, search_block }
 import ./shortlist { Order, leaders, shortlist }
-import ./slab { SlabId }
+import ./slab { Slab, SlabId }
 import ./stock { Block }
 
 pub live blocks = stock.blocks()
-pub live ledger = Ledger()
+live ledger = reservations.ledger
 
 // `findings` is keyed by block number.
 data Results { job: Job, ledger: Ledger, findings: Map<Int, Finding> }
@@ -46,6 +47,10 @@ pub fn verdict_on(block: Block, id: SlabId) -> Verdict? {
     block.slabs.map(slab => slab.id),
     @ledger,
   )
+}
+
+pub fn find_slab(id: SlabId) -> Frozen<Slab>? {
+  @blocks.flat_map(block => block.slabs).first_where(slab => slab.id == id)
 }
 
 pub fn sort_by(order: Order) { @order = order }

@@ -1,0 +1,121 @@
+import test_tabs { BrowserTab, css }
+import ./drawings { read_slabs }
+import ./pages { enter_piece, open_page, settle, start_from }
+
+with test_tabs
+
+fn reserve_calacatta(tab: BrowserTab, customer: Str) {
+  tab.click("Open Calacatta Oro")
+  tab.type("Customer", customer)
+  tab.click("Reserve")
+}
+
+fn show_reserved(tab: BrowserTab) { tab.click(css("[role=tab]:nth-of-type(3)")) }
+
+fn is_offered(tab: BrowserTab, slab: Str) -> Bool {
+  tab.count(css(".offer [data-slab='{slab}']")) > 0
+}
+
+test "reserved slabs leave the shortlist at once, and stay off it after a reload" {
+  tab = open_page()
+  expect is_offered(tab, "322-3") and is_offered(tab, "322-4")
+  reserve_calacatta(tab, " Ada ")
+  expect tab.is_visible("Block 322, slabs 3 and 4: reserved for Ada.")
+    and tab.count(css("dialog")) == 0
+  always(
+    () => not is_offered(tab, "322-3") and not is_offered(tab, "322-4"),
+    () => {
+      settle()
+      tab.reload()
+      settle()
+    },
+  )
+  expect is_offered(tab, "322-1")
+  tab.click("The yard")
+  expect tab.texts(css("[data-block='322'] .verdict"))[..4]
+    == ["Fits the job", "Fits the job", "Reserved for Ada", "Reserved for Ada"]
+}
+
+test "the slabs that start out reserved aren't offered, even for the smallest job" {
+  tab = open_page()
+  start_from(tab, "An empty job")
+  enter_piece(tab, 1, "100", "100")
+  tab.click("Open Emperador")
+  expect tab.texts(css("dialog .segmented button")).sorted() == ["351-3", "351-6", "351-7", "351-8"]
+}
+
+test "a reservation needs a name" {
+  tab = open_page()
+  reserve_calacatta(tab, "  ")
+  expect tab.is_visible("Say who the slabs are for.") and tab.is_focused("Customer")
+  expect tab.texts(css("[role=tab] .badge")) == ["3"]
+}
+
+test "the cut ticket keeps the layout as it was adjusted, though the job has changed" {
+  tab = open_page()
+  tab.click("Open Calacatta Oro")
+  tab.press_in("Move A", "shift+left")
+  adjusted = read_slabs(tab, "dialog")
+  expect adjusted != read_slabs(tab, ".offer:first-child")
+  tab.type("Customer", "Ada")
+  tab.press("enter")
+  start_from(tab, "Bathroom")
+  tab.reload()
+  show_reserved(tab)
+  tab.click("Cut ticket for Ada")
+  expect read_slabs(tab, "dialog") == adjusted and tab.is_visible("Reserved for Ada")
+}
+
+test "two tabs can't reserve the same slab" {
+  (first, second) = (open_page(), open_page())
+  second.click("Open Calacatta Oro")
+  second.click("322-4 + 322-5")
+  second.type("Customer", "Ben")
+  reserve_calacatta(first, "Ada")
+  settle()
+  expect second.is_visible("No longer on offer") and second.count(css("dialog .easel")) == 0
+  second.click("Back to the shortlist")
+  show_reserved(second)
+  expect second.texts(css(".hold h2"))
+    == ["Ada", "Okafor Kitchens", "Studio Bianchi", "Hotel Miramare"]
+}
+
+test "a release puts slabs back on offer, and can't be undone once they're taken again" {
+  tab = open_page()
+  reserve_calacatta(tab, "Ada")
+  show_reserved(tab)
+  tab.click("Release for Ada")
+  tab.click("Undo")
+  expect tab.texts(css(".hold p"))[0] == "Calacatta Oro · Block 322, slabs 3 and 4"
+  tab.click("Release for Ada")
+  tab.click("Shortlist")
+  settle()
+  expect is_offered(tab, "322-3")
+  reserve_calacatta(tab, "Ben")
+  tab.click("Undo")
+  expect tab.is_visible("That can't be undone, since a slab has been reserved again.")
+  show_reserved(tab)
+  expect tab.texts(css(".hold h2"))[..2] == ["Ben", "Okafor Kitchens"]
+}
+
+test "a saved layout that breaks a rule isn't drawn, but its slabs stay reserved" {
+  tab = open_page()
+  reserve_calacatta(tab, "Ada")
+  text = tab.stored(:local, "reservations") else panic("nothing was saved")
+  tab.store(:local, "reservations", text.replace(`"kerf":4`, `"kerf":12`))
+  tab.reload()
+  settle()
+  expect not is_offered(tab, "322-3")
+  show_reserved(tab)
+  expect tab.count(css(".hold")) == 4 and tab.count(css(".hold .cut")) == 0
+}
+
+test "with every hold released, the list says how to make one" {
+  tab = open_page()
+  show_reserved(tab)
+  for name in ["Hotel Miramare", "Studio Bianchi", "Okafor Kitchens"] {
+    tab.click("Release for {name}")
+  }
+
+  expect tab.is_visible("Nothing is reserved. Open a layout on the shortlist to reserve its slabs.")
+}

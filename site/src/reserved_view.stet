@@ -1,0 +1,82 @@
+// The reservations, each with the layout that it was made for.
+import icons { Icon }
+import widgets/dialog
+import ./cut_drawing { CutDrawing }
+import ./layout_sheet { LayoutSheet }
+import ./ledger { Hold }
+import ./offer { Offer }
+import ./reservations
+import ./slab_picture { SlabPicture }
+import ./words
+import ./yard
+
+pub view Reserved() {
+  <ul tabindex="-1" aria-label="Reservations">
+    for hold in reservations.ledger.holds.reversed() key words.whereabouts(hold.slabs) {
+      <HoldCard hold={hold}/>
+    }
+  </ul>
+  if reservations.ledger.holds.is_empty() {
+    <p class="empty">"Nothing is reserved. Open a layout on the shortlist to reserve its slabs."</p>
+  }
+}
+
+view HoldCard(hold: Hold) {
+  var is_open = false
+
+  live slabs = hold.slabs.filter_map(id => yard.find_slab(id))
+  live booked = hold.plan_on(@slabs).map(plan => Offer.surveying(plan))
+
+  <li class="hold">
+    <div class="stage">
+      if @booked is some(offer) {
+        <CutDrawing offer={offer}/>
+      } else {
+        <div class="uncut">
+          for index, slab in @slabs key index { <SlabPicture slab={slab}></SlabPicture> }
+        </div>
+      }
+    </div>
+    <div class="summary">
+      <hgroup>
+        <h2>{hold.customer}</h2>
+        <p>
+          "{@slabs.first()?.stone.label else "Unknown stone"} · {words.whereabouts(hold.slabs)}"
+        </p>
+      </hgroup>
+      if @booked is not none {
+        <button
+          class="small"
+          aria-label="Cut ticket for {hold.customer}"
+          on.click={@is_open = true}
+        >
+          "Cut ticket"
+        </button>
+      }
+      <button
+        class="small ghost"
+        aria-label="Release for {hold.customer}"
+        on.click={reservations.release(hold)}
+      >
+        "Release"
+      </button>
+    </div>
+    if @is_open and @booked is some(offer) {
+      <Ticket offer={offer} customer={hold.customer} on.close={@is_open = false}/>
+    }
+  </li>
+}
+
+view Ticket(offer: Offer, customer: Str, on.close) {
+  <dialog.Dialog class="layout" aria-label="Cut ticket" on.close={on.close()}>
+    <LayoutSheet offer={offer} on.close={on.close()}>
+      view drawing() { <CutDrawing offer={offer}/> }
+      view actions() {
+        <p class="customer">"Reserved for {customer}"</p>
+        <button class="primary" on.click={Window.print()}>
+          <Icon name={icons.printer}/>"Print"
+        </button>
+      }
+    </LayoutSheet>
+  </dialog.Dialog>
+}
