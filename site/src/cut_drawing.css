@@ -7,9 +7,11 @@ figcaption { margin-top: 0.25rem; color: var(--on-stage); font-size: 0.75rem; te
 rect { vector-effect: non-scaling-stroke; stroke-width: 2px }
 
 /* Text is measured in the slab's millimeters, so a smaller picture needs larger letters. */
-g { --letter: 170px }
-@container (width > 320px) { g { --letter: 100px } }
-@container (width > 500px) { g { --letter: 76px } }
+figure > :global(*) { --largest-letter: 170px }
+@container (width > 280px) { figure > :global(*) { --largest-letter: 110px } }
+@container (width > 500px) { figure > :global(*) { --largest-letter: 76px } }
+.remnant { --letter: var(--largest-letter) }
+.tag { --letter: clamp(var(--largest-letter) * 0.55, var(--room) * 0.48, var(--largest-letter)) }
 text { font-size: var(--letter); font-weight: 600; text-anchor: middle; dominant-baseline: central; user-select: none }
 
 .cut rect { fill: transparent; stroke: var(--tape) }

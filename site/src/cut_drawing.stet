@@ -108,7 +108,10 @@ table direction_of(key: Str) -> (Int, Int)? {
 view Cut(rect: Rect, mark: Str, ...g) {
   <g class="cut" data-mark={mark} ...>
     <Frame rect={rect}/>
-    <g class="tag" transform={to_center(rect)}><circle/><text>{mark}</text></g>
+    <g class="tag" transform={to_center(rect)} style.--room="{min(rect.width(), rect.height())}px">
+      <circle/>
+      <text>{mark}</text>
+    </g>
   </g>
 }
 

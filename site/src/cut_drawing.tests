@@ -93,3 +93,14 @@ test "closing in the middle of a drag leaves the shortlist as it was" {
   point_at(tab, "322-4", 1800.0, 600.0)
   expect cut(tab, "A") == before
 }
+
+test "letting go outside the dialog ends the drag, and leaves the dialog open" {
+  tab = open_layout()
+  point_at(tab, "322-4", 2000.0, 600.0)
+  tab.pointer_down()
+  point_at(tab, "322-4", 1700.0, -510.0)
+  tab.pointer_up()
+  dropped = cut(tab, "A")
+  point_at(tab, "322-4", 2500.0, 600.0)
+  expect dropped.y < 180.0 and cut(tab, "A") == dropped
+}

@@ -10,7 +10,7 @@ p { margin: 0 }
 .actions { display: flex; flex-wrap: wrap; align-items: center; gap: 0.5rem 1.5rem; margin-top: 0.75rem }
 .details { display: grid; grid-template-columns: minmax(0, 1fr); gap: 1.25rem; margin-top: 1rem }
 
-@media (width < 44rem) {
+@media screen and (width < 44rem) {
   header { grid-template-columns: 1fr auto }
   .leftover { grid-row: 2; grid-column: 1 / -1 }
   .stage :global(.easel figure) { width: 100% }

@@ -86,7 +86,7 @@ test "a release puts slabs back on offer, and can't be undone once they're taken
   show_reserved(tab)
   tab.click("Release for Ada")
   tab.click("Undo")
-  expect tab.texts(css(".hold p"))[0] == "Calacatta Oro · Block 322, slabs 3 and 4"
+  expect tab.texts(css(".hold p"))[..2] == ["Calacatta Oro", "Block 322, slabs 3 and 4"]
   tab.click("Release for Ada")
   tab.click("Shortlist")
   settle()

@@ -4,7 +4,7 @@ ul { display: grid; grid-template-columns: repeat(auto-fill, minmax(min(24rem, 1
 .uncut { display: flex; flex-wrap: wrap; justify-content: center; align-content: center; gap: 0.25rem; padding-bottom: 0.5rem }
 .uncut :global(.slab-picture) { width: calc(50% - 0.25rem) }
 
-.summary { display: flex; align-items: center; gap: 0.25rem; padding: 0.75rem 0.75rem 0.875rem 1rem }
+.summary { display: flex; align-items: end; gap: 0.25rem; padding: 0.75rem 0.75rem 0.875rem 1rem }
 hgroup { flex: 1; min-width: 0; overflow-wrap: anywhere }
 h2 { margin: 0; font-size: 1.2rem }
 hgroup p { margin: 0; color: var(--muted-foreground) }

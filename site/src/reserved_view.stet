@@ -40,9 +40,8 @@ view HoldCard(hold: Hold) {
     <div class="summary">
       <hgroup>
         <h2>{hold.customer}</h2>
-        <p>
-          "{@slabs.first()?.stone.label else "Unknown stone"} · {words.whereabouts(hold.slabs)}"
-        </p>
+        <p>{@slabs.first()?.stone.label else "Unknown stone"}</p>
+        <p>{words.whereabouts(hold.slabs)}</p>
       </hgroup>
       if @booked is not none {
         <button

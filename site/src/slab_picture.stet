@@ -24,7 +24,9 @@ pub view SlabPicture(slab: Slab, cuts: [Rect] = [], children: view(), ...svg) {
           <path class="shade" d="M{@corners}Z{cuts.map(rect_path).join("")}"/>
         }
         <polygon class="edge" points={@corners}/>
-        for index, flaw in slab.flaws key index { <FlawMark flaw={flaw}/> }
+        <g clip-path="url(#edge-{slab.id.block}-{slab.id.number})">
+          for index, flaw in slab.flaws key index { <FlawMark flaw={flaw}/> }
+        </g>
       </g>
       children()
     </svg>

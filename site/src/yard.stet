@@ -22,6 +22,7 @@ pub var order = Order.remnant
 pub live is_current =
   @results is some(results) and desk.job == results.job and @ledger == results.ledger
 
+pub live is_searching = desk.job is not none and not @is_current
 pub live has_searched = @results is some(results) and not results.job.pieces.is_empty()
 
 live found = if @results is some(results) {

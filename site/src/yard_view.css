@@ -10,6 +10,7 @@ li { display: grid; align-content: start; min-width: 0; color: var(--on-stage); 
 li button { display: block; width: 100%; margin-bottom: 0.25rem; padding: 0; cursor: zoom-in }
 .passed-over button:not(:hover, :focus-visible) :global(.stone) { opacity: 0.5 }
 .verdict { overflow-wrap: anywhere }
+.rack[aria-busy="true"] .verdict { opacity: 0.35 }
 .fits { color: #86eeb4; font-weight: 600 }
 .flawed { color: #ffab9a }
 

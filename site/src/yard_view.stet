@@ -17,7 +17,7 @@ pub view Racks() {
 }
 
 view Rack(block: Block, on.inspect: Frozen<Slab>) {
-  <section class="rack" data-block={block.number}>
+  <section class="rack" data-block={block.number} aria-busy={yard.is_searching}>
     <header>
       <h2>{block.stone.label}</h2>
       <p>"Block {block.number} · {block.stone.origin} · {words.euros(block.stone.price)} per m²"</p>
