@@ -18,6 +18,8 @@ pub fn Rect.at(corner: Point, extent: Extent) -> Rect {
 
 // The smallest rectangle that holds the straight line between two points.
 pub fn Rect.spanning(a: Point, b: Point) -> Rect {
+  claim result.holds(a) and result.holds(b)
+
   Rect { left: min(a.x, b.x), top: min(a.y, b.y), right: max(a.x, b.x), bottom: max(a.y, b.y) }
 }
 
@@ -37,6 +39,11 @@ pub fn Rect.shifted(self, dx: Int, dy: Int) -> Rect {
 
 // A negative margin shrinks the rectangle.
 pub fn Rect.grown(self, margin: Int) -> Rect {
+  claim every inner: Point, near: Point {
+    is_near = -margin <= near.x - inner.x <= margin and -margin <= near.y - inner.y <= margin
+    if @holds(inner) and is_near { result.holds(near) }
+  }
+
   Rect {
     left: @left - margin,
     top: @top - margin,

@@ -53,6 +53,7 @@ pub fn Ledger.reserve(edit self, hold: Hold) -> Bool {
 pub fn Ledger.release(edit self, hold: Hold) {
   claim every other in old @holds { other == hold or @holds.has(other) }
   claim every other in @holds { (old @holds).has(other) }
+  claim @holds.size == old @holds.size - Int((old @holds).has(hold))
 
   if @holds.find(hold) is some(index) { _ = @holds.remove(index) }
 }

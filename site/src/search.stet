@@ -1,5 +1,5 @@
-// Searches one block for the fewest slabs that can take a job. A job isn't split between blocks,
-// since two blocks never quite match in color.
+// Searches one block for the shortest runs of free slabs that can take a job. A job isn't split
+// between blocks, since two blocks never quite match in color.
 import ./job { Job }
 import ./ledger { Ledger }
 import ./offer { Offer }
