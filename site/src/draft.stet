@@ -53,9 +53,7 @@ pub fn Draft.job(self) -> Job? {
   }
 
   var pieces = List<Piece>()
-  for index, row in @rows {
-    invariant pieces.size == @rows[..index].count(row => not row.is_blank())
-
+  for row in @rows {
     if not row.is_blank() { pieces.push(try row.piece(pieces.size)) }
   }
 

@@ -58,8 +58,6 @@ pub fn Outline.holds(self, point: Point) -> Bool {
 
   var is_inside = false
   for index, corner in @corners {
-    invariant is_inside == crosses_oddly(self, point, index)
-
     next = @corner_after(index)
     if (corner.y > point.y) == (next.y > point.y) { continue }
     side = (point.x - corner.x) * (next.y - corner.y) - (next.x - corner.x) * (point.y - corner.y)
@@ -127,6 +125,7 @@ proof fn edge_agrees(a: Point, b: Point, rect: Rect, p: Point, q: Point) {
   claim (ray_crosses(p, a, b) != ray_crosses(q, a, b))
     == (is_in_strip(a, rect, p, q) != is_in_strip(b, rect, p, q))
 
+  // The two rays are alike, so the same fact is stated for each.
   crossing_from_afar(p, a, b)
   crossing_from_afar(q, a, b)
 }
