@@ -53,3 +53,14 @@ test "an offer for the job as it was can't be opened" {
   tab.type("Length of piece 1", "2000")
   expect tab.is_disabled("Open Calacatta Oro")
 }
+
+test "the remnant in the heading follows a moved piece" {
+  tab = open_page()
+  tab.click("Open Calacatta Oro")
+  before = tab.texts(css("dialog .leftover"))
+  expect before == tab.texts(css(".offer:first-child .leftover"))
+  tab.press_in("Move A", "shift+left")
+  leftover = read_slabs(tab, "dialog").sum(slab => slab.remnant_area()).to_fixed(2)
+  after = tab.texts(css("dialog .leftover"))
+  expect after != before and after == ["Leaves {leftover} m², enough for an island"]
+}

@@ -74,3 +74,12 @@ fn count_misses(rounds: Int) -> Int {
 }
 
 test "jobs that are known to fit the yard's slabs are found" { expect count_misses(10) == 0 }
+
+test "a piece goes on the side of a crack that saves the larger remnant" {
+  crack = each(1100, 1900)
+  slab = sample_slab(1, flaws: [crack_at(crack)])
+  places = pack(job_of([single(1000, 1900)]), frozen([slab]), [Frozen.of(Space.sound(slab))])
+    else panic("the piece fits on either side")
+
+  expect (places[0].rect.left > crack) == (crack == 1900)
+}

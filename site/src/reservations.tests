@@ -119,3 +119,14 @@ test "with every hold released, the list says how to make one" {
 
   expect tab.is_visible("Nothing is reserved. Open a layout on the shortlist to reserve its slabs.")
 }
+
+test "slabs that were reserved during the search are searched once they're released" {
+  tab = open_page()
+  start_from(tab, "An empty job")
+  enter_piece(tab, 1, "100", "100")
+  show_reserved(tab)
+  tab.click("Release for Okafor Kitchens")
+  tab.click("The yard")
+  settle()
+  expect tab.texts(css("[data-block='351'] .verdict")) == List<Text>.filled(6, "Fits the job")
+}

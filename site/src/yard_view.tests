@@ -1,5 +1,8 @@
+import json
 import test_tabs { css }
+import ./ledger { Hold, Ledger }
 import ./pages { enter_piece, open_page, settle, start_from }
+import ./slab { SlabId }
 
 with test_tabs
 
@@ -48,4 +51,22 @@ test "a slab can be inspected" {
   expect tab.count(css("dialog .crack")) == 1 and tab.count(css("dialog .pit")) == 2
   tab.click("Close")
   expect tab.count(css("dialog")) == 0
+}
+
+test "a block that reservations rule out says so" {
+  tab = open_page()
+  var taken = Ledger()
+  holds: List<(Int, List<Int>)> = [(322, [1, 2, 3, 4, 5, 6]), (114, [2, 4, 6])]
+  for (block, numbers) in holds {
+    expect taken.reserve(Hold {
+      customer: "Ada",
+      slabs: numbers.map(number => SlabId { block, number }),
+    })
+  }
+
+  tab.store(:local, "reservations", json.encode(taken))
+  settle()
+  expect tab.texts(css("[data-block='322'] .reason")) == ["Every slab is reserved."]
+  expect tab.texts(css("[data-block='114'] .reason"))
+    == ["No two free slabs are neighbors, as a mirrored pair needs."]
 }
