@@ -1,6 +1,10 @@
 // Reads a drawing back from the page, and judges it as a person with a tape measure would. This
 // deliberately shares no geometry with the page's own code.
 import test_tabs { BrowserTab, css }
+import ./geometry { Point }
+import ./stock
+
+const stocked = stock.blocks().flat_map(block => block.slabs)
 
 pub data Box { x: F64, y: F64, width: F64, height: F64 }
 
@@ -42,6 +46,7 @@ fn read_flaws(tab: BrowserTab, figure: Str) -> List<Spot> {
   var spots = List<Spot>()
   for nth in 1..=tab.count(css("{figure} .flaw")) {
     crayon = "{figure} .flaw:nth-of-type({nth}) .crayon"
+    expect tab.is_visible(css(crayon))
     radius = numbers_at(tab, crayon, "stroke-width")[0] / 2.0
     if tab.attribute(css(crayon), "d") is none {
       circle = ["cx", "cy", "r"].map(name => numbers_at(tab, crayon, name)[0])
@@ -59,13 +64,43 @@ fn read_flaws(tab: BrowserTab, figure: Str) -> List<Spot> {
   spots
 }
 
-fn read_slab(tab: BrowserTab, figure: Str) -> DrawnSlab {
+// A cut would seem clear of a flaw that wasn't drawn, so each picture has to show its slab exactly
+// as the stock has it. Even-numbered slabs are seen from the back.
+fn expect_true_to_stock(drawn: DrawnSlab) {
+  slab = stocked.first_where(it => "{it.id.block}-{it.id.number}" == drawn.label)
+    else panic("{drawn.label} isn't in stock")
+  var flaws = List<Spot>()
+  for flaw in slab.flaws {
+    for stroke in flaw.strokes {
+      from = spot_at(stroke.from, flaw.radius)
+      flaws.extend(
+        if flaw.kind == :crack { spots_along(from, spot_at(stroke.to, 0)) } else { [from] }
+      )
+    }
+  }
+
+  (scale, shift) = if slab.id.number % 2 == 0 { (-1.0, F64(slab.extent.width)) } else { (1.0, 0.0) }
+  expect drawn.width == F64(slab.extent.width)
+  expect drawn.outline == turned(slab.outline.corners.map(it => spot_at(it, 0)), scale, shift)
+  expect drawn.flaws == turned(flaws, scale, shift)
+}
+
+fn spot_at(point: Point, radius: Int) -> Spot {
+  Spot { x: F64(point.x), y: F64(point.y), radius: F64(radius) }
+}
+
+fn turned(spots: [Spot], scale: F64, shift: F64) -> List<Spot> {
+  spots.map(it => Spot { ..it, x: it.x * scale + shift })
+}
+
+// `figure` holds one picture of a slab, with or without cuts.
+pub fn read_slab(tab: BrowserTab, figure: Str) -> DrawnSlab {
   turn = numbers_at(tab, "{figure} .face", "transform")
   (scale, shift) = (turn[0], turn.get(4) else 0.0)
   expect (scale < 0.0) == (tab.count(css("{figure} .stone.turned")) == 1)
   corners = numbers_at(tab, "{figure} .edge", "points").chunks(2)
-  DrawnSlab {
-    label: tab.texts(css("{figure} figcaption"))[0],
+  drawn = DrawnSlab {
+    label: text_at(tab, "{figure} .slab-picture", "data-slab"),
     width: numbers_at(tab, "{figure} .marks", "viewBox")[2],
     cuts: Map.of(
       tab.texts(css("{figure} .tag")),
@@ -76,14 +111,22 @@ fn read_slab(tab: BrowserTab, figure: Str) -> DrawnSlab {
     } else {
       box_at(tab, "{figure} .remnant rect")
     },
-    outline: corners.map(it => Spot { x: it[0] * scale + shift, y: it[1] }),
-    flaws: read_flaws(tab, figure).map(it => Spot { ..it, x: it.x * scale + shift }),
+    outline: turned(corners.map(it => Spot { x: it[0], y: it[1] }), scale, shift),
+    flaws: turned(read_flaws(tab, figure), scale, shift),
   }
+
+  expect_true_to_stock(drawn)
+  drawn
 }
 
 pub fn read_slabs(tab: BrowserTab, within: Str) -> List<DrawnSlab> {
   count = tab.count(css("{within} .easel figure"))
-  List.filled_by(count, index => read_slab(tab, "{within} .easel figure:nth-of-type({index + 1})"))
+  slabs = List.filled_by(
+    count,
+    index => read_slab(tab, "{within} .easel figure:nth-of-type({index + 1})"),
+  )
+  expect tab.texts(css("{within} .easel figcaption")) == slabs.map(slab => slab.label)
+  slabs
 }
 
 fn Box.distance_to(self, other: Box) -> F64 {
