@@ -24,7 +24,7 @@ fn text_at(tab: BrowserTab, selector: Str, name: Str) -> Text {
   tab.attribute(css(selector), name) else panic("{selector} has no {name}")
 }
 
-fn numbers_at(tab: BrowserTab, selector: Str, name: Str) -> List<F64> {
+pub fn numbers_at(tab: BrowserTab, selector: Str, name: Str) -> List<F64> {
   var text = text_at(tab, selector, name)
   for separator in ["M", "L", ",", "matrix(", "scale(", ")"] { text = text.replace(separator, " ") }
   text.words().list().map(word => word.to_float() else panic("{word} isn't a number"))
