@@ -50,7 +50,11 @@ fn room_around(plan: Plan, sound: Space, pieces: [Size]) -> Space {
 
 pub fn Offer.remnant_area(self) -> Int { @remnants.sum(remnant => remnant?.area() else 0) }
 
-pub fn Offer.block(self) -> Int { @plan.slabs[0].id.block }
+pub fn Offer.block(self) -> Int {
+  claim every slab in @plan.slabs { slab.id.block == result }
+
+  @plan.slabs[0].id.block
+}
 
 pub fn Offer.price(self) -> Int { @plan.slabs.sum(slab => slab.price()) }
 

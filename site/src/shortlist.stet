@@ -36,27 +36,68 @@ pub fn shortlist(found: [Offer], ledger: Ledger, order: Order) -> List<Offer> {
 
   // Nothing else is dropped.
   claim is_permutation(result, found.filter(offer => is_available(offer, ledger)))
-  claim every later in 1..result.size { belongs_before(result[later - 1], result[later], order) }
+  claim is_ranked(result, order)
 
   found.filter(offer => is_available(offer, ledger)).sorted_by(offer => order.rank_of(offer))
+}
+
+spec fn is_ranked(offers: [Offer], order: Order) -> Bool {
+  every later in 0..offers.size {
+    every earlier in 0..later { belongs_before(offers[earlier], offers[later], order) }
+  }
 }
 
 spec fn belongs_before(a: Offer, b: Offer, order: Order) -> Bool {
   match order {
     :remnant => a.plan.slabs.size < b.plan.slabs.size
       or (a.plan.slabs.size == b.plan.slabs.size and a.remnant_area() >= b.remnant_area())
-    :price => a.price() <= b.price()
+    :price => a.price() < b.price() or (a.price() == b.price() and a.remnant_area() >= b.remnant_area())
   }
 }
 
-// The first offer from each block.
+// The first offer from each block, which is its best in the order that they were ranked by.
 pub fn leaders(ranked: [Offer]) -> List<Offer> {
   claim every offer in result { ranked.has(offer) }
 
+  // A block that has an offer is shown, and only once.
+  claim every offer in ranked {
+    any leader in result { leader.block() == offer.block() }
+  }
+
+  claim every later in 0..result.size {
+    every earlier in 0..later { result[earlier].block() != result[later].block() }
+  }
+
+  // The leaders stay in order, and none hides a better offer from its own block.
+  claim every order: Order {
+    if is_ranked(ranked, order) {
+      is_ranked(result, order) and are_unbeaten(result, ranked, order)
+    }
+  }
+
   var found = List<Offer>()
-  for offer in ranked {
+  for at, offer in ranked {
+    invariant every leader in found { ranked[..at].has(leader) }
+    invariant every passed in ranked[..at] {
+      any leader in found { leader.block() == passed.block() }
+    }
+
+    invariant every order: Order {
+      if is_ranked(ranked, order) {
+        is_ranked(found, order) and are_unbeaten(found, ranked, order)
+      }
+    }
+
     if not found.any(other => other.block() == offer.block()) { found.push(offer) }
   }
 
   found
+}
+
+spec fn are_unbeaten(shown: [Offer], rivals: [Offer], order: Order) -> Bool {
+  every leader in shown {
+    every rival in rivals {
+      if rival.block() == leader.block() { belongs_before(leader, rival, order) }
+    }
+  }
 }

@@ -1,7 +1,12 @@
 import test_tabs { BrowserTab, css }
 import ./drawings { DrawnSlab, cut_marked, expect_lawful, read_slabs }
 import ./examples { Example }
+import ./job { Job }
+import ./offer { Offer }
 import ./pages { enter_piece, open_page, settle, start_from }
+import ./samples { job_of, pair, single }
+import ./search { Survey, search_block }
+import ./stock
 
 with test_tabs
 
@@ -76,4 +81,44 @@ test "the list is in order of slabs and then remnant, or else of price" {
   prices =
     tab.texts(css(".price")).filter_map(text => text.replace("€", "").replace(",", "").to_int())
   expect prices.size == ranks.size and prices == prices.sorted()
+}
+
+// What the search finds in each block that can take the job, before any ranking.
+fn offers_by_block(job: Job) -> List<List<Offer>> {
+  stock.blocks()
+    .map(block => search_block(job, block.slabs.map(Survey.of), stock.opening_ledger()).offers)
+    .filter(offers => not offers.is_empty())
+}
+
+fn captions_of(offers: [Offer]) -> List<Text> {
+  offers.flat_map(offer => offer.plan.slabs.map(slab => slab.id.label()))
+}
+
+test "each block is shown by its best remnant, or under Lowest price by its cheapest offer" {
+  set_time_limit(2m)
+  (example, job) = each(
+    (Example.kitchen, job_of([single(2100, 950), single(1800, 620), pair(1200, 600)])),
+    (Example.table_top, job_of([single(2400, 1100)])),
+    (Example.waterfall, job_of([single(2400, 900), pair(900, 880)])),
+  )
+  blocks = offers_by_block(job)
+  roomiest = blocks.filter_map(offers => offers.max_by(offer => offer.remnant_area()))
+  cheapest =
+    blocks.filter_map(offers => offers.min_by(offer => (offer.price(), -offer.remnant_area())))
+
+  // The two orders have to disagree about some block, or one could stand in for the other.
+  expect cheapest.any(offer => not roomiest.has(offer))
+
+  tab = open_page()
+  start_from(tab, example.label)
+  by_remnant = roomiest.sorted_by(offer => (offer.plan.slabs.size, -offer.remnant_area()))
+  expect tab.texts(css(".offer figcaption")) == captions_of(by_remnant)
+  tab.click("Lowest price")
+  by_price = cheapest.sorted_by(offer => offer.price())
+  expect tab.texts(css(".offer figcaption")) == captions_of(by_price)
+  expect tab.texts(css(".price")) == by_price.map(offer => "€{offer.price().with_commas()}")
+
+  // A card opens the offer that it shows.
+  tab.click(css(".offer:first-child button"))
+  expect tab.texts(css("dialog figcaption")) == captions_of(by_price[..1])
 }
