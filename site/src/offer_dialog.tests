@@ -1,6 +1,6 @@
 import test_tabs { css }
 import ./drawings { cut_marked, expect_lawful, read_slabs }
-import ./pages { open_page }
+import ./pages { enter_piece, open_page, reserve_for, settle, show_reserved, start_from }
 
 with test_tabs
 
@@ -23,6 +23,37 @@ test "the cut list gives each piece where it's drawn" {
   }
 
   expect tab.texts(css("dialog tbody td")) == expected
+}
+
+test "the cut list names the saw that its layout has room for, and so does its ticket" {
+  saw = each(1, 11)
+  note = "In millimeters, from the slab's outermost points, for a saw of {saw} mm."
+  tab = open_page()
+  tab.type("Saw width", "{saw}")
+  settle()
+  tab.click("Open Calacatta Oro")
+  expect tab.texts(css("dialog .details small")) == [note]
+  expect_lawful(read_slabs(tab, "dialog"), F64(saw))
+  reserve_for(tab, "Ada")
+
+  // The next job's saw has no bearing on a ticket.
+  tab.type("Saw width", "7")
+  show_reserved(tab)
+  tab.click("Cut ticket for Ada")
+  expect tab.texts(css("dialog .details small")) == [note]
+}
+
+test "the cut list gives a piece's size and vein as they were typed, however it lies" {
+  vein = each("Crosswise", "Either way")
+  tab = open_page()
+  start_from(tab, "An empty job")
+  tab.type("Vein of piece 1", vein)
+  enter_piece(tab, 1, "400", "900")
+  tab.click("Open Rosa Portogallo")
+  slabs = read_slabs(tab, "dialog")
+  (left, top) = slabs[0].offset_of(cut_marked(slabs, "A"))
+  expect tab.texts(css("dialog tbody td"))
+    == ["A", "Piece A", "400 × 900", vein, slabs[0].label, "{left}", "{top}"]
 }
 
 test "each finished piece shows the stone that it's cut from, and a pair's halves face each other" {

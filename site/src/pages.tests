@@ -26,3 +26,16 @@ pub fn enter_piece(tab: BrowserTab, number: Int, length: Str, width: Str) {
 pub fn first_marks(tab: BrowserTab) -> List<Text> {
   tab.texts(css(".offer:first-child .tag")).sorted()
 }
+
+// Reserves the layout that's open.
+pub fn reserve_for(tab: BrowserTab, customer: Str) {
+  tab.type("Customer", customer)
+  tab.click("Reserve")
+}
+
+pub fn reserve_calacatta(tab: BrowserTab, customer: Str) {
+  tab.click("Open Calacatta Oro")
+  reserve_for(tab, customer)
+}
+
+pub fn show_reserved(tab: BrowserTab) { tab.click(css("[role=tab]:nth-of-type(3)")) }

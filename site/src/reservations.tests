@@ -1,16 +1,8 @@
 import test_tabs { BrowserTab, css }
 import ./drawings { read_slabs }
-import ./pages { enter_piece, open_page, settle, start_from }
+import ./pages { enter_piece, open_page, reserve_calacatta, settle, show_reserved, start_from }
 
 with test_tabs
-
-fn reserve_calacatta(tab: BrowserTab, customer: Str) {
-  tab.click("Open Calacatta Oro")
-  tab.type("Customer", customer)
-  tab.click("Reserve")
-}
-
-fn show_reserved(tab: BrowserTab) { tab.click(css("[role=tab]:nth-of-type(3)")) }
 
 fn is_offered(tab: BrowserTab, slab: Str) -> Bool {
   tab.count(css(".offer [data-slab='{slab}']")) > 0
