@@ -1,5 +1,8 @@
+import random
 import ./job { Piece }
 import ./samples { crack_at, frozen, hold_of, job_of, pair, pit, sample_slab, single }
+import ./stock
+import ./tight_jobs { tight_plan }
 
 fn ledger_holding(numbers: [Int]) -> Ledger {
   var ledger = Ledger()
@@ -25,6 +28,12 @@ test "a job takes as few slabs as it can" {
   expect search([], four).offers.is_empty()
 }
 
+test "a job may take every slab of a block" {
+  six = [1, 2, 3, 4, 5, 6]
+  slabs = six.map(number => sample_slab(number))
+  expect search(List<Piece>.filled(3, pair(2500, 1500)), slabs).numbers() == [six]
+}
+
 test "single pieces may skip a reserved slab, but a pair may not" {
   large = single(2500, 1500)
   expect search([large, large], four, reserved: [2]).numbers() == [[1, 3], [3, 4]]
@@ -47,4 +56,50 @@ test "each slab that's passed over has its reason" {
 
   huge: List<Piece> = [single(3500, 600)]
   expect search(huge, slabs).verdict_on(ids[4], job_of(huge), ids, Ledger()) == :no_room
+}
+
+// Gives the search just the slabs that each job was built on, in every block of the yard.
+fn count_found(positions: [Int], slack: Int) -> Int {
+  var rng = random.new(11), found = 0
+  for block in stock.blocks() {
+    slabs = positions.map(position => block.slabs[position])
+    surveys = slabs.map(Survey.of)
+    for _ in 0..5 {
+      job = tight_plan(edit rng, slabs, slack).job
+      offers = search_block(job, surveys, Ledger()).offers
+      expect offers.all(offer => offer.plan.job == job)
+      if not offers.is_empty() { found += 1 }
+    }
+  }
+
+  found
+}
+
+// The search is greedy, so it misses some of these. Each figure is how many of 45 it finds today.
+// Raise one when the search gets better, and keep README.md's totals in step.
+test "most jobs that fill their slabs to the last few millimeters are found" {
+  set_time_limit(2m)
+  runs: List<(List<Int>, Int, Int)> = [
+    ([0], 43, 45),
+    ([1, 2], 41, 45),
+    ([0, 2], 36, 44),
+    ([3, 4, 5], 39, 45),
+    ([1, 2, 3, 4], 41, 45),
+  ]
+  (positions, tight, roomy) = runs[each(0..5)]
+  expect count_found(positions, slack: 5) >= tight
+  expect count_found(positions, slack: 100) >= roomy
+}
+
+// The figure is what the search leaves today, in square millimeters, over the whole yard.
+test "the search goes on past its first layout, to leave larger remnants" {
+  job = job_of([
+    single(1400, 550),
+    single(1700, 560),
+    single(900, 400, vein: :either),
+    pair(820, 300),
+  ])
+  offers =
+    stock.blocks().flat_map(block => search_block(job, block.slabs.map(Survey.of), Ledger()).offers)
+  expect offers.size >= 36 and offers.sum(offer => offer.remnant_area()) >= 134_600_000
 }
