@@ -1,5 +1,5 @@
 // Which slabs are reserved, and for whom.
-import json { Json }
+import json { Json, RawJson }
 import ./job { Job }
 import ./plan { Place, Plan }
 import ./slab { Slab, SlabId }
@@ -7,11 +7,28 @@ import ./slab { Slab, SlabId }
 // A plan as it's saved. It has to pass `Plan.checked` again before it's drawn.
 pub data Layout is Json { job: Job, places: List<Place> }
 
-// The holds that the yard starts with have no layout.
-pub data Hold is Json { customer: Text, slabs: List<SlabId>, layout: Layout? = none }
+// The holds that the yard starts with have no layout. One that was saved but can't be read is kept
+// as `unread_layout`, in case someone can mend it.
+pub data Hold is Json {
+  customer: Text,
+  slabs: List<SlabId>,
+  layout: Layout? = none,
+  unread_layout: RawJson? = none,
+}
+
+pub fn Hold.of(plan: Plan, customer: Str) -> Hold {
+  claim result.customer == customer and result.slabs == plan.slabs.map(slab => slab.id)
+
+  Hold { customer, slabs: plan.slab_ids(), layout: Layout { job: plan.job, places: plan.places } }
+}
+
+pub fn Hold.had_layout(self) -> Bool { @layout is not none or @unread_layout is not none }
 
 // The saved layout on the hold's slabs, if it has one that still keeps the rules.
 pub fn Hold.plan_on(self, slabs: [Frozen<Slab>]) -> Plan? {
+  // A ticket never sends the saw to a slab that isn't this customer's.
+  claim if result is some(plan) { plan.slabs.map(slab => slab.id) == @slabs }
+
   layout = try @layout
   if slabs.is_empty() or slabs.map(slab => slab.id) != @slabs { return none }
   Plan.checked(layout.job, slabs, layout.places)

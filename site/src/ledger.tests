@@ -1,4 +1,4 @@
-import ./samples { hold_of }
+import ./samples { frozen, hold_of, job_of, pair, rect, sample_slab, saved_hold }
 
 test "a hold that overlaps another reserves nothing" {
   var ledger = Ledger()
@@ -23,4 +23,21 @@ test "a saved ledger that promises a slab twice isn't read" {
   saved = json.encode(ledger)
   expect json.try_decode<Ledger>(saved) == ledger
   expect json.try_decode<Ledger>(saved.replace(`"number":2`, `"number":1`)) is none
+}
+
+test "a saved hold gives back its plan, but only on its own slabs" {
+  slabs = frozen([sample_slab(1), sample_slab(2)])
+  hold = json.decode<Hold>(saved_hold)
+  plan = hold.plan_on(slabs) else panic("the layout keeps the rules")
+  expect plan.job == job_of([pair(1000, 600)])
+  expect plan.places == [Place { slab: 0, rect: rect(10, 20, 1010, 620) }]
+  expect json.encode(Hold.of(plan, "Ada")) == saved_hold
+  expect hold.plan_on(frozen([sample_slab(3), sample_slab(4)])) is none
+}
+
+test "no saved position, however wild, makes a ticket panic" (places: List<Place>) {
+  layout = Layout { job: job_of(places.map(_ => pair(1000, 600))), places }
+  hold = Hold { ..hold_of("Ada", [1, 2]), layout }
+  plan = hold.plan_on(frozen([sample_slab(1), sample_slab(2)]))
+  expect plan is none or plan?.places == places
 }

@@ -100,6 +100,9 @@ fn check_place(job: Job, slabs: [Frozen<Slab>], places: [Place], piece: Size) ->
 
   (wanted, place) = (job.pieces[piece], places[piece])
   first = slabs.get(place.slab) else return false
+
+  // A place that was saved may have any numbers, which could overflow as it's measured.
+  if not first.has_on_face(place.rect) { return false }
   if not wanted.extents(first.vein).has(place.rect.extent()) { return false }
   if not first.can_yield(place.rect, job.kerf) { return false }
   if not wanted.is_mirrored { return true }

@@ -1,19 +1,19 @@
 // The yard's reservations, which are saved in the browser and shared by its tabs.
 import storage
 import widgets/toasts
-import ./ledger { Hold, Layout, Ledger }
+import ./ledger { Hold, Ledger }
 import ./plan { Plan }
+import ./saved_ledger { read_ledger }
 import ./stock
 import ./words
 
-live saved = storage.slot("reservations", stock.opening_ledger())
+live saved = storage.slot("reservations", stock.opening_ledger(), from_text: read_ledger)
 
 pub live ledger = @saved.value
 
 // Returns false, and reserves nothing, if one of the plan's slabs is taken.
 pub fn reserve(plan: Plan, customer: Str) -> Bool {
-  layout = Layout { job: plan.job, places: plan.places }
-  hold = Hold { customer, slabs: plan.slab_ids(), layout }
+  hold = Hold.of(plan, customer)
   @saved.change(it => it.reserve(hold))
 }
 

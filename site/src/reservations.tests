@@ -90,16 +90,36 @@ test "a release puts slabs back on offer, and can't be undone once they're taken
   expect tab.texts(css(".hold h2"))[..2] == ["Ben", "Okafor Kitchens"]
 }
 
-test "a saved layout that breaks a rule isn't drawn, but its slabs stay reserved" {
+fn saved_text(tab: BrowserTab) -> Text {
+  tab.stored(:local, "reservations") else panic("nothing was saved")
+}
+
+test "a saved layout that breaks a rule or can't be read isn't drawn, but its slabs stay reserved" {
+  set_time_limit(2m)
+  (sound, damaged) = each(
+    (`"kerf":4`, `"kerf":12`),
+    (`"kerf":4`, `"kerf":40`),
+    (`"left":71`, `"left":-9223372036854775807`),
+  )
   tab = open_page()
   reserve_calacatta(tab, "Ada")
-  text = tab.stored(:local, "reservations") else panic("nothing was saved")
-  tab.store(:local, "reservations", text.replace(`"kerf":4`, `"kerf":12`))
+  tab.store(:local, "reservations", saved_text(tab).replace(sound, damaged))
   tab.reload()
   settle()
-  expect not is_offered(tab, "322-3")
+  expect not is_offered(tab, "322-3") and is_offered(tab, "322-1")
   show_reserved(tab)
   expect tab.count(css(".hold")) == 4 and tab.count(css(".hold .cut")) == 0
+  expect tab.texts(css(".hold .problem"))
+    == ["Its cut ticket is damaged. The slabs are still reserved."]
+
+  // The next save loses neither the hold nor what's left of its layout.
+  tab.click("Release for Studio Bianchi")
+  tab.reload()
+  show_reserved(tab)
+  expect tab.texts(css(".hold h2")) == ["Ada", "Okafor Kitchens", "Hotel Miramare"]
+  expect tab.count(css(".hold .problem")) == 1 and saved_text(tab).contains(damaged)
+  tab.click("Release for Ada")
+  expect tab.texts(css(".hold h2")) == ["Okafor Kitchens", "Hotel Miramare"]
 }
 
 test "with every hold released, the list says how to make one" {

@@ -8,4 +8,5 @@ ul { display: grid; grid-template-columns: repeat(auto-fill, minmax(min(24rem, 1
 hgroup { flex: 1; min-width: 0; overflow-wrap: anywhere }
 h2 { margin: 0; font-size: 1.2rem }
 hgroup p { margin: 0; color: var(--muted-foreground) }
+hgroup .problem { color: var(--destructive) }
 .customer { flex: 1; margin: 0; font-weight: 600; overflow-wrap: anywhere }

@@ -42,6 +42,9 @@ view HoldCard(hold: Hold) {
         <h2>{hold.customer}</h2>
         <p>{@slabs.first()?.stone.label else "Unknown stone"}</p>
         <p>{words.whereabouts(hold.slabs)}</p>
+        if hold.had_layout() and @booked is none {
+          <p class="problem">"Its cut ticket is damaged. The slabs are still reserved."</p>
+        }
       </hgroup>
       if @booked is not none {
         <button

@@ -47,3 +47,9 @@ pub fn frozen(slabs: [Slab]) -> List<Frozen<Slab>> { slabs.map(slab => Frozen.of
 pub fn hold_of(customer: Str, numbers: [Int]) -> Hold {
   Hold { customer, slabs: numbers.map(number => SlabId { block: 1, number }) }
 }
+
+// This is how the first version of the page saved a hold.
+pub const saved_hold = `{"customer":"Ada","slabs":[{"block":1,"number":1},{"block":1,"number":2}],`
+  + `"layout":{"job":{"pieces":[{"name":"Panel","length":1000,"width":600,"vein":"along",`
+  + `"is_mirrored":true}],"kerf":4},`
+  + `"places":[{"slab":0,"rect":{"left":10,"top":20,"right":1010,"bottom":620}}]}}`

@@ -51,7 +51,8 @@ spec fn belongs_before(a: Offer, b: Offer, order: Order) -> Bool {
   match order {
     :remnant => a.plan.slabs.size < b.plan.slabs.size
       or (a.plan.slabs.size == b.plan.slabs.size and a.remnant_area() >= b.remnant_area())
-    :price => a.price() < b.price() or (a.price() == b.price() and a.remnant_area() >= b.remnant_area())
+    :price =>
+      a.price() < b.price() or (a.price() == b.price() and a.remnant_area() >= b.remnant_area())
   }
 }
 

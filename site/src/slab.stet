@@ -87,6 +87,12 @@ pub fn Slab.can_yield(self, rect: Rect, kerf: Kerf) -> Bool {
   @outline.surrounds(rect.grown(kerf)) and @flaws.all(flaw => flaw.misses(rect, kerf))
 }
 
+// Whether both corners are within the face of the block.
+pub fn Slab.has_on_face(self, rect: Rect) -> Bool {
+  face = Rect.at(Point { x: 0, y: 0 }, @extent)
+  face.holds(rect.corner()) and face.holds(Point { x: rect.right, y: rect.bottom })
+}
+
 // Every second slab is polished on its back, so that neighbors open like the pages of a book.
 pub fn Slab.is_turned_over(self) -> Bool { @id.number % 2 == 0 }
 

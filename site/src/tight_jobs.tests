@@ -33,7 +33,9 @@ pub fn tight_plan(edit rng: Rng, slabs: [Frozen<Slab>], slack: Int) -> Plan {
   }
 
   var pieces = List<Piece>()
-  for plot in plots { pieces.push(piece_for(plot, slabs[0], Vein.all[rng.below(3)])) }
+  for plot in plots {
+    pieces.push(piece_for(plot, slabs[0], Vein.all[rng.below(3)]))
+  }
 
   places = plots.map(plot => Place { slab: plot.slabs[0], rect: plot.rect })
   Plan.checked(Job { pieces, kerf }, slabs, places) else panic("the plots keep the rules")

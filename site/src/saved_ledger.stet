@@ -1,0 +1,22 @@
+// Reads the saved reservations, which may have been edited by hand or written by another version
+// of the page. A hold is never passed over in silence, since its slabs would go back on sale.
+import json { Tree }
+import ./ledger { Hold, Ledger }
+
+// Returns none unless it's clear, for every hold, whose it is and which slabs it has.
+pub fn read_ledger(text: Str) -> Ledger? {
+  var saved = try Tree.read_json(text)
+  holds = (try saved.list_at("holds")).map(hold => set_unread_layout_aside(hold))
+  _ = saved.put("holds", :list(holds))
+  ledger = try json.try_decode<Ledger>(saved.json())
+  if ledger.holds.any(hold => hold.slabs.is_empty()) { none } else { ledger }
+}
+
+// A layout that can't be read costs a hold its cut ticket, and not its slabs.
+fn set_unread_layout_aside(take hold: Tree) -> Tree {
+  if json.try_decode<Hold>(hold.json()) is none and hold.remove("layout") is some(layout) {
+    _ = hold.put("unread_layout", layout)
+  }
+
+  hold
+}

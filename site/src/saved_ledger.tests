@@ -1,0 +1,59 @@
+import ./samples { hold_of, saved_hold }
+import ./slab { SlabId }
+
+const saved = `{"holds":[{"customer":"Ben","slabs":[{"block":1,"number":4}]},` + saved_hold + `]}`
+
+test "whatever the page saves reads back as it was" (holds: List<(Text, u8, u8)>) {
+  var ledger = Ledger()
+  for (customer, first, second) in holds { _ = ledger.reserve(hold_of(customer, [first, second])) }
+  _ = ledger.reserve(json.decode<Hold>(saved_hold))
+  expect read_ledger(json.encode(ledger)) == ledger
+  expect read_ledger(json.encode(Ledger())) == Ledger()
+}
+
+test "a hold whose layout can't be read keeps its slabs, through the next save too" {
+  (sound, damaged) = each(
+    (`"kerf":4`, `"kerf":40`),
+    (`"along"`, `"diagonal"`),
+    (`"length":1000`, `"length":"long"`),
+    (`"slab":0`, `"slab":-1`),
+    (`"places"`, `"spots"`),
+  )
+  ledger = read_ledger(saved.replace(sound, damaged)) else panic("the slabs are plain to see")
+  expect ledger.holds.map(hold => (hold.customer, hold.slabs.map(id => id.number)))
+    == [("Ben", [4]), ("Ada", [1, 2])]
+  expect ledger.holds[1].layout is none and ledger.holds[1].had_layout()
+  expect json.encode(ledger).contains(damaged) and read_ledger(json.encode(ledger)) == ledger
+}
+
+test "nothing is read if it isn't clear which slabs are whose" {
+  expect read_ledger(saved) is not none
+  text = each(
+    "",
+    "null",
+    `{}`,
+    `{"holds":null}`,
+    saved.first_bytes(saved.size - 1),
+    saved.replace(`"holds"`, `"held"`),
+    saved.replace(`"Ada"`, `7`),
+    saved.replace(`"number":2`, `"number":"two"`),
+    saved.replace(`"number":2`, `"number":4`),
+    saved.replace(`[{"block":1,"number":4}]`, `[]`),
+    saved.replace(`[{"block":1,"number":4}]`, `null`),
+  )
+  expect read_ledger(text) is none
+}
+
+test "no slab goes back on sale when any one character is lost, or the text is cut short" {
+  var still_read = 0
+  for at in 0..saved.size {
+    (before, after) = (saved.bytes[..at], saved.bytes[at + 1..])
+    for damaged in [before.utf8_lossy(), concat([before, after]).utf8_lossy()] {
+      ledger = read_ledger(damaged) else continue
+      expect [1, 2, 4].all(number => ledger.is_reserved(SlabId { block: 1, number }))
+      still_read += 1
+    }
+  }
+
+  expect still_read > 100
+}
