@@ -1,12 +1,17 @@
+import widgets/dialog
 import widgets/tabs
 import widgets/toasts
 import ./job_form { JobForm }
+import ./ledger { Ledger }
 import ./marble { MarbleDefinitions }
 import ./reservations
-import ./reserved_view { Reserved }
+import ./reserved_view { Reserved, Unreadable }
 import ./shortlist_view { Shortlist }
 import ./yard
 import ./yard_view { Racks }
+
+// Reservations that can't be read are only given up by someone who has said yes to that.
+claim before reservations.replace_ledger(_, _) { dialog.confirm returned true }
 
 table Screen | label: Str {
   shortlist  | "Shortlist"
@@ -15,8 +20,6 @@ table Screen | label: Str {
 }
 
 view Page() {
-  var screen = Screen.shortlist
-
   <div class="app">
     <MarbleDefinitions blocks={yard.blocks}/>
     <aside>
@@ -27,28 +30,34 @@ view Page() {
       <JobForm/>
     </aside>
     <main>
-      <tabs.Tabs
-        id="screens"
-        aria-label="Screens"
-        items={Screen.all}
-        selected={@screen}
-        on.select={@screen = value}
-      >
-        view label(tab) {
-          {tab.label}
-          if tab == :reserved {
-            <span class="badge">"{reservations.ledger.holds.size}"</span>
-          }
-        }
-      </tabs.Tabs>
-      <tabs.Panel id="screens">
-        match @screen {
-          :shortlist => <Shortlist/>
-          :racks => <Racks/>
-          :reserved => <Reserved/>
-        }
-      </tabs.Panel>
+      if reservations.ledger is some(ledger) { <Screens ledger={ledger}/> } else { <Unreadable/> }
     </main>
     <toasts.ToastList/>
   </div>
+}
+
+view Screens(ledger: Ledger) {
+  var screen = Screen.shortlist
+
+  <tabs.Tabs
+    id="screens"
+    aria-label="Screens"
+    items={Screen.all}
+    selected={@screen}
+    on.select={@screen = value}
+  >
+    view label(tab) {
+      {tab.label}
+      if tab == :reserved {
+        <span class="badge">"{ledger.holds.size}"</span>
+      }
+    }
+  </tabs.Tabs>
+  <tabs.Panel id="screens">
+    match @screen {
+      :shortlist => <Shortlist/>
+      :racks => <Racks/>
+      :reserved => <Reserved ledger={ledger}/>
+    }
+  </tabs.Panel>
 }

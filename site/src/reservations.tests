@@ -1,6 +1,8 @@
 import test_tabs { BrowserTab, css }
 import ./drawings { read_slabs }
-import ./pages { enter_piece, open_page, reserve_calacatta, settle, show_reserved, start_from }
+import ./pages {
+  enter_piece, open_page, reserve_calacatta, reserve_for, settle, show_reserved, start_from,
+}
 
 with test_tabs
 
@@ -120,6 +122,105 @@ test "a saved layout that breaks a rule or can't be read isn't drawn, but its sl
   expect tab.count(css(".hold .problem")) == 1 and saved_text(tab).contains(damaged)
   tab.click("Release for Ada")
   expect tab.texts(css(".hold h2")) == ["Okafor Kitchens", "Hotel Miramare"]
+}
+
+const unreadable = "The saved reservations can't be read"
+
+// Reserves for Ada, and gives the saved text with one of Okafor's slabs made unreadable.
+fn damaged_text(tab: BrowserTab) -> Text {
+  reserve_calacatta(tab, "Ada")
+  saved_text(tab).replace(`{"block":351,"number":5}`, `{"block":351}`)
+}
+
+test "nothing is offered while it isn't clear which slabs are reserved" {
+  tab = open_page()
+  damaged = damaged_text(tab)
+  sound = saved_text(tab)
+  tab.store(:local, "reservations", damaged)
+  always(
+    () => tab.count(css(".offer, .verdict")) == 0,
+    () => {
+      tab.reload()
+      start_from(tab, "Bathroom")
+    },
+  )
+  expect tab.is_visible(unreadable) and saved_text(tab) == damaged
+
+  tab.store(:local, "reservations", sound)
+  settle()
+  expect not tab.is_visible(unreadable) and tab.count(css(".offer")) > 0
+}
+
+test "unreadable reservations are given up only after a yes, and the rest are kept" {
+  tab = open_page()
+  damaged = damaged_text(tab)
+  tab.store(:local, "reservations", damaged)
+  tab.click("See which can be kept")
+  expect tab.is_visible(
+    "Still reserved: Hotel Miramare (Block 203, slabs 6 and 7); Studio Bianchi (Block 218, slab 2);"
+      + " Ada (Block 322, slabs 3 and 4)."
+  )
+  tab.press("escape")
+  expect tab.is_visible(unreadable) and saved_text(tab) == damaged
+
+  tab.click("See which can be kept")
+  tab.click("Put them on sale")
+  tab.reload()
+  settle()
+  expect not is_offered(tab, "322-3") and is_offered(tab, "322-1")
+  show_reserved(tab)
+  expect tab.texts(css(".hold h2")) == ["Ada", "Studio Bianchi", "Hotel Miramare"]
+  expect tab.stored(:local, "reservations.unread") == damaged
+}
+
+test "if nothing at all can be read, the yard's opening reservations are the ones kept" {
+  tab = open_page()
+  tab.store(:local, "reservations", `{"holds":[{"cust`)
+  tab.click("See which can be kept")
+  tab.click("Put them on sale")
+  show_reserved(tab)
+  expect tab.texts(css(".hold h2")) == ["Okafor Kitchens", "Studio Bianchi", "Hotel Miramare"]
+}
+
+test "a yes doesn't replace reservations that another tab has changed meanwhile" {
+  tab = open_page()
+  damaged = damaged_text(tab)
+  sound = saved_text(tab)
+  tab.store(:local, "reservations", damaged)
+  tab.click("See which can be kept")
+  tab.store(:local, "reservations", sound, is_heard: false)
+  tab.click("Put them on sale")
+  expect saved_text(tab) == sound
+  expect tab.is_visible("The reservations couldn't be replaced, so nothing has changed.")
+}
+
+test "a tab that hasn't heard of the damage doesn't save over it" {
+  tab = open_page()
+  damaged = damaged_text(tab)
+  settle()
+  step = each("reserve", "release", "undo")
+  if step == "reserve" { tab.click("Open Nero Marquina") } else { show_reserved(tab) }
+  if step == "undo" { tab.click("Release for Ada") }
+  tab.store(:local, "reservations", damaged, is_heard: false)
+  match step {
+    "reserve" => reserve_for(tab, "Ben")
+    "release" => tab.click("Release for Ada")
+    else => tab.click("Undo")
+  }
+
+  expect tab.is_visible(unreadable) and saved_text(tab) == damaged
+}
+
+test "a tab that hasn't heard of a reservation can't reserve the same slab" {
+  tab = open_page()
+  reserve_calacatta(tab, "Ada")
+  with_ada = saved_text(tab)
+  tab.store(:local, "reservations", none)
+  settle()
+  tab.click("Open Calacatta Oro")
+  tab.store(:local, "reservations", with_ada, is_heard: false)
+  reserve_for(tab, "Ben")
+  expect tab.is_visible("No longer on offer") and saved_text(tab) == with_ada
 }
 
 test "with every hold released, the list says how to make one" {

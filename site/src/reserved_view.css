@@ -10,3 +10,6 @@ h2 { margin: 0; font-size: 1.2rem }
 hgroup p { margin: 0; color: var(--muted-foreground) }
 hgroup .problem { color: var(--destructive) }
 .customer { flex: 1; margin: 0; font-weight: 600; overflow-wrap: anywhere }
+
+.unreadable { display: grid; justify-items: start; gap: 0.75rem; margin-top: 1rem; padding: 1.25rem; border: 1px solid var(--destructive); border-radius: var(--radius); background: var(--card) }
+.unreadable > p { margin: 0 }

@@ -3,22 +3,32 @@ import icons { Icon }
 import widgets/dialog
 import ./cut_drawing { CutDrawing }
 import ./layout_sheet { LayoutSheet }
-import ./ledger { Hold }
+import ./ledger { Hold, Ledger }
 import ./offer { Offer }
 import ./reservations
 import ./slab_picture { SlabPicture }
 import ./words
 import ./yard
 
-pub view Reserved() {
+pub view Reserved(ledger: Ledger) {
   <ul tabindex="-1" aria-label="Reservations">
-    for hold in reservations.ledger.holds.reversed() key words.whereabouts(hold.slabs) {
+    for hold in ledger.holds.reversed() key words.whereabouts(hold.slabs) {
       <HoldCard hold={hold}/>
     }
   </ul>
-  if reservations.ledger.holds.is_empty() {
+  if ledger.holds.is_empty() {
     <p class="empty">"Nothing is reserved. Open a layout on the shortlist to reserve its slabs."</p>
   }
+}
+
+// This takes the place of every screen while the saved reservations can't be read.
+pub view Unreadable() {
+  <section class="unreadable" role="alert">
+    <h2>"The saved reservations can't be read"</h2>
+    <p>"Any slab might be promised to someone, so none is on offer."</p>
+    <button on.click={reservations.recover()}>"See which can be kept"</button>
+    <dialog.ConfirmDialog/>
+  </section>
 }
 
 view HoldCard(hold: Hold) {

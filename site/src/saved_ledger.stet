@@ -12,6 +12,18 @@ pub fn read_ledger(text: Str) -> Ledger? {
   if ledger.holds.any(hold => hold.slabs.is_empty()) { none } else { ledger }
 }
 
+// The holds that can still be read in a ledger that can't, or none if there's no list to look in.
+pub fn salvage(text: Str) -> Ledger? {
+  saved = try Tree.read_json(text)
+  var ledger = Ledger()
+  for item in try saved.list_at("holds") {
+    hold = json.try_decode<Hold>(set_unread_layout_aside(item).json()) else continue
+    if not hold.slabs.is_empty() { _ = ledger.reserve(hold) }
+  }
+
+  ledger
+}
+
 // A layout that can't be read costs a hold its cut ticket, and not its slabs.
 fn set_unread_layout_aside(take hold: Tree) -> Tree {
   if json.try_decode<Hold>(hold.json()) is none and hold.remove("layout") is some(layout) {

@@ -57,3 +57,13 @@ test "no slab goes back on sale when any one character is lost, or the text is c
 
   expect still_read > 100
 }
+
+test "the holds that can be read are salvaged, and the first of two that share a slab" {
+  customers = [
+    saved.replace(`"Ben"`, `7`).replace(`"kerf":4`, `"kerf":40`),
+    saved.replace(`[{"block":1,"number":4}]`, `[]`),
+    saved.replace(`"number":2`, `"number":4`),
+    saved.first_bytes(40),
+  ].map(text => salvage(text).map(ledger => ledger.holds.map(hold => hold.customer).join(" ")))
+  expect customers == ["Ada", "Ada", "Ben", none]
+}

@@ -16,23 +16,24 @@ fn Order.rank_of(self, offer: Offer) -> (Int, Int, Int) {
   }
 }
 
-pub fn is_available(offer: Offer, ledger: Ledger) -> Bool {
-  claim result == every slab in offer.plan.slabs {
-    every hold in ledger.holds { not hold.slabs.has(slab.id) }
-  }
+// The ledger is none while it can't be read, and then any slab might be someone's.
+pub fn is_available(offer: Offer, ledger: Ledger?) -> Bool {
+  claim result == is_known_to_be_free(offer, ledger)
 
-  offer.plan.slabs.all(slab => not ledger.is_reserved(slab.id))
+  ledger is some(known) and offer.plan.slabs.all(slab => not known.is_reserved(slab.id))
+}
+
+spec fn is_known_to_be_free(offer: Offer, ledger: Ledger?) -> Bool {
+  ledger is some(known) and every slab in offer.plan.slabs {
+    every hold in known.holds { not hold.slabs.has(slab.id) }
+  }
 }
 
 // Everything that the page offers comes through here. A search takes a moment, so what it found
 // may include a slab that has been reserved since.
-pub fn shortlist(found: [Offer], ledger: Ledger, order: Order) -> List<Offer> {
+pub fn shortlist(found: [Offer], ledger: Ledger?, order: Order) -> List<Offer> {
   // A reserved slab is never offered.
-  claim every offer in result {
-    every slab in offer.plan.slabs {
-      every hold in ledger.holds { not hold.slabs.has(slab.id) }
-    }
-  }
+  claim every offer in result { is_known_to_be_free(offer, ledger) }
 
   // Nothing else is dropped.
   claim is_permutation(result, found.filter(offer => is_available(offer, ledger)))

@@ -36,6 +36,10 @@ test "by price, the remnant breaks a tie" {
   expect first_slabs(shortlist(offers(), Ledger(), :price)) == [7, 2, 1, 3]
 }
 
+test "nothing is offered while the ledger can't be read" {
+  expect shortlist(offers(), none, :remnant).is_empty()
+}
+
 test "an offer goes when any one of its slabs is reserved" {
   var ledger = Ledger()
   expect ledger.reserve(hold_of("Ada", [2, 4]))

@@ -39,15 +39,11 @@ pub live ruled_out =
 
 // While there's no job to judge a slab by, only a reserved one has a verdict.
 pub fn verdict_on(block: Block, id: SlabId) -> Verdict? {
-  if @ledger.hold_on(id) is some(hold) { return :reserved(hold.customer) }
+  holds = try @ledger
+  if holds.hold_on(id) is some(hold) { return :reserved(hold.customer) }
   latest = try @results
   if desk.job is none or latest.job.pieces.is_empty() { return none }
-  latest.findings[block.number].verdict_on(
-    id,
-    latest.job,
-    block.slabs.map(slab => slab.id),
-    @ledger,
-  )
+  latest.findings[block.number].verdict_on(id, latest.job, block.slabs.map(slab => slab.id), holds)
 }
 
 pub fn find_slab(id: SlabId) -> Frozen<Slab>? {
@@ -61,13 +57,14 @@ task search {
   restart on desk.job, @ledger
 
   job = copy (desk.job else return)
+  holds = copy (@ledger else return)
   if @has_searched { await sleep(150ms) }
   var findings = Map<Int, Finding>()
   for block in copy @blocks {
     await sleep(1ms)
     if not @surveys.has(block.number) { @surveys[block.number] = block.slabs.map(Survey.of) }
-    findings[block.number] = search_block(job, @surveys[block.number], @ledger)
+    findings[block.number] = search_block(job, @surveys[block.number], holds)
   }
 
-  @results = Results { job, ledger: @ledger, findings }
+  @results = Results { job, ledger: holds, findings }
 }
