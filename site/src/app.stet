@@ -1,6 +1,7 @@
 import widgets/dialog
 import widgets/tabs
 import widgets/toasts
+import ./desk
 import ./job_form { JobForm }
 import ./ledger { Ledger }
 import ./marble { MarbleDefinitions }
@@ -11,7 +12,14 @@ import ./yard
 import ./yard_view { Racks }
 
 // Reservations that can't be read are only given up by someone who has said yes to that.
+// The second claim stops any handler from going around the two functions that save them.
 claim before reservations.replace_ledger(_, _) { dialog.confirm returned true }
+
+claim never uses Storage.set except [
+  reservations.change_ledger,
+  reservations.replace_ledger,
+  desk.save,
+]
 
 table Screen | label: Str {
   shortlist  | "Shortlist"

@@ -16,12 +16,14 @@ fn first_draft() -> Draft {
   first
 }
 
-pub fn set_kerf(kerf: Kerf) { @saved.change(it => it.kerf = kerf) }
+pub fn save(change: pure fn(edit Draft)) { @saved.change(change) }
 
-pub fn add_row() { @saved.change(it => it.insert(it.rows.size, Row { id: 0 })) }
+pub fn set_kerf(kerf: Kerf) { save(it => it.kerf = kerf) }
+
+pub fn add_row() { save(it => it.insert(it.rows.size, Row { id: 0 })) }
 
 pub fn update_row(row: Row) {
-  @saved.change(it => {
+  save(it => {
     if it.rows.find_where(other => other.id == row.id) is some(index) { it.rows[index] = row }
   })
 }
@@ -31,12 +33,10 @@ pub action remove_row(id: Int) {
 
   index = @draft.rows.find_where(row => row.id == id) else return
   row = copy @draft.rows[index]
-  @saved.change(it => it.rows.retain(other => other.id != id))
+  save(it => it.rows.retain(other => other.id != id))
   if row.is_blank() { return }
   name = if row.name.is_blank() { "the piece" } else { row.name.trim() }
-  if await toasts.show_with_button("Removed {name}.", "Undo") {
-    @saved.change(it => it.insert(index, row))
-  }
+  if await toasts.show_with_button("Removed {name}.", "Undo") { save(it => it.insert(index, row)) }
 }
 
 pub action start_over(example: Example?) {
@@ -44,9 +44,9 @@ pub action start_over(example: Example?) {
 
   before = copy @draft.rows
   rows = example?.rows() else [Row { id: 0 }]
-  @saved.change(it => it.replace_rows(rows))
+  save(it => it.replace_rows(rows))
   if before.all(row => row.is_blank()) { return }
   if await toasts.show_with_button("Replaced the job's pieces.", "Undo") {
-    @saved.change(it => it.replace_rows(before))
+    save(it => it.replace_rows(before))
   }
 }

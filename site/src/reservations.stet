@@ -10,33 +10,66 @@ import ./stock
 import ./words
 
 const key = "reservations"
+const not_saved = "That couldn't be saved, so the reservations haven't changed."
 
 live saved = storage.slot(key, stock.opening_ledger(), from_text: read_ledger)
 
 // This is none while what's saved can't be read.
 pub live ledger: Ledger? = if @saved.is_unreadable { none } else { @saved.value }
 
-// A change to a slot that can't be read would replace it, and this tab may not have heard yet.
-fn can_change() -> Bool {
-  @saved.read_again()
-  not @saved.is_unreadable
+pub type Outcome = saved | refused | unreadable | not_saved
+
+// Makes a change to the newest saved ledger, which this tab may not have heard of yet. The slot
+// only reads. Its own `change` would save over text that can't be read, and after a failed save it
+// would show a reservation that no other tab has, and stop hearing of theirs.
+pub fn change_ledger(change: pure fn(edit Ledger) -> Bool) -> Outcome {
+  claim before Storage.set_if_unchanged(_, _, replaced, _) {
+    if replaced is some(text) { read_ledger(text) is not none }
+  }
+
+  claim if result == :saved { Storage.set_if_unchanged returned true }
+
+  newest = Storage.get(:local, key)
+  var changed = stock.opening_ledger()
+  if newest is some(text) { changed = read_ledger(text) else return :unreadable }
+  if not change(edit changed) { return :refused }
+  if Storage.set_if_unchanged(:local, key, newest, json.encode(changed)) {
+    :saved
+  } else {
+    :not_saved
+  }
 }
 
-fn add(hold: Hold) -> Bool { can_change() and @saved.change(it => it.reserve(hold)) }
+fn save(change: pure fn(edit Ledger) -> Bool) -> Outcome {
+  outcome = change_ledger(change)
+  @saved.read_again()
+  if outcome == :not_saved { toasts.show(not_saved, kind: :error) }
+  outcome
+}
 
-// Returns false, and reserves nothing, unless all of the plan's slabs are known to be free.
-pub fn reserve(plan: Plan, customer: Str) -> Bool { add(Hold.of(plan, customer)) }
+// Returns false, and reserves nothing, unless all of the plan's slabs are free and that was saved.
+pub fn reserve(plan: Plan, customer: Str) -> Bool {
+  claim if result { Storage.set_if_unchanged returned true }
+
+  hold = Hold.of(plan, customer)
+  save(it => it.reserve(hold)) == :saved
+}
 
 pub action release(hold: Hold) {
   overlap if running
 
-  if not can_change() { return }
-  @saved.change(it => it.release(hold))
+  outcome = save(it => {
+    is_held = it.holds.has(hold)
+    it.release(hold)
+    is_held
+  })
+
+  if outcome != :saved { return }
   if not await toasts.show_with_button("{words.whereabouts(hold.slabs)}: back on sale.", "Undo") {
     return
   }
 
-  if not add(hold) and @ledger is not none {
+  if save(it => it.reserve(hold)) == :refused {
     toasts.show("That can't be undone, since a slab has been reserved again.", kind: :error)
   }
 }
@@ -55,13 +88,10 @@ pub action recover() {
     is_destructive: true,
   )
 
-  if is_agreed and not replace_ledger(damaged, kept) {
-    toasts.show("The reservations couldn't be replaced, so nothing has changed.", kind: :error)
-  }
+  if is_agreed and not replace_ledger(damaged, kept) { toasts.show(not_saved, kind: :error) }
 }
 
-// Keeps a copy of the damaged text, and leaves alone any that another tab has saved since. This
-// goes around the slot, which wouldn't save a ledger that equals its default.
+// Keeps a copy of the damaged text, and leaves alone any that another tab has saved since.
 pub fn replace_ledger(damaged: Str, kept: Ledger) -> Bool {
   Storage.set(:local, "{key}.unread", damaged)
     and Storage.set_if_unchanged(:local, key, damaged, json.encode(kept))

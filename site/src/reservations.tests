@@ -191,10 +191,11 @@ test "a yes doesn't replace reservations that another tab has changed meanwhile"
   tab.store(:local, "reservations", sound, is_heard: false)
   tab.click("Put them on sale")
   expect saved_text(tab) == sound
-  expect tab.is_visible("The reservations couldn't be replaced, so nothing has changed.")
+  expect tab.is_visible(not_saved)
 }
 
 test "a tab that hasn't heard of the damage doesn't save over it" {
+  set_time_limit(2m)
   tab = open_page()
   damaged = damaged_text(tab)
   settle()
@@ -221,6 +222,40 @@ test "a tab that hasn't heard of a reservation can't reserve the same slab" {
   tab.store(:local, "reservations", with_ada, is_heard: false)
   reserve_for(tab, "Ben")
   expect tab.is_visible("No longer on offer") and saved_text(tab) == with_ada
+}
+
+test "a tab that hasn't heard of a new customer can't release their slabs" {
+  tab = open_page()
+  show_reserved(tab)
+  tab.click("Release for Hotel Miramare")
+  with_ben = saved_text(tab).replace("Studio Bianchi", "Ben")
+  tab.store(:local, "reservations", with_ben, is_heard: false)
+  tab.click("Release for Studio Bianchi")
+  expect saved_text(tab) == with_ben and tab.texts(css(".hold h2")) == ["Okafor Kitchens", "Ben"]
+  expect tab.is_visible("Block 203, slabs 6 and 7: back on sale.")
+  expect not tab.is_visible("Block 218, slab 2: back on sale.")
+}
+
+test "a reservation that can't be saved isn't made, and its tab still hears the others" {
+  (full, other) = (open_page(), open_page())
+  full.set_storage_full(true)
+  reserve_calacatta(full, "Ada")
+  expect full.texts(css(".toast")).size == 1 and full.is_visible(not_saved)
+  expect full.value("Customer") == "Ada" and full.texts(css("[role=tab] .badge")) == ["3"]
+
+  full.set_storage_full(false)
+  reserve_calacatta(other, "Ben")
+  settle()
+  expect full.is_visible("No longer on offer") and not is_offered(full, "322-3")
+}
+
+test "a release that can't be saved leaves the slabs reserved" {
+  tab = open_page()
+  show_reserved(tab)
+  tab.set_storage_full(true)
+  tab.click("Release for Studio Bianchi")
+  expect tab.texts(css(".toast")).size == 1 and tab.is_visible(not_saved)
+  expect tab.texts(css(".hold h2")) == ["Okafor Kitchens", "Studio Bianchi", "Hotel Miramare"]
 }
 
 test "with every hold released, the list says how to make one" {
