@@ -38,3 +38,11 @@ dialog.layout { width: 82rem; max-width: calc(100vw - 1rem); padding: 1rem 1.25r
   .app > aside { padding: 1rem; border-right: 0; border-bottom: 1px solid var(--border) }
   .app > main { padding-inline: 1rem }
 }
+
+/* An open dialog is printed alone, since a ticket goes to one customer and the page behind it names
+   others. The look's own rule for that gives way to any `display` of ours, so this one must win.
+   The definitions stay, or the slabs would lose their stone. */
+@media print {
+  :is(body, body *):has(:modal) > :not(:modal, :has(:modal), .definitions) { display: none !important }
+  :is(body, body *):has(:modal) { border: 0 !important; background: none !important }
+}

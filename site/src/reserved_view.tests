@@ -1,0 +1,33 @@
+import test_tabs { css }
+import ./drawings { expect_lawful, read_slabs }
+import ./pages { open_page, reserve_calacatta, show_reserved }
+
+with test_tabs
+
+// test/print_ticket.mjs checks how a ticket is split into sheets.
+test "a printed ticket has its whole layout, and nothing of the page or its other customers" {
+  set_time_limit(2m)
+  tab = open_page()
+  tab.resize(800, 1130)
+  reserve_calacatta(tab, "Ada")
+  show_reserved(tab)
+  tab.click("Release for Studio Bianchi")
+  tab.click("Cut ticket for Ada")
+  (slabs, cut_list) = (read_slabs(tab, "dialog"), tab.texts(css("dialog td")))
+  not_for_paper = [
+    "Hotel Miramare", "Okafor Kitchens", "Slabs for the Job", "Block 218, slab 2: back on sale.",
+    "Release for Ada", "Print", "Close",
+  ]
+  for text in not_for_paper { expect tab.is_visible(text) }
+
+  tab.set_printing(true)
+  for text in not_for_paper { expect not tab.is_visible(text) }
+  expect tab.is_visible("Reserved for Ada") and tab.texts(css("dialog td")) == cut_list
+  expect read_slabs(tab, "dialog") == slabs
+  expect_lawful(slabs, 4.0)
+
+  // The stone is painted from the definitions, and no blank paper follows the ticket.
+  expect tab.bounding_boxes(css("dialog use")).all(box => box.width > 100.0)
+  expect tab.bounding_box(css("html")).height <= 1130.0
+  expect not tab.overflows_horizontally(css("html"))
+}

@@ -1,0 +1,62 @@
+#!/usr/bin/env node
+// Prints cut tickets from the built page to PDF, and reads the sheets back. A page test can turn on
+// the print styles, but only a real printout is split into sheets.
+// To look at the PDFs, set SITE to the built site and KEEP_IN to a folder, and run this by hand.
+import assert from "node:assert/strict";
+import { writeFileSync } from "node:fs";
+import { withPage } from "./support/chromium.mjs";
+import { textOfSheets } from "./support/pdf.mjs";
+
+const others = ["Hotel Miramare", "Studio Bianchi", "Okafor Kitchens"];
+const papers = { A4: [8.27, 11.69], Letter: [8.5, 11] };
+
+// A PDF places its words one by one, so the spaces between them can't be relied on.
+const squeezed = (text) => text.replace(/\s/g, "");
+
+const longestJob = {
+  kerf: 7,
+  next_id: 26,
+  rows: Array.from({ length: 26 }, (_, id) => ({
+    id,
+    name: `Panel ${id + 1} of the hall`,
+    length: `${400 + id * 37}`,
+    width: `${200 + ((id * 113) % 450)}`,
+    vein: "either",
+    is_mirrored: id % 4 === 0,
+  })),
+};
+
+async function openTicket(page, job) {
+  await page.visit(job ? { job: JSON.stringify(job) } : {});
+  await page.click(".offer button:enabled");
+  await page.type("#customer", "Ada");
+  await page.click("dialog form button");
+  await page.click("[role=tab]:nth-of-type(3)");
+  await page.click("[aria-label='Cut ticket for Ada']");
+}
+
+await withPage(async (page) => {
+  for (const [name, job, rowCount, mostSheets] of [
+    ["kitchen", null, 4, 1],
+    ["longest", longestJob, 33, 4],
+  ]) {
+    await openTicket(page, job);
+    const rows = await page.texts("dialog tbody tr");
+    assert.equal(rows.length, rowCount);
+    for (const [paper, size] of Object.entries(papers)) {
+      const pdf = await page.print(size);
+      if (process.env.KEEP_IN) writeFileSync(`${process.env.KEEP_IN}/${name}-${paper}.pdf`, pdf);
+      const sheets = textOfSheets(pdf).map(squeezed);
+      const ticket = `the ${name} ticket on ${paper}`;
+      const copiesOf = (text) => sheets.join("|").split(squeezed(text)).length - 1;
+
+      for (const other of others) assert.equal(copiesOf(other), 0, `${ticket} names ${other}`);
+      assert.equal(copiesOf("Reserved for Ada"), 1, `${ticket} should name its customer`);
+      for (const row of rows) assert.equal(copiesOf(row), 1, `${ticket} should have "${row}" once`);
+      assert.ok(sheets.length <= mostSheets, `${ticket} takes ${sheets.length} sheets`);
+      const lastLine = squeezed(`for a saw of ${job?.kerf ?? 4} mm.`);
+      assert.ok(sheets.at(-1).includes(lastLine), `${ticket} should end with its saw`);
+      console.log(`${ticket}: ${sheets.length} sheet(s)`);
+    }
+  }
+});

@@ -1,0 +1,107 @@
+// Serves the built site on the loopback address, and drives Chromium through its debugging pipe.
+import { spawn } from "node:child_process";
+import { once } from "node:events";
+import { mkdtempSync, readFileSync, rmSync, writeFileSync } from "node:fs";
+import { createServer } from "node:http";
+import { tmpdir } from "node:os";
+import { extname, join } from "node:path";
+
+const types = { ".html": "text/html", ".js": "text/javascript", ".css": "text/css" };
+
+function serveFile(request, response) {
+  const path = new URL(request.url, "http://site").pathname.replace(/\/$/, "/index.html");
+  try {
+    const body = readFileSync(join(process.env.SITE, path));
+    response.writeHead(200, { "content-type": types[extname(path)] ?? "image/svg+xml" }).end(body);
+  } catch {
+    response.writeHead(404).end();
+  }
+}
+
+// Gives a function that sends one command, and fails it if Chromium has gone.
+function connect(chromium) {
+  const waiting = new Map();
+  let unread = "", lastId = 0;
+  const gone = new Promise((_, fail) => {
+    chromium.on("error", fail).on("exit", () => fail(new Error("Chromium has stopped")));
+  });
+  chromium.stdio[3].on("error", () => {});
+  chromium.stdio[4].on("error", () => {}).setEncoding("utf8").on("data", (chunk) => {
+    const messages = (unread + chunk).split("\0");
+    unread = messages.pop();
+    for (const message of messages.map((text) => JSON.parse(text))) waiting.get(message.id)?.(message);
+  });
+
+  return async (method, params = {}, sessionId) => {
+    const answer = new Promise((resolve) => waiting.set(++lastId, resolve));
+    chromium.stdio[3].write(JSON.stringify({ id: lastId, method, params, sessionId }) + "\0");
+    const { result, error } = await Promise.race([answer, gone]);
+    if (error) throw new Error(`${method}: ${error.message}`);
+    return result;
+  };
+}
+
+async function openPage(sendToBrowser, address) {
+  const { targetId } = await sendToBrowser("Target.createTarget", { url: "about:blank" });
+  const { sessionId } = await sendToBrowser("Target.attachToTarget", { targetId, flatten: true });
+  const send = (method, params) => sendToBrowser(method, params, sessionId);
+  const evaluate = async (expression) =>
+    (await send("Runtime.evaluate", { expression, returnByValue: true })).result.value;
+
+  // Waits for the selector to match, and gives the code that lists its matches.
+  async function find(selector) {
+    const matches = `[...document.querySelectorAll(${JSON.stringify(selector)})]`;
+    for (let tries = 0; tries < 1200; tries++) {
+      if (await evaluate(`${matches}.length`)) return matches;
+      await new Promise((resolve) => setTimeout(resolve, 100));
+    }
+    throw new Error(`nothing matches ${selector}`);
+  }
+
+  return {
+    // Opens the page afresh, with just these items in its storage.
+    async visit(stored) {
+      await send("Page.navigate", { url: `${address}/icon.svg` });
+      await find("svg:root");
+      await evaluate(`localStorage.clear(); Object.assign(localStorage, ${JSON.stringify(stored)})`);
+      await send("Page.navigate", { url: address });
+    },
+    click: async (selector) => evaluate(`${await find(selector)}[0].click()`),
+    texts: async (selector) => evaluate(`${await find(selector)}.map((it) => it.innerText)`),
+    async type(selector, text) {
+      await evaluate(`${await find(selector)}[0].focus()`);
+      await send("Input.insertText", { text });
+    },
+    async print([paperWidth, paperHeight]) {
+      // A person wouldn't print while the dialog was still fading in.
+      await evaluate("document.getAnimations().forEach((it) => it.finish())");
+      return Buffer.from((await send("Page.printToPDF", { paperWidth, paperHeight })).data, "base64");
+    },
+  };
+}
+
+export async function withPage(steps) {
+  const server = createServer(serveFile).listen(0, "127.0.0.1");
+  await once(server, "listening");
+  const profile = mkdtempSync(join(tmpdir(), "print-"));
+  const flags = ["--headless", "--remote-debugging-pipe", `--user-data-dir=${profile}`];
+  if (process.env.STET_NO_BROWSER_SANDBOX === "1") flags.push("--no-sandbox");
+  const chromium = spawn(process.env.CHROME_PATH ?? "chromium", flags, {
+    stdio: ["ignore", "ignore", "ignore", "pipe", "pipe"],
+  });
+  const closed = new Promise((resolve) => chromium.on("close", resolve));
+  const send = connect(chromium);
+  try {
+    const hasStarted = await send("Browser.getVersion").then(() => true, () => false);
+    if (hasStarted) {
+      await steps(await openPage(send, `http://127.0.0.1:${server.address().port}`));
+    } else {
+      writeFileSync(process.env.SKIP_FILE, "Chromium is missing, or can't start its sandbox.");
+    }
+  } finally {
+    chromium.kill();
+    await closed;
+    server.close().closeAllConnections();
+    rmSync(profile, { recursive: true, force: true, maxRetries: 5 });
+  }
+}
