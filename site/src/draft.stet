@@ -46,10 +46,22 @@ fn Row.piece(self, position: Int) -> Piece? {
   }
 }
 
+spec fn Row.describes(self, piece: Piece) -> Bool {
+  read_side(@length) == piece.length
+    and read_side(@width) == piece.width
+    and @vein == piece.vein
+    and @is_mirrored == piece.is_mirrored
+}
+
 // This is none while a row has a problem, since slabs for part of a job could mislead.
 pub fn Draft.job(self) -> Job? {
   claim if result is some(job) {
     job.kerf == @kerf and job.pieces.size == @rows.count(row => not row.is_blank())
+  }
+
+  // Each piece is as its row was typed, and they're in the same order.
+  claim if result is some(job) {
+    every at, row in @rows.filter(it => not it.is_blank()) { row.describes(job.pieces[at]) }
   }
 
   var pieces = List<Piece>()

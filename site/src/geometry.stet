@@ -27,9 +27,18 @@ pub fn Rect.width(self) -> Int { @right - @left }
 
 pub fn Rect.height(self) -> Int { @bottom - @top }
 
-pub fn Rect.extent(self) -> Extent { Extent { width: @width(), height: @height() } }
+pub fn Rect.extent(self) -> Extent {
+  // A piece's size is judged by this, in the claims as well as the code.
+  claim @left + result.width == @right and @top + result.height == @bottom
 
-pub fn Rect.area(self) -> Int { @width() * @height() }
+  Extent { width: @width(), height: @height() }
+}
+
+pub fn Rect.area(self) -> Int {
+  claim result == (@right - @left) * (@bottom - @top)
+
+  @width() * @height()
+}
 
 pub fn Rect.corner(self) -> Point { Point { x: @left, y: @top } }
 

@@ -14,7 +14,13 @@ fn Use.is_served_by(self, rect: Rect) -> Bool {
 
 pub fn best_use(rect: Rect) -> Use? { Use.all.first_where(use => use.is_served_by(rect)) }
 
-pub fn is_useful(rect: Rect) -> Bool { Use.vanity.is_served_by(rect) }
+pub fn is_useful(rect: Rect) -> Bool {
+  spec across = rect.right - rect.left
+  spec down = rect.bottom - rect.top
+  claim result == ((across >= 900 and down >= 500) or (across >= 500 and down >= 900))
+
+  Use.vanity.is_served_by(rect)
+}
 
 pub fn largest_useful(rects: [Rect]) -> Rect? {
   rects.filter(is_useful).max_by(rect => rect.area())

@@ -20,6 +20,9 @@ pub fn Survey.of(slab: Frozen<Slab>) -> Survey {
 pub data Finding { offers: List<Offer> = [], on_paper: List<SlabId> = [] }
 
 pub fn search_block(job: Job, block: [Survey], ledger: Ledger) -> Finding {
+  // An offer is for the whole job, with the saw that was asked for.
+  claim every offer in result.offers { offer.plan.job == job }
+
   var finding = Finding {}
   if job.pieces.is_empty() { return finding }
   free = block.filter(survey => not ledger.is_reserved(survey.slab.id))
@@ -37,6 +40,8 @@ pub fn search_block(job: Job, block: [Survey], ledger: Ledger) -> Finding {
 }
 
 fn offer_from(job: Job, run: [Survey]) -> Offer? {
+  claim if result is some(offer) { offer.plan.job == job }
+
   places = try pack(job, run.map(it => it.slab), run.map(it => it.sound))
 
   // The customer doesn't pay for a slab that nothing is cut from.

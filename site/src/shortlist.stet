@@ -1,6 +1,7 @@
 // Which offers are shown, and in what order.
-import ./ledger { Ledger }
+import ./ledger { Hold, Ledger }
 import ./offer { Offer }
+import ./plan { Plan }
 
 pub table Order | label: Str {
   remnant       | "Best remnant"
@@ -100,6 +101,26 @@ spec fn are_unbeaten(shown: [Offer], rivals: [Offer], order: Order) -> Bool {
   every leader in shown {
     every rival in rivals {
       if rival.block() == leader.block() { belongs_before(leader, rival, order) }
+    }
+  }
+}
+
+// Once a plan has been reserved, nothing that's offered has any of its slabs.
+pub proof fn reserved_plan_is_not_offered(
+  plan: Plan,
+  customer: Str,
+  ledger: Ledger,
+  found: [Offer],
+  order: Order,
+) {
+  claim if Hold.of(plan, customer) returns hold
+      and ledger.holds.has(hold)
+      and shortlist(found, ledger, order) returns ranked
+      and leaders(ranked) returns shown {
+    every offer in shown {
+      every slab in offer.plan.slabs {
+        every taken in plan.slabs { slab.id != taken.id }
+      }
     }
   }
 }
