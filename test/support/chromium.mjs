@@ -1,7 +1,8 @@
 // Serves the built site on the loopback address, and drives Chromium through its debugging pipe.
 import { spawn } from "node:child_process";
 import { once } from "node:events";
-import { mkdtempSync, readFileSync, rmSync, writeFileSync } from "node:fs";
+import { mkdtempSync, readFileSync, writeFileSync } from "node:fs";
+import { rm } from "node:fs/promises";
 import { createServer } from "node:http";
 import { tmpdir } from "node:os";
 import { extname, join } from "node:path";
@@ -52,13 +53,15 @@ async function openPage(sendToBrowser, address) {
   async function find(selector) {
     const matches = `[...document.querySelectorAll(${JSON.stringify(selector)})]`;
     for (let tries = 0; tries < 1200; tries++) {
-      if (await evaluate(`${matches}.length`)) return matches;
+      // While a page is loading, there may be no document to ask.
+      if (await evaluate(`${matches}.length`).catch(() => 0)) return matches;
       await new Promise((resolve) => setTimeout(resolve, 100));
     }
     throw new Error(`nothing matches ${selector}`);
   }
 
   return {
+    evaluate,
     // Opens the page afresh, with just these items in its storage.
     async visit(stored) {
       await send("Page.navigate", { url: `${address}/icon.svg` });
@@ -99,9 +102,10 @@ export async function withPage(steps) {
       writeFileSync(process.env.SKIP_FILE, "Chromium is missing, or can't start its sandbox.");
     }
   } finally {
-    chromium.kill();
+    // If it's killed, its other processes go on writing to the profile.
+    await send("Browser.close").catch(() => {});
     await closed;
     server.close().closeAllConnections();
-    rmSync(profile, { recursive: true, force: true, maxRetries: 5 });
+    await rm(profile, { recursive: true, maxRetries: 5 }).catch(() => console.log(`left ${profile}`));
   }
 }
