@@ -43,6 +43,9 @@ await withPage(async (page) => {
     await openTicket(page, job);
     const rows = await page.texts("dialog tbody tr");
     assert.equal(rows.length, rowCount);
+    await page.evaluate("window.print = () => { window.hasPrinted = true }");
+    await page.click("dialog button.primary");
+    assert.ok(await page.evaluate("window.hasPrinted"), "Print should ask the browser to print");
     for (const [paper, size] of Object.entries(papers)) {
       const pdf = await page.print(size);
       if (process.env.KEEP_IN) writeFileSync(`${process.env.KEEP_IN}/${name}-${paper}.pdf`, pdf);

@@ -104,3 +104,12 @@ test "letting go outside the dialog ends the drag, and leaves the dialog open" {
   point_at(tab, "322-4", 2500.0, 600.0)
   expect dropped.y < 180.0 and cut(tab, "A") == dropped
 }
+
+test "the up and down keys move a piece the way that they point" {
+  tab = open_layout()
+  before = cut(tab, "A")
+  tab.press_in("Move A", "up")
+  expect cut(tab, "A") == Box { ..before, y: before.y - 10.0 }
+  tab.press("down")
+  expect cut(tab, "A") == before
+}

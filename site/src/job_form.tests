@@ -54,3 +54,11 @@ test "the job is still there after a reload, even half typed" {
   expect tab.texts(css("output")) == ["9 mm"] and tab.value("Width of piece 1") == "9"
   expect tab.value("Vein of piece 2") == "across"
 }
+
+test "a piece has the same letter in the form as in the drawings, past a blank row" {
+  tab = open_page()
+  enter_piece(tab, 1, "", "")
+  expect tab.texts(css(".letter:not(.unused)")) == ["A", "B"]
+  expect tab.texts(css("li:nth-child(3) .letter")) == ["B"]
+    and first_marks(tab) == ["A", "B1", "B2"]
+}

@@ -1,6 +1,7 @@
 import ./job { Piece }
 import ./samples { crack_at, frozen, job_of, pair, rect, sample_slab, single }
 import ./slab { Slab }
+import ./words
 
 fn offer_of(take pieces: List<Piece>, slabs: [Slab], places: [(Size, Rect)]) -> Offer {
   plan =
@@ -36,4 +37,18 @@ test "a moved pair stops at a crack in its second slab" {
   var offer = offer_of([pair(1000, 600)], slabs, [(0, rect(10, 10, 1010, 610))])
   offer.move_piece(0, rect(1500, 300, 2500, 900))
   expect offer.plan.places[0].rect == rect(1196, 300, 2196, 900)
+}
+
+test "an offer costs what its slabs do, each at its own price" {
+  slabs = [sample_slab(1), Slab { ..sample_slab(2), stone: :emperador }]
+  offer = offer_of([pair(1000, 600)], slabs, [(0, rect(10, 10, 1010, 610))])
+  expect offer.price() == 6 * 420 + 6 * 150
+}
+
+test "a leftover is described by the best use of any of its remnants" {
+  slabs = [sample_slab(1, flaws: [crack_at(1500), crack_at(2300)]), sample_slab(2)]
+  offer = offer_of([pair(1000, 1900)], slabs, [(0, rect(10, 10, 1010, 1910))])
+
+  // A countertop of 792 × 1990 is left between the cracks, and 1981 × 1990 on the other slab.
+  expect words.leftover(offer) == "Leaves 5.52 m², enough for an island"
 }

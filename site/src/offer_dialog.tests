@@ -1,5 +1,5 @@
 import test_tabs { css }
-import ./drawings { cut_marked, expect_lawful, read_slabs }
+import ./drawings { cut_marked, expect_lawful, numbers_at, read_slabs }
 import ./pages { enter_piece, open_page, reserve_for, settle, show_reserved, start_from }
 
 with test_tabs
@@ -94,4 +94,39 @@ test "the remnant in the heading follows a moved piece" {
   leftover = read_slabs(tab, "dialog").sum(slab => slab.remnant_area()).to_fixed(2)
   after = tab.texts(css("dialog .leftover"))
   expect after != before and after == ["Leaves {leftover} m², enough for an island"]
+}
+
+test "each finished piece has its letter and name, and the stone of the slab that it's drawn on" {
+  tab = open_page()
+  tab.click("Open Calacatta Oro")
+  slabs = read_slabs(tab, "dialog")
+  expect tab.texts(css("dialog .details li")) == ["A Island top", "B Counter", "C Backsplash"]
+  for (mark, piece, half) in [("A", 1, 1), ("B", 2, 1), ("C1", 3, 1), ("C2", 3, 2)] {
+    slab = slabs.first_where(it => it.cuts.has(mark)) else panic("{mark} isn't drawn")
+    cutout = "dialog li:nth-child({piece}) .cutout:nth-child({half})"
+    expect tab.attribute(css("{cutout} g"), "clip-path") == "url(#edge-{slab.label})"
+    is_turned = tab.count(css("{cutout}.turned")) == 1
+    expect is_turned == (slab.number() % 2 == 0)
+    cut = cut_marked(slabs, mark)
+    left = if is_turned { slab.width - cut.x - cut.width } else { cut.x }
+    expect numbers_at(tab, cutout, "viewBox") == [left, cut.y, cut.width, cut.height]
+  }
+}
+
+test "the heading gives the price of the slabs that are chosen" {
+  tab = open_page()
+  tab.click("Open Calacatta Oro")
+  tab.click("322-1 + 322-2")
+  price = read_slabs(tab, "dialog").sum(slab => (slab.area() * 420.0).round().to_int() else 0)
+  expect tab.texts(css("dialog .slabs")) == ["Block 322, slabs 1 and 2 · €{price.with_commas()}"]
+}
+
+test "an open layout isn't swapped for one of a job that another tab has typed since" {
+  (tab, other) = (open_page(), open_page())
+  tab.click("Open Calacatta Oro")
+  slabs = read_slabs(tab, "dialog")
+  expect tab.count(css("dialog .segmented button")) == 4
+  start_from(other, "Bathroom")
+  expect tab.value("Name of piece 1") == "Vanity top"
+  expect tab.count(css("dialog .segmented button")) == 0 and read_slabs(tab, "dialog") == slabs
 }

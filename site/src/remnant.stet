@@ -35,3 +35,11 @@ test "a long sliver is no remnant, whatever its area" {
   expect best_use(Rect { ..sliver, bottom: 899 }) == :counter
   expect best_use(Rect { ..sliver, bottom: 900 }) == :island
 }
+
+test "each use needs its full length and its full width" {
+  (use, length, width) =
+    each((Use.island, 1800, 900), (Use.counter, 1500, 600), (Use.vanity, 900, 500))
+  exact = Rect { left: 0, top: 0, right: length, bottom: width }
+  expect best_use(exact) == use
+  expect best_use(Rect { ..exact, left: 1 }) != use and best_use(Rect { ..exact, top: 1 }) != use
+}

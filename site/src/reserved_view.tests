@@ -27,7 +27,18 @@ test "a printed ticket has its whole layout, and nothing of the page or its othe
   expect_lawful(slabs, 4.0)
 
   // The stone is painted from the definitions, and no blank paper follows the ticket.
-  expect tab.bounding_boxes(css("dialog use")).all(box => box.width > 100.0)
+  expect tab.is_visible(css(".definitions"))
   expect tab.bounding_box(css("html")).height <= 1130.0
   expect not tab.overflows_horizontally(css("html"))
+}
+
+test "a reservation that has no layout shows each of its slabs" {
+  tab = open_page()
+  show_reserved(tab)
+  expect tab.count(css(".hold .slab-picture")) == 5
+  for (hold, labels) in [(1, ["351-4", "351-5"]), (3, ["203-6", "203-7"])] {
+    for label in labels {
+      expect tab.is_visible(css(".hold:nth-child({hold}) [data-slab='{label}']"))
+    }
+  }
 }

@@ -54,6 +54,11 @@ test "each slab that's passed over has its reason" {
   expect ids.map(id => finding.verdict_on(id, job_of(pieces), ids, ledger_holding([2])))
     == [:no_neighbor, :reserved("Ada"), :offered, :offered, :flawed]
 
+  // That other slabs would do doesn't make this one large enough.
+  small = [sample_slab(1), Slab { ..sample_slab(2), vein: :vertical }]
+  long: List<Piece> = [single(2500, 600)]
+  expect search(long, small).verdict_on(ids[1], job_of(long), ids, Ledger()) == :no_room
+
   huge: List<Piece> = [single(3500, 600)]
   expect search(huge, slabs).verdict_on(ids[4], job_of(huge), ids, Ledger()) == :no_room
 }
