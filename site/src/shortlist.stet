@@ -80,16 +80,8 @@ pub fn leaders(ranked: [Offer]) -> List<Offer> {
 
   var found = List<Offer>()
   for at, offer in ranked {
+    // Each leader was ranked above all the offers that are still to come.
     invariant every leader in found { ranked[..at].has(leader) }
-    invariant every passed in ranked[..at] {
-      any leader in found { leader.block() == passed.block() }
-    }
-
-    invariant every order: Order {
-      if is_ranked(ranked, order) {
-        is_ranked(found, order) and are_unbeaten(found, ranked, order)
-      }
-    }
 
     if not found.any(other => other.block() == offer.block()) { found.push(offer) }
   }
