@@ -62,3 +62,12 @@ test "a piece has the same letter in the form as in the drawings, past a blank r
   expect tab.texts(css("li:nth-child(3) .letter")) == ["B"]
     and first_marks(tab) == ["A", "B1", "B2"]
 }
+
+test "a saved job that can't be read gives way to the opening example" {
+  tab = open_page()
+  start_from(tab, "Bathroom")
+  tab.store(:local, "job", `{"rows":[],"kerf":40}`)
+  tab.reload()
+  settle()
+  expect tab.texts(css("output")) == ["4 mm"] and first_marks(tab) == ["A", "B", "C1", "C2"]
+}
