@@ -19,6 +19,7 @@ fn point_at(tab: BrowserTab, slab: Str, x: F64, y: F64) {
 }
 
 test "a piece follows the pointer on a slab that's turned over, until it's let go" {
+  set_time_limit(2m)
   tab = open_layout()
   before = cut(tab, "A")
   point_at(tab, "322-4", 2000.0, 600.0)

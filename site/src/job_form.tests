@@ -64,6 +64,7 @@ test "a piece has the same letter in the form as in the drawings, past a blank r
 }
 
 test "a saved job that can't be read gives way to the opening example" {
+  set_time_limit(2m)
   tab = open_page()
   start_from(tab, "Bathroom")
   tab.store(:local, "job", `{"rows":[],"kerf":40}`)

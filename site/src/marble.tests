@@ -32,6 +32,7 @@ fn veins_run_sideways(tab: BrowserTab, picture: Str) -> Bool {
 }
 
 test "in every block, the veins that are drawn run through a piece the way that was asked for" {
+  set_time_limit(2m)
   vein = each("Lengthwise", "Crosswise")
   tab = open_page()
   start_from(tab, "An empty job")

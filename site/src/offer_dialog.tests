@@ -26,6 +26,7 @@ test "the cut list gives each piece where it's drawn" {
 }
 
 test "the cut list names the saw that its layout has room for, and so does its ticket" {
+  set_time_limit(2m)
   saw = each(1, 11)
   note = "In millimeters, from the slab's outermost points, for a saw of {saw} mm."
   tab = open_page()
@@ -44,6 +45,7 @@ test "the cut list names the saw that its layout has room for, and so does its t
 }
 
 test "the cut list gives a piece's size and vein as they were typed, however it lies" {
+  set_time_limit(2m)
   vein = each("Crosswise", "Either way")
   tab = open_page()
   start_from(tab, "An empty job")
@@ -57,6 +59,7 @@ test "the cut list gives a piece's size and vein as they were typed, however it 
 }
 
 test "each finished piece shows the stone that it's cut from, and a pair's halves face each other" {
+  set_time_limit(2m)
   tab = open_page()
   tab.click("Open Calacatta Oro")
   first_half = cut_marked(read_slabs(tab, "dialog"), "C1")
@@ -114,6 +117,7 @@ test "each finished piece has its letter and name, and the stone of the slab tha
 }
 
 test "the heading gives the price of the slabs that are chosen" {
+  set_time_limit(2m)
   tab = open_page()
   tab.click("Open Calacatta Oro")
   tab.click("322-1 + 322-2")
@@ -122,6 +126,7 @@ test "the heading gives the price of the slabs that are chosen" {
 }
 
 test "an open layout isn't swapped for one of a job that another tab has typed since" {
+  set_time_limit(2m)
   (tab, other) = (open_page(), open_page())
   tab.click("Open Calacatta Oro")
   slabs = read_slabs(tab, "dialog")

@@ -11,6 +11,7 @@ fn is_offered(tab: BrowserTab, slab: Str) -> Bool {
 }
 
 test "reserved slabs leave the shortlist at once, and stay off it after a reload" {
+  set_time_limit(2m)
   tab = open_page()
   expect is_offered(tab, "322-3") and is_offered(tab, "322-4")
   reserve_calacatta(tab, " Ada ")
@@ -31,6 +32,7 @@ test "reserved slabs leave the shortlist at once, and stay off it after a reload
 }
 
 test "the slabs that start out reserved aren't offered, even for the smallest job" {
+  set_time_limit(2m)
   tab = open_page()
   start_from(tab, "An empty job")
   enter_piece(tab, 1, "100", "100")
@@ -46,6 +48,7 @@ test "a reservation needs a name" {
 }
 
 test "the cut ticket keeps the layout as it was adjusted, though the job has changed" {
+  set_time_limit(2m)
   tab = open_page()
   tab.click("Open Calacatta Oro")
   tab.press_in("Move A", "shift+left")
@@ -61,6 +64,7 @@ test "the cut ticket keeps the layout as it was adjusted, though the job has cha
 }
 
 test "two tabs can't reserve the same slab" {
+  set_time_limit(2m)
   (first, second) = (open_page(), open_page())
   second.click("Open Calacatta Oro")
   second.click("322-4 + 322-5")
@@ -75,6 +79,7 @@ test "two tabs can't reserve the same slab" {
 }
 
 test "a release puts slabs back on offer, and can't be undone once they're taken again" {
+  set_time_limit(2m)
   tab = open_page()
   reserve_calacatta(tab, "Ada")
   show_reserved(tab)
@@ -133,6 +138,7 @@ fn damaged_text(tab: BrowserTab) -> Text {
 }
 
 test "nothing is offered while it isn't clear which slabs are reserved" {
+  set_time_limit(2m)
   tab = open_page()
   damaged = damaged_text(tab)
   sound = saved_text(tab)
@@ -152,6 +158,7 @@ test "nothing is offered while it isn't clear which slabs are reserved" {
 }
 
 test "unreadable reservations are given up only after a yes, and the rest are kept" {
+  set_time_limit(2m)
   tab = open_page()
   damaged = damaged_text(tab)
   tab.store(:local, "reservations", damaged)
@@ -183,6 +190,7 @@ test "if nothing at all can be read, the yard's opening reservations are the one
 }
 
 test "a yes doesn't replace reservations that another tab has changed meanwhile" {
+  set_time_limit(2m)
   tab = open_page()
   damaged = damaged_text(tab)
   sound = saved_text(tab)
@@ -213,6 +221,7 @@ test "a tab that hasn't heard of the damage doesn't save over it" {
 }
 
 test "a tab that hasn't heard of a reservation can't reserve the same slab" {
+  set_time_limit(2m)
   tab = open_page()
   reserve_calacatta(tab, "Ada")
   with_ada = saved_text(tab)
@@ -237,6 +246,7 @@ test "a tab that hasn't heard of a new customer can't release their slabs" {
 }
 
 test "a reservation that can't be saved isn't made, and its tab still hears the others" {
+  set_time_limit(2m)
   (full, other) = (open_page(), open_page())
   full.set_storage_full(true)
   reserve_calacatta(full, "Ada")

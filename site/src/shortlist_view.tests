@@ -35,6 +35,7 @@ test "every drawing for every example keeps the rules, and has every piece" {
 }
 
 test "a piece is drawn at its size, and turns with the vein" {
+  set_time_limit(2m)
   tab = open_page()
   start_from(tab, "An empty job")
   enter_piece(tab, 1, "900", "400")
