@@ -45,6 +45,17 @@ test "a slab that gives no piece is left out of the offer" {
   expect search([single(2500, 1500), single(2500, 1500)], slabs).numbers() == [[1, 3]]
 }
 
+test "two slabs that aren't neighbors are offered in place of three that are" {
+  rosa = stock.blocks().first_where(block => block.number == 240) else panic("240 is in stock")
+  job = job_of([
+    single(1600, 900),
+    single(1600, 950, vein: :either),
+    single(2200, 500, vein: :either),
+  ])
+  finding = search_block(job, rosa.slabs.map(Survey.of), Ledger())
+  expect finding.numbers().map(numbers => numbers.size).max() == 2
+}
+
 test "each slab that's passed over has its reason" {
   slabs =
     [1, 2, 3, 4, 5].map(n => sample_slab(n, flaws: if n == 5 { [pit(1500, 1000, 9)] } else { [] }))
