@@ -1,5 +1,5 @@
-import random
-import ./job { Piece }
+import random { Rng }
+import ./job { Piece, Vein }
 import ./samples { crack_at, frozen, hold_of, job_of, pair, pit, sample_slab, single }
 import ./stock
 import ./tight_jobs { tight_plan }
@@ -72,6 +72,39 @@ test "each slab that's passed over has its reason" {
 
   huge: List<Piece> = [single(3500, 600)]
   expect search(huge, slabs).verdict_on(ids[4], job_of(huge), ids, Ledger()) == :no_room
+}
+
+fn everyday_job(edit rng: Rng) -> Job {
+  var pieces = List<Piece>()
+  for _ in 0..rng.between(2, 5) {
+    (length, width) = (rng.between(800, 2400), rng.between(400, 1100))
+    vein = if rng.chance(0.7) { Vein.along } else { Vein.either }
+    pieces.push(Piece { ..single(length, width, vein: vein), is_mirrored: rng.chance(0.15) })
+  }
+
+  job_of(pieces)
+}
+
+fn merit_of(offer: Offer) -> (Int, Int) { (-offer.plan.slabs.size, offer.remnant_area()) }
+
+test "no choice of a block's slabs takes a job on fewer of them, or leaves more over" {
+  set_time_limit(2m)
+  block = stock.blocks()[each(0..9)]
+  surveys = block.slabs.map(Survey.of)
+  positions = List.filled_by(surveys.size, at => at)
+  var rng = random.new(block.number)
+  for _ in 0..3 {
+    job = everyday_job(edit rng)
+    finding = search_block(job, surveys, Ledger())
+    expect Set.of(finding.numbers()).size == finding.offers.size
+    best = finding.offers.map(merit_of).max()
+    for bits in 1..1 << surveys.size {
+      chosen = positions.filter(at => (bits >> at) & 1 == 1).map(at => surveys[at])
+      if best is some((fewest, _)) and chosen.size > -fewest { continue }
+      rival = offer_from(job, chosen) else continue
+      expect best is some(merit) and merit >= merit_of(rival)
+    }
+  }
 }
 
 // Gives the search just the slabs that each job was built on, in every block of the yard.
