@@ -1,4 +1,4 @@
-// Searches one block for the shortest runs of free slabs that can take a job. A job isn't split
+// Searches one block for the smallest sets of free slabs that can take a job. A job isn't split
 // between blocks, since two blocks never quite match in color.
 import ./job { Job }
 import ./ledger { Ledger }
@@ -27,10 +27,15 @@ pub fn search_block(job: Job, block: [Survey], ledger: Ledger) -> Finding {
   if job.pieces.is_empty() { return finding }
   free = block.filter(survey => not ledger.is_reserved(survey.slab.id))
   for count in 1..=free.size {
-    runs = List.filled_by(free.size - count + 1, start => free[start..start + count].list())
-    finding.offers = runs.filter_map(run => offer_from(job, run))
-    if finding.on_paper.is_empty() {
-      finding.on_paper = runs.flat_map(run => slabs_needed_on_paper(job, run))
+    sets = sets_of(free, count)
+    if finding.on_paper.is_empty() { finding.on_paper = slabs_needed_on_paper(job, sets) }
+    for set in sets {
+      offer = offer_from(job, set) else continue
+
+      // Two sets come to the same slabs if each has one that nothing is cut from.
+      if not finding.offers.any(other => other.plan.slab_ids() == offer.plan.slab_ids()) {
+        finding.offers.push(offer)
+      }
     }
 
     if not finding.offers.is_empty() { break }
@@ -39,21 +44,38 @@ pub fn search_block(job: Job, block: [Survey], ledger: Ledger) -> Finding {
   finding
 }
 
-fn offer_from(job: Job, run: [Survey]) -> Offer? {
+// Every way to choose this many of the slabs, keeping their order. A block of six has at most 20.
+fn sets_of(slabs: [Survey], count: Int) -> List<List<Survey>> {
+  if count == 0 { return [[]] }
+  var sets = List<List<Survey>>()
+  for index, first in slabs {
+    for rest in sets_of(slabs[index + 1..], count - 1) { sets.push([first] + rest) }
+  }
+
+  sets
+}
+
+fn offer_from(job: Job, set: [Survey]) -> Offer? {
   claim if result is some(offer) { offer.plan.job == job }
 
-  places = try pack(job, run.map(it => it.slab), run.map(it => it.sound))
+  places = try pack(job, set.map(it => it.slab), set.map(it => it.sound))
 
   // The customer doesn't pay for a slab that nothing is cut from.
   used = used_slabs(job, places)
   renumbered = places.map(place => Place { ..place, slab: used.count(slab => slab < place.slab) })
-  plan = try Plan.checked(job, used.map(slab => run[slab].slab), renumbered)
-  Offer(plan, used.map(slab => run[slab].sound))
+  plan = try Plan.checked(job, used.map(slab => set[slab].slab), renumbered)
+  Offer(plan, used.map(slab => set[slab].sound))
 }
 
-fn slabs_needed_on_paper(job: Job, run: [Survey]) -> List<SlabId> {
-  places = pack(job, run.map(it => it.slab), run.map(it => it.on_paper)) else return []
-  used_slabs(job, places).map(slab => run[slab].slab.id)
+fn slabs_needed_on_paper(job: Job, sets: [List<Survey>]) -> List<SlabId> {
+  var needed = List<SlabId>()
+  for set in sets {
+    if set.all(it => needed.has(it.slab.id)) { continue }
+    places = pack(job, set.map(it => it.slab), set.map(it => it.on_paper)) else continue
+    needed += used_slabs(job, places).map(slab => set[slab].slab.id)
+  }
+
+  needed
 }
 
 fn used_slabs(job: Job, places: [Place]) -> List<Int> {

@@ -23,7 +23,8 @@ const four = [1, 2, 3, 4].map(number => sample_slab(number))
 test "a job takes as few slabs as it can" {
   large = single(2500, 1500)
   expect search([large], four).numbers() == [[1], [2], [3], [4]]
-  expect search([large, large, large], four).numbers() == [[1, 2, 3], [2, 3, 4]]
+  expect search([large, large, large], four).numbers()
+    == [[1, 2, 3], [1, 2, 4], [1, 3, 4], [2, 3, 4]]
   expect search([large, large, large, large, large], four).offers.is_empty()
   expect search([], four).offers.is_empty()
 }
@@ -36,7 +37,7 @@ test "a job may take every slab of a block" {
 
 test "single pieces may skip a reserved slab, but a pair may not" {
   large = single(2500, 1500)
-  expect search([large, large], four, reserved: [2]).numbers() == [[1, 3], [3, 4]]
+  expect search([large, large], four, reserved: [2]).numbers() == [[1, 3], [1, 4], [3, 4]]
   expect search([pair(2500, 1500)], four, reserved: [2]).numbers() == [[3, 4]]
 }
 
