@@ -32,32 +32,41 @@ pub fn Space.sound(slab: Slab) -> Space { Space.on_paper(slab).without_flaws(sla
 
 // Each rectangle that the obstacle cuts into gives way to its parts on the obstacle's four sides.
 pub fn Space.without(self, obstacle: Rect) -> Space {
-  var kept = List<Rect>(), bordering = List<Rect>(), parts = List<Rect>()
+  var kept = List<Rect>(), bordering = List<Rect>(), struck = List<Rect>()
   for rect in @rects {
     if rect.is_apart(obstacle, 1) {
       kept.push(rect)
     } else if rect.is_apart(obstacle, 0) {
       bordering.push(rect)
     } else {
-      add_if_largest(edit parts, Rect { ..rect, right: obstacle.left })
-      add_if_largest(edit parts, Rect { ..rect, left: obstacle.right })
-      add_if_largest(edit parts, Rect { ..rect, bottom: obstacle.top })
-      add_if_largest(edit parts, Rect { ..rect, top: obstacle.bottom })
+      struck.push(rect)
     }
   }
+
+  // A part never covers one on another side of the obstacle, so each side is sifted by itself.
+  var parts = largest(struck.map(rect => Rect { ..rect, right: obstacle.left }))
+  parts += largest(struck.map(rect => Rect { ..rect, left: obstacle.right }))
+  parts += largest(struck.map(rect => Rect { ..rect, bottom: obstacle.top }))
+  parts += largest(struck.map(rect => Rect { ..rect, top: obstacle.bottom }))
 
   // A part borders the obstacle, so only a rectangle that does too can cover it.
   parts.retain(part => not bordering.any(rect => rect.covers(part)))
   Space { rects: kept + bordering + parts }
 }
 
-fn add_if_largest(edit rects: List<Rect>, new: Rect) {
-  if min(new.width(), new.height()) < shortest_side or rects.any(rect => rect.covers(new)) {
-    return
+// Those that could hold a piece, and that no other covers.
+fn largest(rects: [Rect]) -> List<Rect> {
+  var found = List<Rect>()
+  for new in rects {
+    if min(new.width(), new.height()) < shortest_side or found.any(rect => rect.covers(new)) {
+      continue
+    }
+
+    if found.any(rect => new.covers(rect)) { found.retain(rect => not new.covers(rect)) }
+    found.push(new)
   }
 
-  rects.retain(rect => not new.covers(rect))
-  rects.push(new)
+  found
 }
 
 // Leaves room for the saw around whatever is placed.

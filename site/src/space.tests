@@ -35,3 +35,10 @@ test "on the yard's slabs, the space holds just the rectangles that a slab can y
 
   expect accepted > 1000
 }
+
+test "no room in a slab's space lies within another" {
+  for block in stock.blocks() {
+    rooms = Space.sound(block.slabs[0]).rects
+    expect rooms.all(room => rooms.count(other => other.covers(room)) == 1)
+  }
+}
