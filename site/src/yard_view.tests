@@ -24,6 +24,17 @@ test "a piece that only flaws stand in the way of says so" {
   expect tab.texts(css("[data-block='322'] .verdict")).has("Flaws in the way")
 }
 
+test "a slab with no flaws isn't blamed for its neighbor's" {
+  set_time_limit(2m)
+  tab = open_page()
+  start_from(tab, "Book-matched lobby wall")
+  tab.click("The yard")
+  expect tab.texts(css("[data-block='127'] .verdict"))[..2]
+    == ["Flaws in another slab", "Flaws in the way"]
+  tab.click("Inspect slab 127-1")
+  expect tab.texts(css("dialog dd")).last() == "None"
+}
+
 test "a piece that's larger than any slab gets advice" {
   tab = open_page()
   enter_piece(tab, 1, "4000", "900")
