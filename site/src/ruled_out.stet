@@ -15,7 +15,7 @@ pub view RuledOut() {
 }
 
 view Reason(block: Block) {
-  live verdicts = block.slabs.map(slab => yard.verdict_on(block, slab.id))
+  live verdicts = block.slabs.map(slab => yard.verdict_on(block, slab))
   live flawed = @verdicts.find_where(verdict => verdict is some(:flawed))
 
   <li data-block={block.number}>

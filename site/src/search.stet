@@ -92,7 +92,23 @@ fn used_slabs(job: Job, places: [Place]) -> List<Int> {
 // What became of a slab in a search.
 pub type Verdict = offered | reserved(customer: Text) | flawed | no_neighbor | no_room
 
-pub fn Finding.verdict_on(self, id: SlabId, job: Job, block: [SlabId], ledger: Ledger) -> Verdict {
+pub fn Finding.verdict_on(self, slab: Slab, job: Job, block: [SlabId], ledger: Ledger) -> Verdict {
+  // What's said of a slab is true of that slab.
+  claim (result is :reserved(_)) == ledger.is_reserved(slab.id)
+  claim if result == :offered {
+    any offer in @offers { offer.plan.slab_ids().has(slab.id) }
+  }
+
+  claim if result == :flawed { not slab.flaws.is_empty() }
+  claim if result == :no_neighbor {
+    every other in block {
+      if other.block == slab.id.block and (other.number - slab.id.number).abs() == 1 {
+        ledger.is_reserved(other)
+      }
+    }
+  }
+
+  id = slab.id
   if ledger.hold_on(id) is some(hold) { return :reserved(hold.customer) }
   if @offers.any(offer => offer.plan.slab_ids().has(id)) { return :offered }
   if @on_paper.has(id) { return :flawed }

@@ -63,16 +63,16 @@ test "each slab that's passed over has its reason" {
   ids = slabs.map(slab => slab.id)
   pieces: List<Piece> = [pair(2500, 1500)]
   finding = search(pieces, slabs, reserved: [2])
-  expect ids.map(id => finding.verdict_on(id, job_of(pieces), ids, ledger_holding([2])))
+  expect slabs.map(slab => finding.verdict_on(slab, job_of(pieces), ids, ledger_holding([2])))
     == [:no_neighbor, :reserved("Ada"), :offered, :offered, :flawed]
 
   // That other slabs would do doesn't make this one large enough.
   small = [sample_slab(1), Slab { ..sample_slab(2), vein: :vertical }]
   long: List<Piece> = [single(2500, 600)]
-  expect search(long, small).verdict_on(ids[1], job_of(long), ids, Ledger()) == :no_room
+  expect search(long, small).verdict_on(small[1], job_of(long), ids, Ledger()) == :no_room
 
   huge: List<Piece> = [single(3500, 600)]
-  expect search(huge, slabs).verdict_on(ids[4], job_of(huge), ids, Ledger()) == :no_room
+  expect search(huge, slabs).verdict_on(slabs[4], job_of(huge), ids, Ledger()) == :no_room
 }
 
 fn everyday_job(edit rng: Rng) -> Job {

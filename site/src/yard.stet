@@ -38,12 +38,12 @@ pub live ruled_out =
   @blocks.filter(block => not @offers.any(offer => offer.block() == block.number))
 
 // While there's no job to judge a slab by, only a reserved one has a verdict.
-pub fn verdict_on(block: Block, id: SlabId) -> Verdict? {
+pub fn verdict_on(block: Block, slab: Slab) -> Verdict? {
   holds = try @ledger
-  if holds.hold_on(id) is some(hold) { return :reserved(hold.customer) }
+  if holds.hold_on(slab.id) is some(hold) { return :reserved(hold.customer) }
   latest = try @results
   if desk.job is none or latest.job.pieces.is_empty() { return none }
-  latest.findings[block.number].verdict_on(id, latest.job, block.slabs.map(slab => slab.id), holds)
+  latest.findings[block.number].verdict_on(slab, latest.job, block.slabs.map(it => it.id), holds)
 }
 
 pub fn find_slab(id: SlabId) -> Frozen<Slab>? {

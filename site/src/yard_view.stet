@@ -24,7 +24,7 @@ view Rack(block: Block, on.inspect: Frozen<Slab>) {
     </header>
     <ul>
       for slab in block.slabs key slab.id.number {
-        verdict = yard.verdict_on(block, slab.id)
+        verdict = yard.verdict_on(block, slab)
         <li class.passed-over={verdict is some(it) and it != :offered}>
           <button
             class="plain"
