@@ -89,8 +89,14 @@ fn used_slabs(job: Job, places: [Place]) -> List<Int> {
   used.sorted()
 }
 
-// What became of a slab in a search.
-pub type Verdict = offered | reserved(customer: Text) | flawed | no_neighbor | no_room
+// What became of a slab in a search. One that's `flawed_partner` has no flaws of its own.
+pub type Verdict =
+  | offered
+  | reserved(customer: Text)
+  | flawed
+  | flawed_partner
+  | no_neighbor
+  | no_room
 
 pub fn Finding.verdict_on(self, slab: Slab, job: Job, block: [SlabId], ledger: Ledger) -> Verdict {
   // What's said of a slab is true of that slab.
@@ -111,7 +117,10 @@ pub fn Finding.verdict_on(self, slab: Slab, job: Job, block: [SlabId], ledger: L
   id = slab.id
   if ledger.hold_on(id) is some(hold) { return :reserved(hold.customer) }
   if @offers.any(offer => offer.plan.slab_ids().has(id)) { return :offered }
-  if @on_paper.has(id) { return :flawed }
+  if @on_paper.has(id) {
+    return if slab.flaws.is_empty() { :flawed_partner } else { :flawed }
+  }
+
   has_neighbor =
     block.any(other => (other.follows(id) or id.follows(other)) and not ledger.is_reserved(other))
   if job.pieces.any(piece => piece.is_mirrored) and not has_neighbor {

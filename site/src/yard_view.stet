@@ -50,6 +50,7 @@ fn describe(verdict: Verdict) -> Text {
     :offered => "Fits the job"
     :reserved(customer) => "Reserved for {customer}"
     :flawed => "Flaws in the way"
+    :flawed_partner => "Flaws in another slab"
     :no_neighbor => "No free neighbor"
     :no_room => "No fit found"
   }
