@@ -16,7 +16,7 @@ test "a piece that only flaws stand in the way of says so" {
   expect tab.texts(css("[data-block='409'] .reason")) == [no_fit]
   expect tab.texts(css("[data-block='240'] .reason")) == [no_fit]
   expect tab.texts(css("[data-block='322'] .reason"))
-    == ["Large enough on paper, but flaws are in the way."]
+    == ["Large enough on paper, but no way was found around its flaws."]
   expect tab.count(css(".offer")) + tab.count(css(".reason")) == 9
   tab.click("The yard")
   expect tab.count(css(".slab-picture")) == 54
