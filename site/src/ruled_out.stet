@@ -24,7 +24,7 @@ view Reason(block: Block) {
       <h3>{block.stone.label}</h3>
       <p class="reason">
         if @flawed is not none {
-          "Large enough on paper, but flaws are in the way."
+          "Large enough on paper, but no way was found around its flaws."
         } else if @verdicts.all(verdict => verdict is some(:reserved(_))) {
           "Every slab is reserved."
         } else if @verdicts.all(verdict => verdict is some(:reserved(_) | :no_neighbor)) {
