@@ -157,6 +157,16 @@ test "nothing is offered while it isn't clear which slabs are reserved" {
   expect not tab.is_visible(unreadable) and tab.count(css(".offer")) > 0
 }
 
+test "a reserved slab doesn't go back on sale when a digit of its block is lost" {
+  set_time_limit(2m)
+  tab = open_page()
+  reserve_calacatta(tab, "Ada")
+  damaged = saved_text(tab).replace(`{"block":322,"number":3}`, `{"block":32,"number":3}`)
+  tab.store(:local, "reservations", damaged)
+  settle()
+  expect tab.is_visible(unreadable) and tab.count(css(".offer")) == 0
+}
+
 test "unreadable reservations are given up only after a yes, and the rest are kept" {
   set_time_limit(2m)
   tab = open_page()
