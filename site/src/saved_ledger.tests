@@ -1,12 +1,19 @@
-import ./samples { hold_of, saved_hold }
+import ./samples { saved_hold }
 import ./slab { SlabId }
 
-const saved = `{"holds":[{"customer":"Ben","slabs":[{"block":1,"number":4}]},` + saved_hold + `]}`
+const adas = saved_hold.replace(`"block":1`, `"block":322`)
+const saved = `{"holds":[{"customer":"Ben","slabs":[{"block":322,"number":4}]},` + adas + `]}`
 
 test "whatever the page saves reads back as it was" (holds: List<(Text, u8, u8)>) {
   var ledger = Ledger()
-  for (customer, first, second) in holds { _ = ledger.reserve(hold_of(customer, [first, second])) }
-  _ = ledger.reserve(json.decode<Hold>(saved_hold))
+  for (customer, at, bits) in holds {
+    block = stock.slab_ids[at % stock.slab_ids.size].block
+    slabs =
+      stock.slab_ids.filter(id => id.block == block and (Int(bits) >> (id.number - 1)) & 1 == 1)
+    if not slabs.is_empty() { _ = ledger.reserve(Hold { customer, slabs }) }
+  }
+
+  _ = ledger.reserve(json.decode<Hold>(adas))
   expect read_ledger(json.encode(ledger)) == ledger
   expect read_ledger(json.encode(Ledger())) == Ledger()
 }
@@ -38,8 +45,10 @@ test "nothing is read if it isn't clear which slabs are whose" {
     saved.replace(`"Ada"`, `7`),
     saved.replace(`"number":2`, `"number":"two"`),
     saved.replace(`"number":2`, `"number":4`),
-    saved.replace(`[{"block":1,"number":4}]`, `[]`),
-    saved.replace(`[{"block":1,"number":4}]`, `null`),
+    saved.replace(`"number":2`, `"number":9`),
+    saved.replace(`322,"number":2`, `114,"number":2`),
+    saved.replace(`[{"block":322,"number":4}]`, `[]`),
+    saved.replace(`[{"block":322,"number":4}]`, `null`),
   )
   expect read_ledger(text) is none
 }
@@ -50,7 +59,7 @@ test "no slab goes back on sale when any one character is lost, or the text is c
     (before, after) = (saved.bytes[..at], saved.bytes[at + 1..])
     for damaged in [before.utf8_lossy(), concat([before, after]).utf8_lossy()] {
       ledger = read_ledger(damaged) else continue
-      expect [1, 2, 4].all(number => ledger.is_reserved(SlabId { block: 1, number }))
+      expect [1, 2, 4].all(number => ledger.is_reserved(SlabId { block: 322, number }))
       still_read += 1
     }
   }
@@ -61,7 +70,7 @@ test "no slab goes back on sale when any one character is lost, or the text is c
 test "the holds that can be read are salvaged, and the first of two that share a slab" {
   customers = [
     saved.replace(`"Ben"`, `7`).replace(`"kerf":4`, `"kerf":40`),
-    saved.replace(`[{"block":1,"number":4}]`, `[]`),
+    saved.replace(`[{"block":322,"number":4}]`, `[]`),
     saved.replace(`"number":2`, `"number":4`),
     saved.first_bytes(40),
   ].map(text => salvage(text).map(ledger => ledger.holds.map(hold => hold.customer).join(" ")))

@@ -22,6 +22,8 @@ pub fn blocks() -> List<Block> {
   ]
 }
 
+pub const slab_ids: List<SlabId> = blocks().flat_map(block => block.slabs.map(slab => slab.id))
+
 fn sawn(number: Int, stone: Stone, width: Int, height: Int, vein: Axis, slabs: [Int]) -> Block {
   extent = Extent { width, height }
   Block {
