@@ -20,7 +20,7 @@ pub fn read_ledger(text: Str) -> Ledger? {
   holds = (try saved.list_at("holds")).map(hold => set_unread_layout_aside(hold))
   _ = saved.put("holds", :list(holds))
   ledger = try json.try_decode<Ledger>(saved.json())
-  if ledger.holds.any(hold => hold.slabs.is_empty()) { none } else { ledger }
+  if ledger.holds.all(hold => stock.has_in_one_block(hold.slabs)) { ledger } else { none }
 }
 
 // The holds that can still be read in a ledger that can't, or none if there's no list to look in.
@@ -33,7 +33,7 @@ pub fn salvage(text: Str) -> Ledger? {
   var ledger = Ledger()
   for item in try saved.list_at("holds") {
     hold = json.try_decode<Hold>(set_unread_layout_aside(item).json()) else continue
-    if not hold.slabs.is_empty() { _ = ledger.reserve(hold) }
+    if stock.has_in_one_block(hold.slabs) { _ = ledger.reserve(hold) }
   }
 
   ledger

@@ -24,6 +24,11 @@ pub fn blocks() -> List<Block> {
 
 pub const slab_ids: List<SlabId> = blocks().flat_map(block => block.slabs.map(slab => slab.id))
 
+pub fn has_in_one_block(ids: [SlabId]) -> Bool {
+  first = ids.first() else return false
+  ids.all(id => id.block == first.block and slab_ids.has(id))
+}
+
 fn sawn(number: Int, stone: Stone, width: Int, height: Int, vein: Axis, slabs: [Int]) -> Block {
   extent = Extent { width, height }
   Block {
