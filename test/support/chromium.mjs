@@ -62,6 +62,7 @@ async function openPage(sendToBrowser, address) {
 
   return {
     evaluate,
+    open: () => send("Page.navigate", { url: address }),
     // Opens the page afresh, with just these items in its storage.
     async visit(stored) {
       await send("Page.navigate", { url: `${address}/icon.svg` });
@@ -83,28 +84,45 @@ async function openPage(sendToBrowser, address) {
   };
 }
 
+function launch(profile) {
+  const flags = ["--headless", "--remote-debugging-pipe", `--user-data-dir=${profile}`];
+  if (process.env.STET_NO_BROWSER_SANDBOX === "1") flags.push("--no-sandbox");
+
+  // It gets a process group of its own, so that all of it can be killed at once.
+  const chromium = spawn(process.env.CHROME_PATH ?? "chromium", flags, {
+    stdio: ["ignore", "ignore", "ignore", "pipe", "pipe"],
+    detached: true,
+  });
+  const closed = new Promise((resolve) => chromium.on("close", resolve));
+  return { pid: chromium.pid, closed, send: connect(chromium) };
+}
+
+// `steps` gets a blank page, and a function that kills Chromium and gives a page in the next one.
 export async function withPage(steps) {
   const server = createServer(serveFile).listen(0, "127.0.0.1");
   await once(server, "listening");
-  const profile = mkdtempSync(join(tmpdir(), "print-"));
-  const flags = ["--headless", "--remote-debugging-pipe", `--user-data-dir=${profile}`];
-  if (process.env.STET_NO_BROWSER_SANDBOX === "1") flags.push("--no-sandbox");
-  const chromium = spawn(process.env.CHROME_PATH ?? "chromium", flags, {
-    stdio: ["ignore", "ignore", "ignore", "pipe", "pipe"],
-  });
-  const closed = new Promise((resolve) => chromium.on("close", resolve));
-  const send = connect(chromium);
+  const address = `http://127.0.0.1:${server.address().port}`;
+  const profile = mkdtempSync(join(tmpdir(), "chromium-"));
+  let browser = launch(profile);
+
+  async function crash() {
+    process.kill(-browser.pid, "SIGKILL");
+    await browser.closed;
+    browser = launch(profile);
+    return openPage(browser.send, address);
+  }
+
   try {
-    const hasStarted = await send("Browser.getVersion").then(() => true, () => false);
+    const hasStarted = await browser.send("Browser.getVersion").then(() => true, () => false);
     if (hasStarted) {
-      await steps(await openPage(send, `http://127.0.0.1:${server.address().port}`));
+      await steps(await openPage(browser.send, address), crash);
     } else {
       writeFileSync(process.env.SKIP_FILE, "Chromium is missing, or can't start its sandbox.");
     }
   } finally {
     // If it's killed, its other processes go on writing to the profile.
-    await send("Browser.close").catch(() => {});
-    await closed;
+    await browser.send("Browser.close").catch(() => {});
+    await browser.closed;
     server.close().closeAllConnections();
     await rm(profile, { recursive: true, maxRetries: 5 }).catch(() => console.log(`left ${profile}`));
   }
