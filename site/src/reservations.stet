@@ -27,7 +27,8 @@ pub fn change_ledger(change: pure fn(edit Ledger) -> Bool) -> Outcome {
     if replaced is some(text) { read_ledger(text) is not none }
   }
 
-  claim if result == :saved { Storage.set_if_unchanged returned true }
+  // A change that's said to be saved outlasts a crash.
+  claim if result == :saved { Storage.set_if_unchanged(area: :unsent) returned true }
 
   newest = Storage.get(:local, key)
   var changed = stock.opening_ledger()
@@ -93,6 +94,8 @@ pub action recover() {
 
 // Keeps a copy of the damaged text, and leaves alone any that another tab has saved since.
 pub fn replace_ledger(damaged: Str, kept: Ledger) -> Bool {
+  claim if result { Storage.set_if_unchanged(area: :unsent) returned true }
+
   Storage.set(:local, "{key}.unread", damaged)
     and Storage.set_if_unchanged(:local, key, damaged, json.encode(kept))
 }
