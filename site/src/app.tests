@@ -1,5 +1,5 @@
 import json
-import test_tabs { css, open_blank_tab }
+import test_tabs { css }
 import ./draft { Draft, Row, most_rows }
 import ./drawings { expect_lawful, read_slabs }
 import ./pages { open_page, settle }
@@ -17,9 +17,8 @@ test "the longest job that the form takes is laid out by the rules" {
     is_mirrored: n % 4 == 0,
   }))
 
-  tab = open_blank_tab()
-  tab.store(:local, "job", json.encode(longest))
-  tab.visit("/")
+  tab = open_page()
+  tab.store(:unsent, "job", json.encode(longest))
   settle()
   expect tab.is_disabled("Add a piece")
   slabs = read_slabs(tab, ".offer:first-child")

@@ -5,7 +5,9 @@ import ./draft { Draft, Row }
 import ./examples { Example }
 import ./slab { Kerf }
 
-live saved = storage.slot("job", first_draft())
+// As with reservations, `:local` is only read, for what an earlier version of the page saved there.
+live earlier = storage.slot("job", first_draft())
+live saved = storage.slot("job", @earlier.value, area: :unsent)
 
 pub live draft = @saved.value
 pub live job = @draft.job()

@@ -67,7 +67,7 @@ test "a saved job that can't be read gives way to the opening example" {
   set_time_limit(2m)
   tab = open_page()
   start_from(tab, "Bathroom")
-  tab.store(:local, "job", `{"rows":[],"kerf":40}`)
+  tab.store(:unsent, "job", `{"rows":[],"kerf":40}`)
   tab.reload()
   settle()
   expect tab.texts(css("output")) == ["4 mm"] and first_marks(tab) == ["A", "B", "C1", "C2"]

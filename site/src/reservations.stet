@@ -12,10 +12,21 @@ import ./words
 const key = "reservations"
 const not_saved = "That couldn't be saved, so the reservations haven't changed."
 
-live saved = storage.slot(key, stock.opening_ledger(), from_text: read_ledger)
+// `:unsent` is the area that outlasts a crash. Earlier versions of the page saved in `:local`,
+// which is read until the first save.
+live saved = storage.slot(key, stock.opening_ledger(), from_text: read_ledger, area: :unsent)
+live earlier = storage.slot(key, stock.opening_ledger(), from_text: read_ledger)
 
 // This is none while what's saved can't be read.
-pub live ledger: Ledger? = if @saved.is_unreadable { none } else { @saved.value }
+pub live ledger: Ledger? = if @saved.is_unreadable {
+  none
+} else if @saved.found is some(found) {
+  found
+} else if @earlier.is_unreadable {
+  none
+} else {
+  @earlier.value
+}
 
 pub type Outcome = saved | refused | unreadable | not_saved
 
@@ -27,23 +38,33 @@ pub fn change_ledger(change: pure fn(edit Ledger) -> Bool) -> Outcome {
     if replaced is some(text) { read_ledger(text) is not none }
   }
 
+  // Nor is an earlier version's text passed over.
+  claim before Storage.set_if_unchanged(_, _, _, _) {
+    or_earlier returned none or read_ledger returned some(_)
+  }
+
   // A change that's said to be saved outlasts a crash.
   claim if result == :saved { Storage.set_if_unchanged(area: :unsent) returned true }
 
-  newest = Storage.get(:local, key)
+  newest = Storage.get(:unsent, key)
   var changed = stock.opening_ledger()
-  if newest is some(text) { changed = read_ledger(text) else return :unreadable }
+  if or_earlier(newest) is some(text) { changed = read_ledger(text) else return :unreadable }
   if not change(edit changed) { return :refused }
-  if Storage.set_if_unchanged(:local, key, newest, json.encode(changed)) {
+  if Storage.set_if_unchanged(:unsent, key, newest, json.encode(changed)) {
     :saved
   } else {
     :not_saved
   }
 }
 
+fn or_earlier(text: Text?) -> Text? {
+  if text is none { Storage.get(:local, key) } else { text }
+}
+
 fn save(change: pure fn(edit Ledger) -> Bool) -> Outcome {
   outcome = change_ledger(change)
   @saved.read_again()
+  @earlier.read_again()
   if outcome == :not_saved { toasts.show(not_saved, kind: :error) }
   outcome
 }
@@ -79,7 +100,7 @@ pub action release(hold: Hold) {
 pub action recover() {
   skip if running
 
-  damaged = Storage.get(:local, key) else return
+  damaged = or_earlier(Storage.get(:unsent, key)) else return
   kept = salvage(damaged) else stock.opening_ledger()
   names = kept.holds.map(hold => "{hold.customer} ({words.whereabouts(hold.slabs)})")
   is_agreed = await dialog.confirm(
@@ -96,6 +117,8 @@ pub action recover() {
 pub fn replace_ledger(damaged: Str, kept: Ledger) -> Bool {
   claim if result { Storage.set_if_unchanged(area: :unsent) returned true }
 
-  Storage.set(:local, "{key}.unread", damaged)
-    and Storage.set_if_unchanged(:local, key, damaged, json.encode(kept))
+  newest = Storage.get(:unsent, key)
+  or_earlier(newest) == damaged
+    and Storage.set(:unsent, "{key}.unread", damaged)
+    and Storage.set_if_unchanged(:unsent, key, newest, json.encode(kept))
 }

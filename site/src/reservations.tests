@@ -1,4 +1,4 @@
-import test_tabs { BrowserTab, css }
+import test_tabs { BrowserTab, css, open_blank_tab }
 import ./drawings { read_slabs }
 import ./pages {
   enter_piece, open_page, reserve_calacatta, reserve_for, settle, show_reserved, start_from,
@@ -98,7 +98,7 @@ test "a release puts slabs back on offer, and can't be undone once they're taken
 }
 
 fn saved_text(tab: BrowserTab) -> Text {
-  tab.stored(:local, "reservations") else panic("nothing was saved")
+  tab.stored(:unsent, "reservations") else panic("nothing was saved")
 }
 
 test "a saved layout that breaks a rule or can't be read isn't drawn, but its slabs stay reserved" {
@@ -110,7 +110,7 @@ test "a saved layout that breaks a rule or can't be read isn't drawn, but its sl
   )
   tab = open_page()
   reserve_calacatta(tab, "Ada")
-  tab.store(:local, "reservations", saved_text(tab).replace(sound, damaged))
+  tab.store(:unsent, "reservations", saved_text(tab).replace(sound, damaged))
   tab.reload()
   settle()
   expect not is_offered(tab, "322-3") and is_offered(tab, "322-1")
@@ -142,7 +142,7 @@ test "nothing is offered while it isn't clear which slabs are reserved" {
   tab = open_page()
   damaged = damaged_text(tab)
   sound = saved_text(tab)
-  tab.store(:local, "reservations", damaged)
+  tab.store(:unsent, "reservations", damaged)
   always(
     () => tab.count(css(".offer, .verdict")) == 0,
     () => {
@@ -152,7 +152,7 @@ test "nothing is offered while it isn't clear which slabs are reserved" {
   )
   expect tab.is_visible(unreadable) and saved_text(tab) == damaged
 
-  tab.store(:local, "reservations", sound)
+  tab.store(:unsent, "reservations", sound)
   settle()
   expect not tab.is_visible(unreadable) and tab.count(css(".offer")) > 0
 }
@@ -162,7 +162,7 @@ test "a reserved slab doesn't go back on sale when a digit of its block is lost"
   tab = open_page()
   reserve_calacatta(tab, "Ada")
   damaged = saved_text(tab).replace(`{"block":322,"number":3}`, `{"block":32,"number":3}`)
-  tab.store(:local, "reservations", damaged)
+  tab.store(:unsent, "reservations", damaged)
   settle()
   expect tab.is_visible(unreadable) and tab.count(css(".offer")) == 0
 }
@@ -171,7 +171,7 @@ test "unreadable reservations are given up only after a yes, and the rest are ke
   set_time_limit(2m)
   tab = open_page()
   damaged = damaged_text(tab)
-  tab.store(:local, "reservations", damaged)
+  tab.store(:unsent, "reservations", damaged)
   tab.click("See which can be kept")
   expect tab.is_visible(
     "Still reserved: Hotel Miramare (Block 203, slabs 6 and 7); Studio Bianchi (Block 218, slab 2);"
@@ -187,12 +187,12 @@ test "unreadable reservations are given up only after a yes, and the rest are ke
   expect not is_offered(tab, "322-3") and is_offered(tab, "322-1")
   show_reserved(tab)
   expect tab.texts(css(".hold h2")) == ["Ada", "Studio Bianchi", "Hotel Miramare"]
-  expect tab.stored(:local, "reservations.unread") == damaged
+  expect tab.stored(:unsent, "reservations.unread") == damaged
 }
 
 test "if nothing at all can be read, the yard's opening reservations are the ones kept" {
   tab = open_page()
-  tab.store(:local, "reservations", `{"holds":[{"cust`)
+  tab.store(:unsent, "reservations", `{"holds":[{"cust`)
   tab.click("See which can be kept")
   tab.click("Put them on sale")
   show_reserved(tab)
@@ -204,9 +204,9 @@ test "a yes doesn't replace reservations that another tab has changed meanwhile"
   tab = open_page()
   damaged = damaged_text(tab)
   sound = saved_text(tab)
-  tab.store(:local, "reservations", damaged)
+  tab.store(:unsent, "reservations", damaged)
   tab.click("See which can be kept")
-  tab.store(:local, "reservations", sound, is_heard: false)
+  tab.store(:unsent, "reservations", sound, is_heard: false)
   tab.click("Put them on sale")
   expect saved_text(tab) == sound
   expect tab.is_visible(not_saved)
@@ -220,7 +220,7 @@ test "a tab that hasn't heard of the damage doesn't save over it" {
   step = each("reserve", "release", "undo")
   if step == "reserve" { tab.click("Open Nero Marquina") } else { show_reserved(tab) }
   if step == "undo" { tab.click("Release for Ada") }
-  tab.store(:local, "reservations", damaged, is_heard: false)
+  tab.store(:unsent, "reservations", damaged, is_heard: false)
   match step {
     "reserve" => reserve_for(tab, "Ben")
     "release" => tab.click("Release for Ada")
@@ -235,10 +235,10 @@ test "a tab that hasn't heard of a reservation can't reserve the same slab" {
   tab = open_page()
   reserve_calacatta(tab, "Ada")
   with_ada = saved_text(tab)
-  tab.store(:local, "reservations", none)
+  tab.store(:unsent, "reservations", none)
   settle()
   tab.click("Open Calacatta Oro")
-  tab.store(:local, "reservations", with_ada, is_heard: false)
+  tab.store(:unsent, "reservations", with_ada, is_heard: false)
   reserve_for(tab, "Ben")
   expect tab.is_visible("No longer on offer") and saved_text(tab) == with_ada
 }
@@ -248,7 +248,7 @@ test "a tab that hasn't heard of a new customer can't release their slabs" {
   show_reserved(tab)
   tab.click("Release for Hotel Miramare")
   with_ben = saved_text(tab).replace("Studio Bianchi", "Ben")
-  tab.store(:local, "reservations", with_ben, is_heard: false)
+  tab.store(:unsent, "reservations", with_ben, is_heard: false)
   tab.click("Release for Studio Bianchi")
   expect saved_text(tab) == with_ben and tab.texts(css(".hold h2")) == ["Okafor Kitchens", "Ben"]
   expect tab.is_visible("Block 203, slabs 6 and 7: back on sale.")
@@ -297,4 +297,44 @@ test "slabs that were reserved during the search are searched once they're relea
   tab.click("The yard")
   settle()
   expect tab.texts(css("[data-block='351'] .verdict")) == List<Text>.filled(6, "Fits the job")
+}
+
+// The page used to save in `:local`.
+fn open_after_upgrade(saved: Str) -> BrowserTab {
+  tab = open_blank_tab()
+  tab.store(:local, "reservations", saved)
+  tab.store(:local, "job", `{"rows":[{"id":0,"length":"900","width":"600"}],"next_id":1}`)
+  tab.visit("/")
+  settle()
+  tab
+}
+
+const earlier_text = `{"holds":[{"customer":"Eve","slabs":[{"block":114,"number":1}]}]}`
+
+test "the reservations and the job that an earlier version saved are carried over" {
+  set_time_limit(2m)
+  tab = open_after_upgrade(earlier_text)
+  expect tab.texts(css("[role=tab] .badge")) == ["1"]
+  reserve_calacatta(tab, "Ada")
+  tab.type("Width of piece 1", "650")
+  tab.reload()
+  expect tab.value("Length of piece 1") == "900" and tab.value("Width of piece 1") == "650"
+  show_reserved(tab)
+  expect tab.texts(css(".hold h2")) == ["Ada", "Eve"]
+
+  // The earlier text doesn't bring a hold back, even once the last has been released.
+  tab.click("Release for Eve")
+  tab.click("Release for Ada")
+  tab.reload()
+  expect tab.texts(css("[role=tab] .badge")) == ["0"]
+}
+
+test "an earlier version's reservations that can't be read are given up only after a yes" {
+  set_time_limit(2m)
+  tab = open_after_upgrade(earlier_text.replace(`]}]}`, `]},{}]}`))
+  expect tab.is_visible(unreadable)
+  tab.click("See which can be kept")
+  tab.click("Put them on sale")
+  show_reserved(tab)
+  expect tab.texts(css(".hold h2")) == ["Eve"]
 }

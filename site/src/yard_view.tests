@@ -75,7 +75,7 @@ test "a block that reservations rule out says so" {
     })
   }
 
-  tab.store(:local, "reservations", json.encode(taken))
+  tab.store(:unsent, "reservations", json.encode(taken))
   settle()
   expect tab.texts(css("[data-block='322'] .reason")) == ["Every slab is reserved."]
   expect tab.texts(css("[data-block='114'] .reason"))

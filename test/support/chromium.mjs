@@ -67,6 +67,7 @@ async function openPage(sendToBrowser, address) {
     async visit(stored) {
       await send("Page.navigate", { url: `${address}/icon.svg` });
       await find("svg:root");
+      await send("Storage.clearDataForOrigin", { origin: address, storageTypes: "all" });
       await evaluate(`localStorage.clear(); Object.assign(localStorage, ${JSON.stringify(stored)})`);
       await send("Page.navigate", { url: address });
     },
