@@ -1,6 +1,6 @@
 import test_tabs { BrowserTab, css }
 import ./drawings { Box, box_at, expect_lawful, read_slabs }
-import ./pages { open_page }
+import ./pages { enter_piece, open_page, start_from }
 
 with test_tabs
 
@@ -113,4 +113,20 @@ test "the up and down keys move a piece the way that they point" {
   expect cut(tab, "A") == Box { ..before, y: before.y - 10.0 }
   tab.press("down")
   expect cut(tab, "A") == before
+}
+
+test "the arrow keys take a piece past another that it can't slide around" {
+  set_time_limit(2m)
+  tab = open_page()
+  start_from(tab, "An empty job")
+  tab.click("Add a piece")
+  for number in [1, 2] { enter_piece(tab, number, "300", "1500") }
+  tab.click("Open Calacatta Oro")
+  was_left = cut(tab, "A").x < cut(tab, "B").x
+  for _ in 0..30 {
+    tab.press_in("Move A", if was_left { "shift+right" } else { "shift+left" })
+  }
+
+  expect (cut(tab, "A").x < cut(tab, "B").x) != was_left
+  expect_lawful(read_slabs(tab, "dialog"), 4.0)
 }
