@@ -1,3 +1,4 @@
+import random
 import test_tabs { BrowserTab, css }
 import ./drawings { Box, box_at, expect_lawful, read_slabs }
 import ./pages { enter_piece, open_page, start_from }
@@ -129,4 +130,41 @@ test "the arrow keys take a piece past another that it can't slide around" {
 
   expect (cut(tab, "A").x < cut(tab, "B").x) != was_left
   expect_lawful(read_slabs(tab, "dialog"), 4.0)
+}
+
+test "the arrow keys put a piece wherever a drag of the same length does" {
+  set_time_limit(2m)
+  tab = open_page()
+  start_from(tab, "Bathroom")
+  tab.click("Open Calacatta Oro")
+  slab = read_slabs(tab, "dialog")[0].label
+  mark = each("B", "C", "E")
+  var rng = random.new(mark[0])
+  start = cut(tab, mark)
+  (x, y) = (start.x + start.width / 2.0, start.y + start.height / 2.0)
+  for _ in 0..3 {
+    // These are hundreds of millimeters, to somewhere on the slab.
+    across = rng.between(2, 31) - (x / 100.0).to_int_clamped(0, 33)
+    down = rng.between(2, 18) - (y / 100.0).to_int_clamped(0, 20)
+    point_at(tab, slab, x, y)
+    tab.pointer_down()
+    point_at(tab, slab, x + F64(across * 100), y + F64(down * 100))
+    tab.pointer_up()
+    dragged = cut(tab, mark)
+    tab.click("Put the pieces back")
+
+    tab.focus("Move {mark}")
+    for _ in 0..across.abs() {
+      tab.press(if across < 0 { "shift+left" } else { "shift+right" })
+    }
+
+    for _ in 0..down.abs() {
+      tab.press(if down < 0 { "shift+up" } else { "shift+down" })
+    }
+
+    // A pixel is about five and a half millimeters.
+    keyed = cut(tab, mark)
+    expect (keyed.x - dragged.x).abs() < 6.0 and (keyed.y - dragged.y).abs() < 6.0
+    tab.click("Put the pieces back")
+  }
 }
