@@ -18,8 +18,14 @@ pub view CutDrawing(offer: Offer, is_movable: Bool = false, on.move: Move) {
 // A piece that's being dragged: where it was, and where the pointer took hold of it.
 data Grip { piece: Size, start: Rect, pointer: Int, client_x: F64, client_y: F64 }
 
+// Presses of the arrow keys add up, as a drag does, so they too can take a piece past an obstacle.
+data Push { start: Rect, dx: Int = 0, dy: Int = 0 }
+
 view SlabWithCuts(offer: Offer, index: Size, is_movable: Bool, on.move: Move) {
   var grip: Grip? = none
+
+  // This is of the piece that has the focus.
+  var push: Push? = none
 
   live slab = offer.plan.slabs[index]
   live pieces = offer.plan.pieces_on(index)
@@ -33,6 +39,7 @@ view SlabWithCuts(offer: Offer, index: Size, is_movable: Bool, on.move: Move) {
 
   fn grab(piece: Size, event: PointerEvent) {
     if event.button != 0 { return }
+    @push = none
     @grip = Grip {
       piece,
       start: rect_of(piece),
@@ -62,7 +69,14 @@ view SlabWithCuts(offer: Offer, index: Size, is_movable: Bool, on.move: Move) {
     step = if event.shift { 100 } else { 10 }
     (dx, dy) = direction_of(event.key) else return
     event.prevent_default()
-    shift(piece, rect_of(piece), dx * step, dy * step)
+
+    // Turning back starts from where the piece is, so it moves at once.
+    var total = Push { start: rect_of(piece) }
+    if @push is some(so_far) and so_far.dx * dx >= 0 and so_far.dy * dy >= 0 { total = so_far }
+    total.dx += dx * step
+    total.dy += dy * step
+    @push = total
+    shift(piece, total.start, total.dx, total.dy)
   }
 
   <figure>
@@ -87,6 +101,7 @@ view SlabWithCuts(offer: Offer, index: Size, is_movable: Bool, on.move: Move) {
             on.pointerdown={grab(piece, event)}
             on.pointermove={}
             on.keydown={nudge(piece, event)}
+            on.blur={@push = none}
           />
         } else {
           <Cut rect={rect} mark={mark}/>

@@ -151,7 +151,7 @@ test "the arrow keys put a piece wherever a drag of the same length does" {
     point_at(tab, slab, x + F64(across * 100), y + F64(down * 100))
     tab.pointer_up()
     dragged = cut(tab, mark)
-    tab.click("Put the pieces back")
+    if dragged != start { tab.click("Put the pieces back") }
 
     tab.focus("Move {mark}")
     for _ in 0..across.abs() {
@@ -165,6 +165,14 @@ test "the arrow keys put a piece wherever a drag of the same length does" {
     // A pixel is about five and a half millimeters.
     keyed = cut(tab, mark)
     expect (keyed.x - dragged.x).abs() < 6.0 and (keyed.y - dragged.y).abs() < 6.0
-    tab.click("Put the pieces back")
+    tab.click(if keyed != start { "Put the pieces back" } else { "Customer" })
   }
+}
+
+test "a piece that was pushed against the edge comes back at the first press" {
+  tab = open_layout()
+  for _ in 0..3 { tab.press_in("Move A", "shift+right") }
+  stopped = cut(tab, "A")
+  tab.press("left")
+  expect cut(tab, "A") == Box { ..stopped, x: stopped.x - 10.0 }
 }

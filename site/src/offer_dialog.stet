@@ -45,7 +45,7 @@ pub view OfferDialog(first: Offer, on.close) {
         <Choices current={@offer} on.choose={choose(value)}/>
         <p class="hint">
           if @offer.plan.places == @chosen.plan.places {
-            "Drag a piece to choose its veins."
+            "Drag a piece, or hold an arrow key on it, to choose its veins."
           } else {
             <button class="link" on.click={@offer = @chosen}>"Put the pieces back"</button>
           }
