@@ -135,3 +135,14 @@ test "an open layout isn't swapped for one of a job that another tab has typed s
   expect tab.value("Name of piece 1") == "Vanity top"
   expect tab.count(css("dialog .segmented button")) == 0 and read_slabs(tab, "dialog") == slabs
 }
+
+test "moved pieces are still there after a look at the block's other slabs" {
+  set_time_limit(2m)
+  tab = open_page()
+  tab.click("Open Calacatta Oro")
+  tab.press_in("Move A", "shift+left")
+  arranged = read_slabs(tab, "dialog")
+  tab.click("322-4 + 322-5")
+  tab.click("322-3 + 322-4")
+  expect read_slabs(tab, "dialog") == arranged
+}
