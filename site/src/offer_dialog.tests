@@ -1,5 +1,6 @@
-import test_tabs { css }
-import ./drawings { cut_marked, expect_lawful, numbers_at, read_slabs }
+import random
+import test_tabs { BrowserTab, css }
+import ./drawings { DrawnSlab, cut_marked, expect_lawful, numbers_at, read_slabs }
 import ./pages { enter_piece, open_page, reserve_for, settle, show_reserved, start_from }
 
 with test_tabs
@@ -145,4 +146,61 @@ test "moved pieces are still there after a look at the block's other slabs" {
   tab.click("322-4 + 322-5")
   tab.click("322-3 + 322-4")
   expect read_slabs(tab, "dialog") == arranged
+}
+
+// Ways to leave a layout that aren't meant to undo its moves.
+type Leaving = choose_others | close | escape | reload | rename_piece | try_another_job
+
+fn leave(tab: BrowserTab, way: Leaving) {
+  if way == :choose_others { return }
+  if way == :close { tab.click("Close") } else if way != :reload { tab.press("escape") }
+  match way {
+    :reload => tab.reload()
+    :rename_piece => tab.type("Name of piece 2", "Sink run")
+    :try_another_job => {
+      start_from(tab, "Bathroom")
+      tab.click("Undo")
+    }
+    else => {}
+  }
+
+  settle()
+  tab.click("Open Calacatta Oro")
+}
+
+test "each layout keeps its moves, however it's left, until the pieces are put back" {
+  set_time_limit(2m)
+  tab = open_page()
+  tab.click("Open Calacatta Oro")
+  choices = ["322-3 + 322-4", "322-4 + 322-5"]
+  var searched = List<List<DrawnSlab>>()
+  for choice in choices {
+    tab.click(choice)
+    searched.push(read_slabs(tab, "dialog"))
+  }
+
+  var rng = random.new(5), expected = copy searched, times_moved = 0
+  for turn, way in Leaving.all {
+    at = turn % 2
+    tab.click(choices[at])
+    for mark in ["A", "B", "C1"] {
+      tab.press_in("Move {mark}", ["shift+left", "shift+right", "up", "down"][rng.below(4)])
+    }
+
+    expected[at] = read_slabs(tab, "dialog")
+    if expected[at] != searched[at] { times_moved += 1 }
+    leave(tab, way)
+    for other in [1 - at, at] {
+      tab.click(choices[other])
+      expect read_slabs(tab, "dialog") == expected[other]
+    }
+  }
+
+  expect times_moved == Leaving.all.size
+  tab.click("Put the pieces back")
+  leave(tab, :reload)
+  for at, slabs in [expected[0], searched[1]] {
+    tab.click(choices[at])
+    expect read_slabs(tab, "dialog") == slabs
+  }
 }
