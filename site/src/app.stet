@@ -1,6 +1,7 @@
 import widgets/dialog
 import widgets/tabs
 import widgets/toasts
+import ./arrangements
 import ./desk
 import ./job_form { JobForm }
 import ./ledger { Ledger }
@@ -19,6 +20,8 @@ claim never uses Storage.set except [
   reservations.change_ledger,
   reservations.replace_ledger,
   desk.save,
+  arrangements.keep,
+  arrangements.forget,
 ]
 
 table Screen | label: Str {

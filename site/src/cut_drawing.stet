@@ -7,10 +7,17 @@ import ./words
 // Where someone would like a piece to be, in the block's measurements.
 pub data Move { piece: Size, wanted: Rect }
 
-pub view CutDrawing(offer: Offer, is_movable: Bool = false, on.move: Move) {
+// `on.place` follows the last move of a drag, and each move by a key.
+pub view CutDrawing(offer: Offer, is_movable: Bool = false, on.move: Move, on.place) {
   <div class="easel" class.movable={is_movable} data-slabs={offer.plan.slabs.size}>
     for index, slab in offer.plan.slabs key slab.id.label() {
-      <SlabWithCuts offer={offer} index={index} is_movable={is_movable} on.move={on.move(value)}/>
+      <SlabWithCuts
+        offer={offer}
+        index={index}
+        is_movable={is_movable}
+        on.move={on.move(value)}
+        on.place={on.place()}
+      />
     }
   </div>
 }
@@ -21,7 +28,7 @@ data Grip { piece: Size, start: Rect, pointer: Int, client_x: F64, client_y: F64
 // Presses of the arrow keys add up, as a drag does, so they too can take a piece past an obstacle.
 data Push { start: Rect, dx: Int = 0, dy: Int = 0 }
 
-view SlabWithCuts(offer: Offer, index: Size, is_movable: Bool, on.move: Move) {
+view SlabWithCuts(offer: Offer, index: Size, is_movable: Bool, on.move: Move, on.place) {
   var grip: Grip? = none
 
   // This is of the piece that has the focus.
@@ -62,7 +69,7 @@ view SlabWithCuts(offer: Offer, index: Size, is_movable: Bool, on.move: Move) {
     held = copy (@grip else return)
     if event.id != held.pointer { return }
     @grip = none
-    if puts_back { shift(held.piece, held.start, 0, 0) }
+    if puts_back { shift(held.piece, held.start, 0, 0) } else { on.place() }
   }
 
   fn nudge(piece: Size, event: KeyEvent) {
@@ -77,6 +84,7 @@ view SlabWithCuts(offer: Offer, index: Size, is_movable: Bool, on.move: Move) {
     total.dy += dy * step
     @push = total
     shift(piece, total.start, total.dx, total.dy)
+    on.place()
   }
 
   <figure>

@@ -96,6 +96,19 @@ test "closing in the middle of a drag leaves the shortlist as it was" {
   expect cut(tab, "A") == before
 }
 
+test "a piece stays where it was dropped, when its layout is opened again" {
+  tab = open_layout()
+  before = cut(tab, "A")
+  point_at(tab, "322-4", 2000.0, 600.0)
+  tab.pointer_down()
+  point_at(tab, "322-4", 1700.0, 600.0)
+  tab.pointer_up()
+  dropped = cut(tab, "A")
+  tab.press("escape")
+  tab.click("Open Calacatta Oro")
+  expect dropped != before and cut(tab, "A") == dropped
+}
+
 test "letting go outside the dialog ends the drag, and leaves the dialog open" {
   tab = open_layout()
   point_at(tab, "322-4", 2000.0, 600.0)

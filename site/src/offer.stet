@@ -71,6 +71,22 @@ pub fn Offer.move_piece(edit self, piece: Size, wanted: Rect) {
   self = Offer(moved, @spaces)
 }
 
+// The same job on the same slabs, laid out another way. The places may be for an earlier job.
+pub fn Offer.rearranged(self, places: [Place]) -> Offer? {
+  claim if result is some(offer) {
+    offer.plan.job == @plan.job and offer.plan.slabs == @plan.slabs and offer.plan.places == places
+  }
+
+  plan = try Plan.checked(@plan.job, @plan.slabs, places)
+
+  // The customer doesn't pay for a slab that nothing is cut from.
+  for slab in 0..plan.slabs.size {
+    if plan.pieces_on(slab).is_empty() { return none }
+  }
+
+  Offer(plan, @spaces)
+}
+
 fn Offer.room_for(self, piece: Size) -> Space {
   place = @plan.places[piece]
   room = @room_without(piece, place.slab)

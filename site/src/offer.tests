@@ -52,3 +52,15 @@ test "a leftover is described by the best use of any of its remnants" {
   // A countertop of 792 × 1990 is left between the cracks, and 1981 × 1990 on the other slab.
   expect words.leftover(offer) == "Leaves 5.52 m², enough for an island"
 }
+
+test "an earlier arrangement is taken up only if it suits the job, and uses every slab" {
+  (left, right) = (rect(10, 10, 1010, 610), rect(1500, 10, 2500, 610))
+  pieces: List<Piece> = [single(1000, 600), single(1000, 600)]
+  offer = offer_of(pieces, [sample_slab(1), sample_slab(2)], [(0, left), (1, left)])
+  first = Place { slab: 0, rect: left }
+  moved: List<Place> = [first, Place { slab: 1, rect: right }]
+  expect offer.rearranged(moved)?.plan.places == moved
+  expect offer.rearranged([first]) is none
+  expect offer.rearranged([first, Place { slab: 1, rect: rect(10, 10, 910, 610) }]) is none
+  expect offer.rearranged([first, Place { slab: 0, rect: right }]) is none
+}

@@ -1,6 +1,7 @@
 // A block's offers, one at a time, to adjust and to reserve.
 import widgets/dialog
 import widgets/toasts
+import ./arrangements
 import ./cut_drawing { CutDrawing }
 import ./layout_sheet { LayoutSheet }
 import ./offer { Offer }
@@ -12,10 +13,16 @@ import ./yard
 pub view OfferDialog(first: Offer, on.close) {
   // `chosen` is as the search laid it out, and `offer` has any moves that were made since.
   var chosen = first
-  var offer = first
+  var offer = arrangements.recall(first)
 
   fn choose(choice: Offer) {
-    if choice.plan.slab_ids() != @offer.plan.slab_ids() { (@chosen, @offer) = (choice, choice) }
+    if choice.plan.slab_ids() == @offer.plan.slab_ids() { return }
+    (@chosen, @offer) = (choice, arrangements.recall(choice))
+  }
+
+  fn put_back() {
+    @offer = @chosen
+    arrangements.forget(@chosen)
   }
 
   fn reserve(customer: Str) {
@@ -39,6 +46,7 @@ pub view OfferDialog(first: Offer, on.close) {
           offer={@offer}
           is_movable={true}
           on.move={@offer.move_piece(value.piece, value.wanted)}
+          on.place={arrangements.keep(@offer)}
         />
       }
       view actions() {
@@ -47,7 +55,7 @@ pub view OfferDialog(first: Offer, on.close) {
           if @offer.plan.places == @chosen.plan.places {
             "Drag a piece, or hold an arrow key on it, to choose its veins."
           } else {
-            <button class="link" on.click={@offer = @chosen}>"Put the pieces back"</button>
+            <button class="link" on.click={put_back()}>"Put the pieces back"</button>
           }
         </p>
         <ReserveForm on.reserve={reserve(value)}/>
