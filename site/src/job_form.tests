@@ -72,3 +72,25 @@ test "a saved job that can't be read gives way to the opening example" {
   settle()
   expect tab.texts(css("output")) == ["4 mm"] and first_marks(tab) == ["A", "B", "C1", "C2"]
 }
+
+test "undoing a replaced job doesn't lose the piece that was typed since" {
+  tab = open_page()
+  start_from(tab, "An empty job")
+  enter_piece(tab, 1, "1234", "567")
+  tab.click("Undo")
+  expect tab.value("Length of piece 1") == "2100"
+  tab.click("Undo")
+  expect tab.value("Length of piece 1") == "1234"
+}
+
+test "a removed piece that a full job has no room for can still be put back" {
+  set_time_limit(2m)
+  tab = open_page()
+  tab.click("Remove piece 2")
+  for _ in 0..24 { tab.click("Add a piece") }
+  tab.click("Undo")
+  expect tab.is_visible("The job is full. Remove a piece to put Counter back.")
+  tab.click("Remove piece 26")
+  tab.click("Undo")
+  expect tab.value("Name of piece 2") == "Counter"
+}

@@ -278,6 +278,18 @@ test "a release that can't be saved leaves the slabs reserved" {
   expect tab.texts(css(".hold h2")) == ["Okafor Kitchens", "Studio Bianchi", "Hotel Miramare"]
 }
 
+test "a release whose Undo can't be saved can still be undone" {
+  tab = open_page()
+  show_reserved(tab)
+  tab.click("Release for Studio Bianchi")
+  tab.set_storage_full(true)
+  tab.click("Undo")
+  expect tab.is_visible(not_saved) and tab.count(css(".hold")) == 2
+  tab.set_storage_full(false)
+  tab.click("Undo")
+  expect tab.texts(css(".hold h2")) == ["Studio Bianchi", "Okafor Kitchens", "Hotel Miramare"]
+}
+
 test "with every hold released, the list says how to make one" {
   tab = open_page()
   show_reserved(tab)
