@@ -1,4 +1,5 @@
-import test_tabs { css }
+import random
+import test_tabs { BrowserTab, css }
 import ./pages { enter_piece, first_marks, open_page, settle, start_from }
 
 with test_tabs
@@ -93,4 +94,55 @@ test "a removed piece that a full job has no room for can still be put back" {
   tab.click("Remove piece 26")
   tab.click("Undo")
   expect tab.value("Name of piece 2") == "Counter"
+}
+
+fn typed_in(tab: BrowserTab) -> List<Text> {
+  rows = List.filled_by(
+    tab.count(css("aside ol > li")),
+    index => ["Name", "Length"].map(field => tab.value("{field} of piece {index + 1}")).join(""),
+  )
+  rows.filter(row => row.contains("7777")).sorted()
+}
+
+// The newest toast is the first.
+fn press_undo(tab: BrowserTab, place: Int) {
+  tab.click(css(".toast:nth-child({place} of .toast) button", text: "Undo"))
+}
+
+test "whatever takes a typed row off the form offers an Undo that brings it back" {
+  set_time_limit(2m)
+  tab = open_page()
+  var rng = random.new(each(1, 2)), times_saved = 0
+  for turn in 0..40 {
+    (before, rows) = (typed_in(tab), tab.count(css("aside ol > li")))
+    var undos = tab.count(css(".toast"))
+    step = if rows == 0 { 0 } else { rng.below(6) }
+    match step {
+      0 => tab.click("Add a piece")
+      1 | 2 => {
+        field = if step == 1 { "Name" } else { "Length" }
+        tab.type("{field} of piece {rng.between(1, rows)}", "7777{turn}")
+        continue
+      }
+      3 => tab.click("Remove piece {rng.between(1, rows)}")
+      4 => {
+        tab.click("Start from")
+        tab.click(if rng.chance(0.5) { "An empty job" } else { "Dining table" })
+      }
+      else => {
+        if undos == 0 { continue }
+        press_undo(tab, rng.between(1, undos))
+        undos -= 1
+      }
+    }
+
+    after = typed_in(tab)
+    if before.all(row => after.has(row)) { continue }
+    expect tab.count(css(".toast")) == undos + 1
+    press_undo(tab, 1)
+    expect typed_in(tab) == before
+    times_saved += 1
+  }
+
+  expect times_saved >= 5
 }
