@@ -1,7 +1,7 @@
 // The job that's on the salesperson's desk, which is saved as it's typed.
 import storage
 import widgets/toasts
-import ./draft { Draft, Row }
+import ./draft { Draft, Row, most_rows }
 import ./examples { Example }
 import ./slab { Kerf }
 
@@ -36,19 +36,35 @@ pub action remove_row(id: Int) {
   index = @draft.rows.find_where(row => row.id == id) else return
   row = copy @draft.rows[index]
   save(it => it.rows.retain(other => other.id != id))
-  if row.is_blank() { return }
+  if row.is_untouched() { return }
   name = if row.name.is_blank() { "the piece" } else { row.name.trim() }
-  if await toasts.show_with_button("Removed {name}.", "Undo") { save(it => it.insert(index, row)) }
+  var notice = "Removed {name}."
+  while await toasts.show_with_button(notice, "Undo") {
+    if @draft.rows.size < most_rows {
+      save(it => it.insert(index, row))
+      return
+    }
+
+    notice = "The job is full. Remove a piece to put {name} back."
+  }
 }
 
 pub action start_over(example: Example?) {
   overlap if running
 
-  before = copy @draft.rows
-  rows = example?.rows() else [Row { id: 0 }]
-  save(it => it.replace_rows(rows))
-  if before.all(row => row.is_blank()) { return }
-  if await toasts.show_with_button("Replaced the job's pieces.", "Undo") {
-    save(it => it.replace_rows(before))
+  var replaced = swap_rows(example?.rows() else [Row { id: 0 }])
+  fresh = copy @draft.rows
+
+  // An Undo that takes away anything that was typed can be undone in its turn.
+  while replaced != fresh and not replaced.all(row => row.is_untouched()) {
+    if not await toasts.show_with_button("Replaced the job's pieces.", "Undo") { return }
+    replaced = swap_rows(replaced)
   }
+}
+
+// Returns the rows that were there.
+fn swap_rows(rows: [Row]) -> List<Row> {
+  before = copy @draft.rows
+  save(it => it.replace_rows(rows))
+  before
 }

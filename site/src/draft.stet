@@ -24,6 +24,8 @@ pub fn read_side(text: Str) -> Side? { Side.of(try text.trim().parse_digits(10))
 // A row that has no sizes yet doesn't hold up the search.
 pub fn Row.is_blank(self) -> Bool { @length.is_blank() and @width.is_blank() }
 
+pub fn Row.is_untouched(self) -> Bool { @is_blank() and @name.is_blank() }
+
 pub fn Row.problem(self) -> Text? {
   if @is_blank() { return none }
   for (side, text) in [("length", @length), ("width", @width)] {

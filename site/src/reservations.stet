@@ -87,12 +87,17 @@ pub action release(hold: Hold) {
   })
 
   if outcome != :saved { return }
-  if not await toasts.show_with_button("{words.whereabouts(hold.slabs)}: back on sale.", "Undo") {
-    return
-  }
 
-  if save(it => it.reserve(hold)) == :refused {
-    toasts.show("That can't be undone, since a slab has been reserved again.", kind: :error)
+  // This is the last copy of the hold, so the Undo is offered again if it couldn't be saved.
+  while await toasts.show_with_button("{words.whereabouts(hold.slabs)}: back on sale.", "Undo") {
+    match save(it => it.reserve(hold)) {
+      :saved => return
+      :refused => {
+        toasts.show("That can't be undone, since a slab has been reserved again.", kind: :error)
+        return
+      }
+      :unreadable | :not_saved => {}
+    }
   }
 }
 
