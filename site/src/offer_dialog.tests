@@ -204,3 +204,15 @@ test "each layout keeps its moves, however it's left, until the pieces are put b
     expect read_slabs(tab, "dialog") == slabs
   }
 }
+
+test "the cut list says which way round a piece lies, when its vein may run either way" {
+  set_time_limit(2m)
+  tab = open_page()
+  start_from(tab, "An empty job")
+  tab.type("Vein of piece 1", "Either way")
+  enter_piece(tab, 1, "900", "880")
+  tab.click("Open Calacatta Oro")
+  cut = cut_marked(read_slabs(tab, "dialog"), "A")
+  expect tab.texts(css("dialog thead th"))[7..] == ["Across", "Down"]
+  expect tab.texts(css("dialog tbody td"))[7..] == [cut.width.to_fixed(0), cut.height.to_fixed(0)]
+}
