@@ -216,3 +216,27 @@ test "the cut list says which way round a piece lies, when its vein may run eith
   expect tab.texts(css("dialog thead th"))[7..] == ["Across", "Down"]
   expect tab.texts(css("dialog tbody td"))[7..] == [cut.width.to_fixed(0), cut.height.to_fixed(0)]
 }
+
+test "the cut list alone is enough to mark out every piece as it's drawn" {
+  set_time_limit(2m)
+  tab = open_page()
+  start_from(tab, each("Bathroom", "Book-matched lobby wall"))
+  for nth in 1..=min(3, tab.count(css(".offer"))) {
+    tab.click(css(".offer:nth-child({nth}) button"))
+    slabs = read_slabs(tab, "dialog")
+    headings = tab.texts(css("dialog thead th"))
+    lines = tab.texts(css("dialog tbody td")).chunks(headings.size).list()
+    expect lines.size == slabs.sum(slab => slab.cuts.size)
+    for line in lines {
+      read = ["Mark", "Slab", "From left", "From top", "Across", "Down"].map(
+        heading => line[headings.find(heading) else panic("no column is headed {heading}")]
+      )
+      slab = slabs.first_where(it => it.label == read[1]) else panic("{read[1]} isn't drawn")
+      cut = cut_marked([slab], read[0])
+      (left, top) = slab.offset_of(cut)
+      expect read[2..] == ["{left}", "{top}", cut.width.to_fixed(0), cut.height.to_fixed(0)]
+    }
+
+    tab.click("Close")
+  }
+}
