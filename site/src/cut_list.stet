@@ -4,8 +4,20 @@ import extra/data_table
 import ./plan { Plan }
 import ./words
 
-// `left` and `top` are measured on the polished face, from the slab's outermost points.
-data Line { mark: Text, name: Text, size: Text, vein: Text, slab: Text, left: Int, top: Int }
+// `left` and `top` are measured on the polished face, from the slab's outermost points. `size`
+// is as it was ordered, and `across` and `down` are as the piece lies.
+data Line {
+  mark: Text,
+  name: Text,
+  size: Text,
+  vein: Text,
+  slab: Text,
+  left: Int,
+  top: Int,
+  across: Int,
+  down: Int,
+}
+
 pub Line is fields.Fields
 
 fn lines_of(plan: Plan) -> List<Line> {
@@ -23,6 +35,8 @@ fn lines_of(plan: Plan) -> List<Line> {
         slab: slab.id.label(),
         left: rect.left - bounds.left,
         top: rect.top - bounds.top,
+        across: rect.width(),
+        down: rect.height(),
       })
     }
   }
@@ -33,12 +47,14 @@ fn lines_of(plan: Plan) -> List<Line> {
 pub view CutList(plan: Plan) {
   live columns = [
     data_table.column("mark", "Mark"),
-    data_table.column("name", "Piece"),
+    data_table.column("name", "Piece", cell_class: "wrap"),
     data_table.column("size", "Size", sortable: false),
     data_table.column("vein", "Vein", sortable: false),
     data_table.column("slab", "Slab"),
     data_table.column("left", "From left", numeric: true),
     data_table.column("top", "From top", numeric: true),
+    data_table.column("across", "Across", sortable: false, numeric: true),
+    data_table.column("down", "Down", sortable: false, numeric: true),
   ]
   live table = data_table.table(
     lines_of(plan),

@@ -21,6 +21,7 @@ test "the cut list gives each piece where it's drawn" {
     slab = slabs.first_where(it => it.cuts.has(mark)) else panic("{mark} isn't drawn")
     (left, top) = slab.offset_of(cut_marked(slabs, mark))
     expected.extend([mark, name, size, "Lengthwise", slab.label, "{left}", "{top}"])
+    expected.extend(size.split_text(" × ").list().map(side => "{side}"))
   }
 
   expect tab.texts(css("dialog tbody td")) == expected
@@ -54,9 +55,11 @@ test "the cut list gives a piece's size and vein as they were typed, however it 
   enter_piece(tab, 1, "400", "900")
   tab.click("Open Rosa Portogallo")
   slabs = read_slabs(tab, "dialog")
-  (left, top) = slabs[0].offset_of(cut_marked(slabs, "A"))
+  cut = cut_marked(slabs, "A")
+  (left, top) = slabs[0].offset_of(cut)
+  lying = [cut.width, cut.height].map(side => side.to_fixed(0))
   expect tab.texts(css("dialog tbody td"))
-    == ["A", "Piece A", "400 × 900", vein, slabs[0].label, "{left}", "{top}"]
+    == ["A", "Piece A", "400 × 900", vein, slabs[0].label, "{left}", "{top}", lying[0], lying[1]]
 }
 
 test "each finished piece shows the stone that it's cut from, and a pair's halves face each other" {
