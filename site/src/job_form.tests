@@ -146,3 +146,11 @@ test "whatever takes a typed row off the form offers an Undo that brings it back
 
   expect times_saved >= 5
 }
+
+test "typing in a new row leaves the others alone, though the saved job has lost its counter" {
+  tab = open_page()
+  tab.store(:unsent, "job", `{"rows":[{"id":0,"name":"Top","length":"900","width":"600"}]}`)
+  tab.click("Add a piece")
+  tab.type("Name of piece 2", "Shelf")
+  expect tab.value("Name of piece 1") == "Top" and tab.value("Length of piece 1") == "900"
+}
