@@ -1,13 +1,13 @@
 // The job that's on the salesperson's desk, which is saved as it's typed.
 import storage
 import widgets/toasts
-import ./draft { Draft, Row, most_rows }
+import ./draft { Draft, Row, most_rows, read_draft }
 import ./examples { Example }
 import ./slab { Kerf }
 
 // As with reservations, `:local` is only read, for what an earlier version of the page saved there.
-live earlier = storage.slot("job", first_draft())
-live saved = storage.slot("job", @earlier.value, area: :unsent)
+live earlier = storage.slot("job", first_draft(), from_text: read_draft)
+live saved = storage.slot("job", @earlier.value, from_text: read_draft, area: :unsent)
 
 pub live draft = @saved.value
 pub live job = @draft.job()

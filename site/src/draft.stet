@@ -19,6 +19,8 @@ pub data Row is Json {
 pub data Draft is Json { rows: List<Row> = [], kerf: Kerf = 4, next_id: Int = 0 }
   where rows.size <= most_rows
 
+pub fn read_draft(text: Str) -> Draft? { json.try_decode<Draft>(text) }
+
 pub fn read_side(text: Str) -> Side? { Side.of(try text.trim().parse_digits(10)) }
 
 // A row that has no sizes yet doesn't hold up the search.

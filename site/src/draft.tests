@@ -21,3 +21,15 @@ test "there's no job just when some row says why" (sizes: List<(Text, Text)>) {
   draft = draft_of(sizes.map(it => (it.0[..], it.1[..])))
   expect (draft.job() is none) == draft.rows.any(row => row.problem() is not none)
 }
+
+test "whatever ids were saved, every row is kept, and no two share an id" (
+  ids: List<i8>,
+  next_id: Int,
+) {
+  rows = ids[..min(ids.size, most_rows - 1)].map(id => Row { id, length: "{id}" })
+  var draft = read_draft(json.encode(Draft { rows, next_id })) else panic("the rows can be read")
+  expect read_draft(json.encode(draft)) == draft
+  draft.insert(rows.size, Row { id: 0 })
+  expect draft.rows[..rows.size].map(row => row.length) == rows.map(row => row.length)
+  expect Set.of(draft.rows.map(row => row.id)).size == rows.size + 1
+}
