@@ -19,7 +19,16 @@ pub data Row is Json {
 pub data Draft is Json { rows: List<Row> = [], kerf: Kerf = 4, next_id: Int = 0 }
   where rows.size <= most_rows
 
-pub fn read_draft(text: Str) -> Draft? { json.try_decode<Draft>(text) }
+// A row is changed and removed by its id, so saved rows get new ones if theirs could clash.
+pub fn read_draft(text: Str) -> Draft? {
+  saved = try json.try_decode<Draft>(text)
+  ids = Set.of(saved.rows.map(row => row.id))
+  is_counted = i32.of(saved.next_id) is not none and saved.rows.all(row => row.id < saved.next_id)
+  if is_counted and ids.size == saved.rows.size { return saved }
+  var renumbered = Draft { kerf: saved.kerf }
+  renumbered.replace_rows(saved.rows)
+  renumbered
+}
 
 pub fn read_side(text: Str) -> Side? { Side.of(try text.trim().parse_digits(10)) }
 
