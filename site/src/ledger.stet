@@ -18,6 +18,7 @@ pub data Hold is Json {
 
 pub fn Hold.of(plan: Plan, customer: Str) -> Hold {
   claim result.customer == customer and result.slabs == plan.slabs.map(slab => slab.id)
+  claim result.layout is some(layout) and layout.job == plan.job and layout.places == plan.places
 
   Hold { customer, slabs: plan.slab_ids(), layout: Layout { job: plan.job, places: plan.places } }
 }
@@ -28,6 +29,11 @@ pub fn Hold.had_layout(self) -> Bool { @layout is not none or @unread_layout is 
 pub fn Hold.plan_on(self, slabs: [Frozen<Slab>]) -> Plan? {
   // A ticket never sends the saw to a slab that isn't this customer's.
   claim if result is some(plan) { plan.slabs.map(slab => slab.id) == @slabs }
+
+  // It's the layout that was reserved, for the same pieces and the same saw.
+  claim if result is some(plan) {
+    @layout is some(saved) and plan.job == saved.job and plan.places == saved.places
+  }
 
   layout = try @layout
   if slabs.is_empty() or slabs.map(slab => slab.id) != @slabs { return none }

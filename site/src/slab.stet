@@ -45,7 +45,12 @@ pub const widest_kerf = 12
 // The width of the saw's cut.
 pub type Kerf = Int where 1 <= it <= widest_kerf
 
-pub fn Stroke.box(self) -> Rect { Rect.spanning(@from, @to) }
+pub fn Stroke.box(self) -> Rect {
+  // The claims judge a flaw by this, so it has to hold the stroke from end to end.
+  claim result.holds(@from) and result.holds(@to)
+
+  Rect.spanning(@from, @to)
+}
 
 // No point of the rectangle comes within the saw's width of the flaw.
 spec fn Flaw.is_clear_of(self, rect: Rect, kerf: Kerf) -> Bool {
