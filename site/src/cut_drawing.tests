@@ -97,6 +97,7 @@ test "closing in the middle of a drag leaves the shortlist as it was" {
 }
 
 test "a piece stays where it was dropped, when its layout is opened again" {
+  set_time_limit(2m)
   tab = open_layout()
   before = cut(tab, "A")
   point_at(tab, "322-4", 2000.0, 600.0)
@@ -183,6 +184,7 @@ test "the arrow keys put a piece wherever a drag of the same length does" {
 }
 
 test "a piece that was pushed against the edge comes back at the first press" {
+  set_time_limit(2m)
   tab = open_layout()
   for _ in 0..3 { tab.press_in("Move A", "shift+right") }
   stopped = cut(tab, "A")

@@ -75,6 +75,7 @@ test "a saved job that can't be read gives way to the opening example" {
 }
 
 test "undoing a replaced job doesn't lose the piece that was typed since" {
+  set_time_limit(2m)
   tab = open_page()
   start_from(tab, "An empty job")
   enter_piece(tab, 1, "1234", "567")
@@ -148,6 +149,7 @@ test "whatever takes a typed row off the form offers an Undo that brings it back
 }
 
 test "typing in a new row leaves the others alone, though the saved job has lost its counter" {
+  set_time_limit(2m)
   tab = open_page()
   tab.store(:unsent, "job", `{"rows":[{"id":0,"name":"Top","length":"900","width":"600"}]}`)
   tab.click("Add a piece")

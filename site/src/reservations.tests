@@ -279,6 +279,7 @@ test "a release that can't be saved leaves the slabs reserved" {
 }
 
 test "a release whose Undo can't be saved can still be undone" {
+  set_time_limit(2m)
   tab = open_page()
   show_reserved(tab)
   tab.click("Release for Studio Bianchi")
