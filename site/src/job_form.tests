@@ -156,3 +156,26 @@ test "typing in a new row leaves the others alone, though the saved job has lost
   tab.type("Name of piece 2", "Shelf")
   expect tab.value("Name of piece 1") == "Top" and tab.value("Length of piece 1") == "900"
 }
+
+test "a row with a name and no sizes holds up the search" {
+  set_time_limit(2m)
+  tab = open_page()
+  tab.click("Add a piece")
+  for name in ["", "   "] {
+    tab.type("Name of piece 4", name)
+    settle()
+    expect tab.is_visible("7 of 9 blocks can take this job") and tab.count(css(".problem")) == 0
+  }
+
+  tab.type("Name of piece 4", "Breakfast bar")
+  for _ in 0..2 {
+    settle()
+    expect tab.texts(css("li:nth-child(4) :is(.letter, .problem)")) == ["D", "Add its length."]
+    expect tab.count(css(".offer")) == 0
+    tab.reload()
+  }
+
+  enter_piece(tab, 4, "1500", "400")
+  expect tab.texts(css(".total")) == ["5 pieces to cut, 5.15 m² in all"]
+  expect first_marks(tab) == ["A", "B", "C1", "C2", "D"]
+}

@@ -243,3 +243,20 @@ test "the cut list alone is enough to mark out every piece as it's drawn" {
     tab.click("Close")
   }
 }
+
+const outgrown = "The job has a piece that this layout leaves out. Close it to see the shortlist."
+
+test "an open layout can't be reserved once another tab has named a piece that it leaves out" {
+  set_time_limit(2m)
+  (tab, other) = (open_page(), open_page())
+  tab.click("Open Calacatta Oro")
+  other.click("Add a piece")
+  other.type("Name of piece 4", "Breakfast bar")
+  settle()
+  expect not tab.is_visible("Reserve") and tab.is_visible(outgrown)
+  expect tab.count(css("dialog .segmented button")) == 0
+
+  other.click("Remove piece 4")
+  reserve_for(tab, "Ada")
+  expect tab.is_visible("Block 322, slabs 3 and 4: reserved for Ada.")
+}
