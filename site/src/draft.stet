@@ -72,9 +72,11 @@ pub fn Draft.job(self) -> Job? {
     job.kerf == @kerf and job.pieces.size == @rows.count(row => not row.is_blank())
   }
 
-  // No row that has a size typed in it is left out.
+  // No row that has a name or a size typed in it is left out.
   claim if result is some(job) {
-    job.pieces.size == @rows.count(row => not row.length.is_blank() or not row.width.is_blank())
+    job.pieces.size == @rows.count(
+      row => not row.name.is_blank() or not row.length.is_blank() or not row.width.is_blank()
+    )
   }
 
   // Each piece is as its row was typed, and they're in the same order.

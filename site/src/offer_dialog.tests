@@ -1,6 +1,9 @@
+import json
 import random
 import test_tabs { BrowserTab, css }
+import ./draft { Draft, Row }
 import ./drawings { DrawnSlab, cut_marked, expect_lawful, numbers_at, read_slabs }
+import ./examples { Example }
 import ./pages { enter_piece, open_page, reserve_for, settle, show_reserved, start_from }
 
 with test_tabs
@@ -259,4 +262,34 @@ test "an open layout can't be reserved once another tab has named a piece that i
   other.click("Remove piece 4")
   reserve_for(tab, "Ada")
   expect tab.is_visible("Block 322, slabs 3 and 4: reserved for Ada.")
+}
+
+test "an open layout can be reserved just when it has every piece that's now on the form" {
+  set_time_limit(2m)
+  tab = open_page()
+  tab.click("Open Calacatta Oro")
+  (top, counter) = (Example.kitchen.rows()[0], Example.kitchen.rows()[1])
+  in_layout = Example.kitchen.rows() + [Row { id: 0, name: " " }]
+  left_out = [
+    Row { id: 0, name: "Shelf" },
+    Row { id: 0, width: "400" },
+    Row { ..counter, name: "Shelf" },
+    Row { ..counter, length: "1900" },
+    Row { ..top, is_mirrored: true },
+    top,  // The layout has only one of these.
+  ]
+
+  var rng = random.new(3), times_open = 0
+  for _ in 0..30 {
+    var rows = in_layout.filter(row => row == top or rng.chance(0.7))
+    is_whole = rng.chance(0.3)
+    if not is_whole { rows.push(left_out[rng.below(left_out.size)]) }
+    var draft = Draft {}
+    draft.replace_rows(rows)
+    tab.store(:unsent, "job", json.encode(draft))
+    expect tab.is_visible("Reserve") == is_whole and tab.is_visible(outgrown) != is_whole
+    times_open += Int(is_whole)
+  }
+
+  expect 5 <= times_open <= 25
 }
