@@ -36,7 +36,7 @@ pub action remove_row(id: Int) {
   index = @draft.rows.find_where(row => row.id == id) else return
   row = copy @draft.rows[index]
   save(it => it.rows.retain(other => other.id != id))
-  if row.is_untouched() { return }
+  if row.is_blank() { return }
   name = if row.name.is_blank() { "the piece" } else { row.name.trim() }
   var notice = "Removed {name}."
   while await toasts.show_with_button(notice, "Undo") {
@@ -56,7 +56,7 @@ pub action start_over(example: Example?) {
   fresh = copy @draft.rows
 
   // An Undo that takes away anything that was typed can be undone in its turn.
-  while replaced != fresh and not replaced.all(row => row.is_untouched()) {
+  while replaced != fresh and not replaced.all(row => row.is_blank()) {
     if not await toasts.show_with_button("Replaced the job's pieces.", "Undo") { return }
     replaced = swap_rows(replaced)
   }

@@ -32,10 +32,10 @@ pub fn read_draft(text: Str) -> Draft? {
 
 pub fn read_side(text: Str) -> Side? { Side.of(try text.trim().parse_digits(10)) }
 
-// A row that has no sizes yet doesn't hold up the search.
-pub fn Row.is_blank(self) -> Bool { @length.is_blank() and @width.is_blank() }
-
-pub fn Row.is_untouched(self) -> Bool { @is_blank() and @name.is_blank() }
+// A row that has nothing typed in it doesn't hold up the search.
+pub fn Row.is_blank(self) -> Bool {
+  @name.is_blank() and @length.is_blank() and @width.is_blank()
+}
 
 pub fn Row.problem(self) -> Text? {
   if @is_blank() { return none }
@@ -90,6 +90,20 @@ pub fn Draft.job(self) -> Job? {
   }
 
   Job { pieces, kerf: @kerf }
+}
+
+// Whether slabs for this job would leave out none of the rows, as they're typed now.
+pub fn Draft.is_covered_by(self, job: Job) -> Bool {
+  claim if result {
+    every row in @rows {
+      row.is_blank() or job.pieces.any(piece => row.describes(piece))
+    }
+  }
+
+  typed = @job() else return false
+  typed.pieces.all(
+    piece => typed.pieces.count(it => it == piece) <= job.pieces.count(it => it == piece)
+  )
 }
 
 // The letter that a row's piece has in the drawings. A blank row has no piece.

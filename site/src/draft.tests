@@ -17,8 +17,9 @@ test "a size that can't be read holds up the whole job" {
   expect draft.job() is none and draft.rows[1].problem() is not none
 }
 
-test "there's no job just when some row says why" (sizes: List<(Text, Text)>) {
-  draft = draft_of(sizes.map(it => (it.0[..], it.1[..])))
+test "there's no job just when some row says why" (rows: List<Row>) {
+  var draft = Draft {}
+  draft.replace_rows(rows)
   expect (draft.job() is none) == draft.rows.any(row => row.problem() is not none)
 }
 

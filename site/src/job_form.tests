@@ -58,6 +58,7 @@ test "the job is still there after a reload, even half typed" {
 
 test "a piece has the same letter in the form as in the drawings, past a blank row" {
   tab = open_page()
+  tab.type("Name of piece 1", "")
   enter_piece(tab, 1, "", "")
   expect tab.texts(css(".letter:not(.unused)")) == ["A", "B"]
   expect tab.texts(css("li:nth-child(3) .letter")) == ["B"]

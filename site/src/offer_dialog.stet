@@ -3,6 +3,7 @@ import widgets/dialog
 import widgets/toasts
 import ./arrangements
 import ./cut_drawing { CutDrawing }
+import ./desk
 import ./layout_sheet { LayoutSheet }
 import ./offer { Offer }
 import ./reservations
@@ -50,6 +51,14 @@ pub view OfferDialog(first: Offer, on.close) {
         />
       }
       view actions() {
+        // Another tab, or a toast's Undo, can change the job while this is open.
+        if not desk.draft.is_covered_by(@offer.plan.job) {
+          <p class="problem" role="alert">
+            "The job has a piece that this layout leaves out. Close it to see the shortlist."
+          </p>
+          return
+        }
+
         <Choices current={@offer} on.choose={choose(value)}/>
         <p class="hint">
           if @offer.plan.places == @chosen.plan.places {

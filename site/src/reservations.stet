@@ -3,6 +3,7 @@ import json
 import storage
 import widgets/dialog
 import widgets/toasts
+import ./desk
 import ./ledger { Hold, Ledger }
 import ./plan { Plan }
 import ./saved_ledger { read_ledger, salvage }
@@ -69,10 +70,13 @@ fn save(change: pure fn(edit Ledger) -> Bool) -> Outcome {
   outcome
 }
 
-// Returns false, and reserves nothing, unless all of the plan's slabs are free and that was saved.
+// Returns false, and reserves nothing, unless the plan has every piece that's on the desk, all of
+// its slabs are free, and that was saved.
 pub fn reserve(plan: Plan, customer: Str) -> Bool {
   claim if result { Storage.set_if_unchanged returned true }
+  claim if result { (old desk.draft).is_covered_by(plan.job) }
 
+  if not desk.draft.is_covered_by(plan.job) { return false }
   hold = Hold.of(plan, customer)
   save(it => it.reserve(hold)) == :saved
 }
