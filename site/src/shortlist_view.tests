@@ -123,3 +123,34 @@ test "each block is shown by its best remnant, or under Lowest price by its chea
   tab.click(css(".offer:first-child button"))
   expect tab.texts(css("dialog figcaption")) == captions_of(by_price[..1])
 }
+
+const first_card = ".offer:first-child"
+
+fn words_on(tab: BrowserTab, card: Str) -> List<Text> {
+  tab.texts(css("{card} :is(.slabs, .leftover, .moved)"))
+}
+
+test "a card follows a piece that was moved, until the pieces are put back" {
+  set_time_limit(2m)
+  tab = open_page()
+  start_from(tab, "An empty job")
+  enter_piece(tab, 1, "900", "600")
+  as_searched: List<Text> = ["Block 305, slab 6", "Leaves 3.35 m², enough for an island"]
+  expect words_on(tab, first_card) == as_searched
+  tab.click("Open Calacatta Viola")
+  for _ in 0..10 { tab.press_in("Move A", "shift+right") }
+  tab.click("Close")
+  for _ in 0..2 {
+    expect words_on(tab, first_card)
+      == ["Block 305, slab 6", "Leaves 1.81 m², enough for a countertop", "Moved by hand"]
+    slabs = read_slabs(tab, first_card)
+    expect slabs[0].offset_of(cut_marked(slabs, "A")).0 == 1035
+    tab.reload()
+    settle()
+  }
+
+  tab.click("Open Calacatta Viola")
+  tab.click("Put the pieces back")
+  tab.click("Close")
+  expect words_on(tab, first_card) == as_searched
+}
