@@ -1,3 +1,4 @@
+import random
 import test_tabs { BrowserTab, css }
 import ./drawings { DrawnSlab, cut_marked, expect_lawful, read_slabs }
 import ./examples { Example }
@@ -153,4 +154,38 @@ test "a card follows a piece that was moved, until the pieces are put back" {
   tab.click("Put the pieces back")
   tab.click("Close")
   expect words_on(tab, first_card) == as_searched
+}
+
+test "whatever was moved, each card shows the layout that it opens, and keeps its slabs and place" {
+  set_time_limit(3m)
+  tab = open_page()
+  var rng = random.new(2), times_moved = 0
+
+  // Each of these changes which layouts the cards show, or whether earlier moves still suit them.
+  for (order, saw) in [("Best remnant", 4), ("Lowest price", 4), ("Lowest price", 12)] {
+    tab.click(order)
+    tab.type("Saw width", "{saw}")
+    settle()
+    captions = tab.texts(css(".offer figcaption"))
+    for nth in [1, 3, 4] {
+      card = ".offer:nth-child({nth})"
+      tab.click(css("{card} button"))
+      if rng.chance(0.3) { tab.click(css("dialog .segmented button:last-child")) }
+      for mark in ["A", "B", "C1"] {
+        tab.press_in("Move {mark}", "shift+{["left", "right", "up", "down"][rng.below(4)]}")
+      }
+
+      tab.click("Close")
+      expect tab.texts(css(".offer figcaption")) == captions
+      (drawn, leftover) = (read_slabs(tab, card), tab.texts(css("{card} .leftover")))
+      is_moved = tab.has_text(css(card), "Moved by hand")
+      tab.click(css("{card} button"))
+      expect read_slabs(tab, "dialog") == drawn and tab.texts(css("dialog .leftover")) == leftover
+      expect tab.is_visible("Put the pieces back") == is_moved
+      tab.click("Close")
+      times_moved += Int(is_moved)
+    }
+  }
+
+  expect 4 <= times_moved <= 8
 }
