@@ -12,6 +12,8 @@ live saved = storage.slot("arrangements", List<Arrangement>(), area: :unsent)
 
 // The offer as it was last arranged, if that still suits its job.
 pub fn recall(searched: Offer) -> Offer {
+  claim result.plan.job == searched.plan.job and result.plan.slabs == searched.plan.slabs
+
   kept = @saved.value.first_where(it => it.slabs == searched.plan.slab_ids()) else return searched
   searched.rearranged(kept.places) else searched
 }

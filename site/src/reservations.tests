@@ -51,9 +51,10 @@ test "the cut ticket keeps the layout as it was adjusted, though the job has cha
   set_time_limit(2m)
   tab = open_page()
   tab.click("Open Calacatta Oro")
+  searched = read_slabs(tab, "dialog")
   tab.press_in("Move A", "shift+left")
   adjusted = read_slabs(tab, "dialog")
-  expect adjusted != read_slabs(tab, ".offer:first-child")
+  expect adjusted != searched
   tab.type("Customer", "Ada")
   tab.press("enter")
   start_from(tab, "Bathroom")

@@ -19,7 +19,8 @@ h2 { margin: 0; font-size: 1.5rem }
 .summary p { margin: 0 }
 h3 { margin: 0; font-size: 1.2rem }
 .price { text-align: end; font-weight: 600; font-variant-numeric: tabular-nums }
-.slabs { color: var(--muted-foreground) }
+.slabs, .moved { color: var(--muted-foreground) }
+.moved { grid-column: 1 }
 .leftover { color: var(--good); font-weight: 500 }
 .leftover.none { color: var(--muted-foreground); font-weight: 400 }
 

@@ -1,4 +1,5 @@
 // The best offer from each block that can take the job.
+import ./arrangements
 import ./cut_drawing { CutDrawing }
 import ./desk
 import ./offer { Offer }
@@ -53,7 +54,7 @@ view Results(on.open: Offer) {
     }
     <ol class="offers">
       for offer in yard.best_offers key offer.block() {
-        <OfferCard offer={offer} on.open={on.open(offer)}/>
+        <OfferCard searched={offer} on.open={on.open(offer)}/>
       }
     </ol>
     <RuledOut/>
@@ -68,16 +69,20 @@ view Legend() {
   </ul>
 }
 
-view OfferCard(offer: Offer, on.open) {
-  live stone = offer.plan.slabs[0].stone
+// A card is ranked as the search laid it out, but shows any moves, as the layout that it opens
+// does.
+view OfferCard(searched: Offer, on.open) {
+  live offer = arrangements.recall(searched)
+  live stone = searched.plan.slabs[0].stone
 
-  <li class="offer" data-block={offer.block()}>
-    <div class="stage"><CutDrawing offer={offer}/></div>
+  <li class="offer" data-block={@offer.block()}>
+    <div class="stage"><CutDrawing offer={@offer}/></div>
     <div class="summary">
       <h3>{@stone.label}</h3>
-      <p class="price">{words.euros(offer.price())}</p>
-      <p class="slabs">{words.whereabouts(offer.plan.slab_ids())}</p>
-      <p class="leftover" class.none={offer.remnant_area() == 0}>{words.leftover(offer)}</p>
+      <p class="price">{words.euros(@offer.price())}</p>
+      <p class="slabs">{words.whereabouts(@offer.plan.slab_ids())}</p>
+      <p class="leftover" class.none={@offer.remnant_area() == 0}>{words.leftover(@offer)}</p>
+      if @offer.plan.places != searched.plan.places { <p class="moved">"Moved by hand"</p> }
       <button
         class="small"
         aria-label="Open {@stone.label}"
