@@ -6,9 +6,13 @@ import assert from "node:assert/strict";
 import { writeFileSync } from "node:fs";
 import { withPage } from "./support/chromium.mjs";
 import { textOfSheets } from "./support/pdf.mjs";
+import { openLayout, openTicket } from "./support/steps.mjs";
 
 const others = ["Hotel Miramare", "Studio Bianchi", "Okafor Kitchens"];
 const papers = { A4: [8.27, 11.69], Letter: [8.5, 11] };
+
+// Each paper is printed on from a desk's screen, a tablet's and a phone's.
+const printouts = Object.entries(papers).flatMap((paper) => [1440, 820, 390].map((width) => [...paper, width]));
 
 // A PDF places its words one by one, so the spaces between them can't be relied on.
 const squeezed = (text) => text.replace(/\s/g, "");
@@ -26,31 +30,25 @@ const longestJob = {
   })),
 };
 
-async function openTicket(page, job) {
-  await page.visit(job ? { job: JSON.stringify(job) } : {});
-  await page.click(".offer button:enabled");
-  await page.type("#customer", "Ada");
-  await page.click("dialog form button");
-  await page.click("[role=tab]:nth-of-type(3)");
-  await page.click("[aria-label='Cut ticket for Ada']");
-}
-
 await withPage(async (page) => {
   for (const [name, job, rowCount, mostSheets] of [
     ["kitchen", null, 4, 1],
     ["longest", longestJob, 33, 4],
   ]) {
-    await openTicket(page, job);
+    await page.resize(1440, 900);
+    await openLayout(page, job);
+    await openTicket(page);
     const rows = await page.texts("dialog tbody tr");
     assert.equal(rows.length, rowCount);
     await page.evaluate("window.print = () => { window.hasPrinted = true }");
     await page.click("dialog button.primary");
     assert.ok(await page.evaluate("window.hasPrinted"), "Print should ask the browser to print");
-    for (const [paper, size] of Object.entries(papers)) {
+    for (const [paper, size, width] of printouts) {
+      await page.resize(width, 900);
       const pdf = await page.print(size);
-      if (process.env.KEEP_IN) writeFileSync(`${process.env.KEEP_IN}/${name}-${paper}.pdf`, pdf);
+      if (process.env.KEEP_IN) writeFileSync(`${process.env.KEEP_IN}/${name}-${paper}-${width}.pdf`, pdf);
       const sheets = textOfSheets(pdf).map(squeezed);
-      const ticket = `the ${name} ticket on ${paper}`;
+      const ticket = `the ${name} ticket on ${paper} from ${width} pixels`;
       const copiesOf = (text) => sheets.join("|").split(squeezed(text)).length - 1;
 
       for (const other of others) assert.equal(copiesOf(other), 0, `${ticket} names ${other}`);

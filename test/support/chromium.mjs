@@ -47,7 +47,7 @@ async function openPage(sendToBrowser, address) {
   const { sessionId } = await sendToBrowser("Target.attachToTarget", { targetId, flatten: true });
   const send = (method, params) => sendToBrowser(method, params, sessionId);
   const evaluate = async (expression) =>
-    (await send("Runtime.evaluate", { expression, returnByValue: true })).result.value;
+    (await send("Runtime.evaluate", { expression, returnByValue: true, awaitPromise: true })).result.value;
 
   // Waits for the selector to match, and gives the code that lists its matches.
   async function find(selector) {
@@ -71,6 +71,8 @@ async function openPage(sendToBrowser, address) {
       await evaluate(`localStorage.clear(); Object.assign(localStorage, ${JSON.stringify(stored)})`);
       await send("Page.navigate", { url: address });
     },
+    resize: (width, height) =>
+      send("Emulation.setDeviceMetricsOverride", { width, height, deviceScaleFactor: 1, mobile: false }),
     click: async (selector) => evaluate(`${await find(selector)}[0].click()`),
     texts: async (selector) => evaluate(`${await find(selector)}.map((it) => it.innerText)`),
     async type(selector, text) {

@@ -1,0 +1,17 @@
+// Steps that the scripts share.
+
+// Opens the first layout for a job, or for the opening one if that's null.
+export async function openLayout(page, job) {
+  await page.visit(job ? { job: JSON.stringify(job) } : {});
+  await page.click(".offer button:enabled");
+  await page.texts("dialog td");
+}
+
+// Reserves the layout that's open for Ada, and opens her ticket.
+export async function openTicket(page) {
+  await page.type("#customer", "Ada");
+  await page.click("dialog form button");
+  await page.click("[role=tab]:nth-of-type(3)");
+  await page.click("[aria-label='Cut ticket for Ada']");
+  await page.texts("dialog td");
+}

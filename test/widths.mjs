@@ -1,0 +1,73 @@
+#!/usr/bin/env node
+// Reads the longest layout and its ticket at widths from a phone's to a desk's. It measures the
+// letters themselves, where a page test can only measure the boxes around them.
+import assert from "node:assert/strict";
+import { withPage } from "./support/chromium.mjs";
+import { openLayout, openTicket } from "./support/steps.mjs";
+
+// A table is tightest just before its rows become cards, so the steps are smallest around there.
+const widths = [390, 520, 640, 720, 767, 768, 769, 790, 820, 900, 1024, 1180, 1440];
+
+const names = ["Upstand behind the hob", "Sill", "Left-hand windowsill in the utility room", "W".repeat(40)];
+const job = {
+  next_id: 26,
+  rows: Array.from({ length: 26 }, (_, id) => ({
+    id,
+    name: names[id % names.length],
+    length: `${id % 5 === 0 ? 1200 : 50 + id * 20}`,
+    width: `${id % 7 === 0 ? 1000 : 50 + id * 3}`,
+    vein: id % 3 === 0 ? "along" : "either",
+    is_mirrored: true,
+  })),
+};
+
+// This runs in the page. It scrolls down the cut list, and says what's wrong with each line.
+async function readCutList() {
+  const dialog = document.querySelector("dialog");
+  const headings = ["Mark", "Piece", "Size", "Vein", "Slab", "From left", "From top", "Across", "Down"];
+  const isInView = (element) => {
+    const range = document.createRange();
+    range.selectNodeContents(element);
+    const text = range.getBoundingClientRect();
+    const frames = ["td, th", "[role=region]", "dialog"].map((it) => element.closest(it).getBoundingClientRect());
+    return text.width > 0 && frames.every((it) => it.left - 1 <= text.left && text.right <= it.right + 1);
+  };
+
+  // A card has the mark as its title, and a label before each of its other figures.
+  const isLabeled = (cell, column) => {
+    if (getComputedStyle(cell).display !== "table-cell") {
+      return column === 0 || getComputedStyle(cell, "::before").content.includes(headings[column]);
+    }
+    const heading = dialog.querySelectorAll("th span")[column];
+    return heading.innerText === headings[column] && isInView(heading);
+  };
+
+  const lines = {};
+  dialog.scrollTop = 0;
+  for (let top = -1; top !== dialog.scrollTop; dialog.scrollTop += dialog.clientHeight) {
+    top = dialog.scrollTop;
+    await new Promise((resolve) => requestAnimationFrame(() => requestAnimationFrame(resolve)));
+    for (const { cells } of dialog.querySelectorAll("tbody tr")) {
+      lines[cells[0].innerText] = headings.filter((_, at) => !isInView(cells[at]) || !isLabeled(cells[at], at));
+    }
+  }
+  return lines;
+}
+
+async function readAtEachWidth(page, what) {
+  for (const width of widths) {
+    await page.resize(width, 1600);
+    const lines = Object.entries(await page.evaluate(`(${readCutList})()`));
+    assert.equal(lines.length, 52, `${what} should list every piece at ${width} pixels`);
+    for (const [mark, hidden] of lines) {
+      assert.deepEqual(hidden, [], `${what} hides ${mark}'s ${hidden.join(", ")} at ${width} pixels`);
+    }
+  }
+}
+
+await withPage(async (page) => {
+  await openLayout(page, job);
+  await readAtEachWidth(page, "the layout");
+  await openTicket(page);
+  await readAtEachWidth(page, "the ticket");
+});
