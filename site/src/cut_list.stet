@@ -64,5 +64,5 @@ pub view CutList(plan: Plan) {
     is_paged: false,
   )
 
-  <data_table.Table table={@table} label="Cut list"/>
+  <div><data_table.Table table={@table} label="Cut list"/></div>
 }
