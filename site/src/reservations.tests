@@ -352,3 +352,32 @@ test "an earlier version's reservations that can't be read are given up only aft
   show_reserved(tab)
   expect tab.texts(css(".hold h2")) == ["Eve"]
 }
+
+// Saves text that can't be read, and gives the question that recovering it asks.
+fn question_about(tab: BrowserTab, damaged: Str) -> Text {
+  tab.store(:unsent, "reservations", damaged)
+  tab.click("See which can be kept")
+  tab.texts(css("dialog p")).join(" ")
+}
+
+test "recovery says who loses their reservation" {
+  set_time_limit(2m)
+  tab = open_page()
+  damaged = `{"holds":[{"customer":"Ada","slabs":[{"block":322,"number":3}]},`
+    + `{"customer":"Ben","slabs":[{"block":322,"number":3},{"block":322,"number":4}]},`
+    + `{"customer":"Cy","slabs":[{"block":32,"number":3}]},7]}`
+  expect question_about(tab, damaged)
+    == "Still reserved: Ada (Block 322, slab 3). "
+      + "Given up: Ben (Block 322, slabs 3 and 4); Cy (Block 32, slab 3); 1 more that can't be read."
+  tab.click("Put them on sale")
+  show_reserved(tab)
+  expect tab.texts(css(".hold hgroup")) == ["Ada Calacatta Oro Block 322, slab 3"]
+}
+
+test "recovery says that every reservation is given up, if no list can be found" {
+  set_time_limit(2m)
+  expect question_about(open_page(), each(`{"holds":[{"cust`, `{"holds":7}`, "[]"))
+    == "No list of reservations was found. Every reservation made in this browser is given up. "
+      + "The opening three are kept: Hotel Miramare (Block 203, slabs 6 and 7); "
+      + "Studio Bianchi (Block 218, slab 2); Okafor Kitchens (Block 351, slabs 4 and 5)."
+}
