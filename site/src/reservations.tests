@@ -1,3 +1,4 @@
+import random
 import test_tabs { BrowserTab, css, open_blank_tab }
 import ./drawings { read_slabs }
 import ./pages {
@@ -380,4 +381,56 @@ test "recovery says that every reservation is given up, if no list can be found"
     == "No list of reservations was found. Every reservation made in this browser is given up. "
       + "The opening three are kept: Hotel Miramare (Block 203, slabs 6 and 7); "
       + "Studio Bianchi (Block 218, slab 2); Okafor Kitchens (Block 351, slabs 4 and 5)."
+}
+
+// What may be saved as a hold's slabs, and as much of that as a person could read.
+const saved_slabs: List<(Text, Text?)> = [
+  (`[{"block":114,"number":1}]`, "Block 114, slab 1"),
+  (`[{"block":114,"number":1},{"block":114,"number":2}]`, "Block 114, slabs 1 and 2"),
+  (`[{"block":114,"number":9}]`, "Block 114, slab 9"),
+  (
+    `[{"block":114,"number":3},{"block":127,"number":5}]`,
+    "Block 114, slab 3, and block 127, slab 5",
+  ),
+  (`[{"block":114,"number":4},{"block":114}]`, "Block 114, slabs 4 and ?"),
+  (`[{"block":null,"number":5}]`, "Block ?, slab 5"),
+  (`[7,{"block":"114","number":"6"}]`, "Block 114, slab 6"),
+  (`[{}]`, none),
+  (`[]`, none),
+  (`"lost"`, none),
+]
+
+test "however the holds are damaged, each one that a yes gives up was listed or counted" {
+  set_time_limit(2m)
+  tab = open_page()
+  var rng = random.new(4), times_kept = 0
+  for _ in 0..25 {
+    // Each is a customer, if that can be read, and a choice of slabs.
+    holds = List.filled_by(rng.between(1, 7), n => {
+      customer: Text? = if rng.chance(0.7) { "Name{n}" } else { none }
+      (customer, saved_slabs[rng.below(saved_slabs.size)])
+    })
+
+    entries = holds.map(
+      ((customer, slabs)) => `{"customer":` + json.encode(customer) + `,"slabs":` + slabs.0 + `}`
+    )
+    question = question_about(tab, `{"holds":[null,` + entries.join(",") + `]}`)
+    tab.click("Put them on sale")
+
+    var listed = List<Text>(), counted = 1
+    for (customer, slabs) in holds {
+      if customer is some(name) and saved_text(tab).contains(name) {
+        times_kept += 1
+      } else if customer is none and slabs.1 is none {
+        counted += 1
+      } else {
+        listed.push("{customer else "An unknown customer"} ({slabs.1 else "slabs unknown"})")
+      }
+    }
+
+    listed.push("{counted}{if listed.is_empty() { "" } else { " more" }} that can't be read")
+    expect question.cut_text("Given up: ").1 == "{listed.join("; ")}."
+  }
+
+  expect times_kept >= 5
 }
