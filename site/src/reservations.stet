@@ -6,6 +6,7 @@ import widgets/toasts
 import ./desk
 import ./ledger { Hold, Ledger }
 import ./plan { Plan }
+import ./salvage_words
 import ./saved_ledger { read_ledger, salvage }
 import ./stock
 import ./words
@@ -110,16 +111,15 @@ pub action recover() {
   skip if running
 
   damaged = or_earlier(Storage.get(:unsent, key)) else return
-  kept = salvage(damaged) else stock.opening_ledger()
-  names = kept.holds.map(hold => "{hold.customer} ({words.whereabouts(hold.slabs)})")
+  found = salvage(damaged)
   is_agreed = await dialog.confirm(
     "Put all the other slabs back on sale?",
-    detail: "Still reserved: {if names.is_empty() { "nothing" } else { names.join("; ") }}.",
+    detail: salvage_words.describe(found),
     accept: "Put them on sale",
     is_destructive: true,
   )
 
-  if is_agreed and not replace_ledger(damaged, kept) { toasts.show(not_saved, kind: :error) }
+  if is_agreed and not replace_ledger(damaged, found.kept) { toasts.show(not_saved, kind: :error) }
 }
 
 // Keeps a copy of the damaged text, and leaves alone any that another tab has saved since.

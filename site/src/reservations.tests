@@ -177,7 +177,7 @@ test "unreadable reservations are given up only after a yes, and the rest are ke
   tab.click("See which can be kept")
   expect tab.is_visible(
     "Still reserved: Hotel Miramare (Block 203, slabs 6 and 7); Studio Bianchi (Block 218, slab 2);"
-      + " Ada (Block 322, slabs 3 and 4)."
+      + " Ada (Block 322, slabs 3 and 4).\nGiven up: Okafor Kitchens (Block 351, slabs 4 and ?)."
   )
   tab.press("escape")
   expect tab.is_visible(unreadable) and saved_text(tab) == damaged

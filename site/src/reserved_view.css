@@ -13,3 +13,4 @@ hgroup .problem { color: var(--destructive) }
 
 .unreadable { display: grid; justify-items: start; gap: 0.75rem; margin-top: 1rem; padding: 1.25rem; border: 1px solid var(--destructive); border-radius: var(--radius); background: var(--card) }
 .unreadable > p { margin: 0 }
+.unreadable :global(dialog p) { white-space: pre-line; overflow-wrap: anywhere }

@@ -23,20 +23,53 @@ pub fn read_ledger(text: Str) -> Ledger? {
   if ledger.holds.all(hold => stock.has_in_one_block(hold.slabs)) { ledger } else { none }
 }
 
-// The holds that can still be read in a ledger that can't, or none if there's no list to look in.
-pub fn salvage(text: Str) -> Ledger? {
-  claim if result is some(ledger) {
-    every hold in ledger.holds { is_real(hold) }
+// As much as can be read of a hold that's given up.
+pub data Remains { customer: Text?, slabs: List<SlabRemains> }
+pub data SlabRemains { block: Int?, number: Int? }
+
+// If there's no list to look in, `given_up` is none, and the opening holds are the ones kept.
+pub data Salvage { kept: Ledger, given_up: List<Remains>? }
+
+// Sorts the holds of a ledger that can't be read into those that still can, and the rest.
+pub fn salvage(text: Str) -> Salvage {
+  claim if result.given_up is not none {
+    every hold in result.kept.holds { is_real(hold) }
   }
 
-  saved = try Tree.read_json(text)
-  var ledger = Ledger()
-  for item in try saved.list_at("holds") {
-    hold = json.try_decode<Hold>(set_unread_layout_aside(item).json()) else continue
-    if stock.has_in_one_block(hold.slabs) { _ = ledger.reserve(hold) }
+  // Each entry of the list is either kept or told of.
+  claim if Tree.read_json(text) is some(tree) and tree.list_at("holds") is some(entries) {
+    result.given_up is some(lost) and result.kept.holds.size + lost.size == entries.size
   }
 
-  ledger
+  saved = Tree.read_json(text) else Tree.null
+  items = saved.list_at("holds")
+    else return Salvage { kept: stock.opening_ledger(), given_up: none }
+  var kept = Ledger(), given_up = List<Remains>()
+  for item in items {
+    hold = json.try_decode<Hold>(set_unread_layout_aside(item).json())
+    is_kept = hold is some(it) and stock.has_in_one_block(it.slabs) and kept.reserve(it)
+    if not is_kept { given_up.push(remains_of(item)) }
+  }
+
+  Salvage { kept, given_up }
+}
+
+fn remains_of(hold: Tree) -> Remains {
+  name = (hold.get("customer")?.as_text() else "").trim()
+  slabs = (hold.list_at("slabs") else []).map(slab => SlabRemains {
+    block: figure_at(slab, "block"),
+    number: figure_at(slab, "number"),
+  })
+
+  Remains {
+    customer: if name.is_empty() { none } else { name },
+    slabs: slabs.filter(slab => slab.block is not none or slab.number is not none),
+  }
+}
+
+fn figure_at(slab: Tree, name: Str) -> Int? {
+  figure = try slab.get(name)
+  if figure.as_text() is some(text) { text.to_int() } else { figure.as_int() }
 }
 
 // A layout that can't be read costs a hold its cut ticket, and not its slabs.

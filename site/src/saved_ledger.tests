@@ -73,6 +73,6 @@ test "the holds that can be read are salvaged, and the first of two that share a
     saved.replace(`[{"block":322,"number":4}]`, `[]`),
     saved.replace(`"number":2`, `"number":4`),
     saved.first_bytes(40),
-  ].map(text => salvage(text).map(ledger => ledger.holds.map(hold => hold.customer).join(" ")))
-  expect customers == ["Ada", "Ada", "Ben", none]
+  ].map(text => salvage(text).kept.holds.map(hold => hold.customer).join(", "))
+  expect customers == ["Ada", "Ada", "Ben", "Hotel Miramare, Studio Bianchi, Okafor Kitchens"]
 }

@@ -27,8 +27,7 @@ pub fn size_of(rect: Rect) -> Text {
   "{max(rect.width(), rect.height())} × {min(rect.width(), rect.height())} mm"
 }
 
-pub fn slab_numbers(ids: [SlabId]) -> Text {
-  numbers = ids.map(id => "{id.number}")
+pub fn slab_numbers(numbers: [Text]) -> Text {
   last = numbers.last() else return "no slabs"
   if numbers.size == 1 { return "slab {last}" }
   "slabs {numbers[..numbers.size - 1].join(", ")} and {last}"
@@ -36,7 +35,7 @@ pub fn slab_numbers(ids: [SlabId]) -> Text {
 
 pub fn whereabouts(ids: [SlabId]) -> Text {
   first = ids.first() else return "No slabs"
-  "Block {first.block}, {slab_numbers(ids)}"
+  "Block {first.block}, {slab_numbers(ids.map(id => "{id.number}"))}"
 }
 
 pub fn leftover(offer: Offer) -> Text {
@@ -48,4 +47,6 @@ pub fn leftover(offer: Offer) -> Text {
 expect square_meters(2_045_000) == "2.05 m²"
 expect square_meters(999_999) == "1.00 m²"
 expect euros(12_400) == "€12,400"
-expect slab_numbers([2, 3, 5].map(number => SlabId { block: 1, number })) == "slabs 2, 3 and 5"
+
+expect whereabouts([2, 3, 5].map(number => SlabId { block: 1, number }))
+  == "Block 1, slabs 2, 3 and 5"
