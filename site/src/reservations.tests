@@ -434,3 +434,27 @@ test "however the holds are damaged, each one that a yes gives up was listed or 
 
   expect times_kept >= 5
 }
+
+const with_deposit = `{"customer":"Ada","slabs":[{"block":114,"number":1}],"deposit":500}`
+
+fn has_later_fields(tab: BrowserTab) -> Bool {
+  saved_text(tab).contains(with_deposit) and saved_text(tab).ends_with(`],"yard":"North"}`)
+}
+
+test "what a later version saved outlasts reserving, releasing, Undo and recovery" {
+  set_time_limit(2m)
+  tab = open_page()
+  tab.store(:unsent, "reservations", `{"holds":[` + with_deposit + `],"yard":"North"}`)
+  settle()
+  reserve_calacatta(tab, "Ben")
+  expect saved_text(tab).contains("Ben") and has_later_fields(tab)
+  show_reserved(tab)
+  tab.click("Release for Ada")
+  expect not saved_text(tab).contains("Ada")
+  tab.click("Undo")
+  expect has_later_fields(tab)
+
+  _ = question_about(tab, saved_text(tab).replace(`"Ben"`, `7`))
+  tab.click("Put them on sale")
+  expect tab.texts(css("[role=tab] .badge")) == ["1"] and has_later_fields(tab)
+}
