@@ -458,3 +458,43 @@ test "what a later version saved outlasts reserving, releasing, Undo and recover
   tab.click("Put them on sale")
   expect tab.texts(css("[role=tab] .badge")) == ["1"] and has_later_fields(tab)
 }
+
+// Names and values that a reader could mistake for its own, drop or round.
+const later_fields: List<Text> = [
+  `"rest":{"holds":[]}`,
+  `"__proto__":{"paid":true}`,
+  `"paid_on":null`,
+  `"":""`,
+  `"order":12345678901234567890123`,
+  `"deposit":500.10`,
+  `"huge":1e999`,
+  `"notes":["é \"x\"\n",{"b":[],"a":false}]`,
+]
+
+test "no save drops or changes an unknown field, whatever it holds and wherever it is" {
+  set_time_limit(2m)
+  tab = open_page()
+  for field in later_fields {
+    // Ada's layout can't be read, so her hold is also rewritten as it's set aside.
+    slabs = `"slabs":[{"block":114,"number":1,` + field + `}]`
+    (ada, ben) = (
+      `{"customer":"Ada",` + slabs + `,"layout":7,` + field + `}`,
+      `{"customer":"Ben","slabs":[{"block":114,"number":2}],` + field + `}`,
+    )
+    (kept_ada, top) = (ada.replace(`"layout"`, `"unread_layout"`), `],` + field + `}`)
+
+    _ = question_about(tab, `{"holds":[` + [ada, "7", ben].join(",") + top)
+    tab.click("Put them on sale")
+    expect saved_text(tab) == `{"holds":[` + "{kept_ada},{ben}{top}"
+    show_reserved(tab)
+    tab.click("Release for Ada")
+    expect saved_text(tab) == `{"holds":[` + "{ben}{top}"
+    tab.click("Undo")
+    expect saved_text(tab) == `{"holds":[` + "{ben},{kept_ada}{top}"
+
+    // The top is kept even if it has no list.
+    _ = question_about(tab, `{"holds":null,` + field + `}`)
+    tab.click("Put them on sale")
+    expect saved_text(tab).contains("Hotel Miramare") and saved_text(tab).ends_with(top)
+  }
+}
