@@ -1,5 +1,5 @@
 // Which slabs are reserved, and for whom.
-import json { Json, RawJson }
+import json { Json, RawJson, Unknown }
 import ./job { Job }
 import ./plan { Place, Plan }
 import ./slab { Slab, SlabId }
@@ -7,20 +7,33 @@ import ./slab { Slab, SlabId }
 // A plan as it's saved. It has to pass `Plan.checked` again before it's drawn.
 pub data Layout is Json { job: Job, places: List<Place> }
 
+// Here, in a hold and in the ledger, `rest` has the fields that a later version saved. It's not in
+// SlabId, since two of those have to be equal whenever they name the same slab.
+pub data HeldSlab is Json { block: Int, number: Int, rest: Unknown = Unknown.empty() }
+
 // The holds that the yard starts with have no layout. One that was saved but can't be read is kept
 // as `unread_layout`, in case someone can mend it.
 pub data Hold is Json {
   customer: Text,
-  slabs: List<SlabId>,
+  slabs: List<HeldSlab>,
   layout: Layout? = none,
   unread_layout: RawJson? = none,
+  rest: Unknown = Unknown.empty(),
+}
+
+pub fn Hold.new(customer: Str, ids: [SlabId]) -> Hold {
+  Hold { customer, slabs: ids.map(id => HeldSlab { block: id.block, number: id.number }) }
+}
+
+pub fn Hold.slab_ids(self) -> List<SlabId> {
+  @slabs.map(slab => SlabId { block: slab.block, number: slab.number })
 }
 
 pub fn Hold.of(plan: Plan, customer: Str) -> Hold {
-  claim result.customer == customer and result.slabs == plan.slabs.map(slab => slab.id)
+  claim result.customer == customer and result.slab_ids() == plan.slabs.map(slab => slab.id)
   claim result.layout is some(layout) and layout.job == plan.job and layout.places == plan.places
 
-  Hold { customer, slabs: plan.slab_ids(), layout: Layout { job: plan.job, places: plan.places } }
+  Hold { ..Hold(customer, plan.slab_ids()), layout: Layout { job: plan.job, places: plan.places } }
 }
 
 pub fn Hold.had_layout(self) -> Bool { @layout is not none or @unread_layout is not none }
@@ -28,7 +41,7 @@ pub fn Hold.had_layout(self) -> Bool { @layout is not none or @unread_layout is 
 // The saved layout on the hold's slabs, if it has one that still keeps the rules.
 pub fn Hold.plan_on(self, slabs: [Frozen<Slab>]) -> Plan? {
   // A ticket never sends the saw to a slab that isn't this customer's.
-  claim if result is some(plan) { plan.slabs.map(slab => slab.id) == @slabs }
+  claim if result is some(plan) { plan.slabs.map(slab => slab.id) == @slab_ids() }
 
   // It's the layout that was reserved, for the same pieces and the same saw.
   claim if result is some(plan) {
@@ -36,16 +49,16 @@ pub fn Hold.plan_on(self, slabs: [Frozen<Slab>]) -> Plan? {
   }
 
   layout = try @layout
-  if slabs.is_empty() or slabs.map(slab => slab.id) != @slabs { return none }
+  if slabs.is_empty() or slabs.map(slab => slab.id) != @slab_ids() { return none }
   Plan.checked(layout.job, slabs, layout.places)
 }
 
-pub type Ledger { pub readonly holds: List<Hold> = [] }
+pub type Ledger { pub readonly holds: List<Hold> = [], rest: Unknown = Unknown.empty() }
   // No slab is promised twice.
   // allow(slow-guard): A yard has a few dozen slabs, and so no more holds than that.
   claim every later in 0..@holds.size {
     every earlier in 0..later {
-      every id in @holds[later].slabs { not @holds[earlier].slabs.has(id) }
+      every id in @holds[later].slab_ids() { not @holds[earlier].slab_ids().has(id) }
     }
   }
 
@@ -53,20 +66,26 @@ pub Ledger is Json
 
 pub fn Ledger.new() -> Ledger { Ledger {} }
 
-pub fn Ledger.is_reserved(self, id: SlabId) -> Bool {
-  claim result == any hold in @holds { hold.slabs.has(id) }
-
-  @holds.any(hold => hold.slabs.has(id))
+pub fn Ledger.with_unknown_fields_of(self, other: Ledger) -> Ledger {
+  Ledger { holds: @holds, rest: other.rest }
 }
 
-pub fn Ledger.hold_on(self, id: SlabId) -> Hold? { @holds.first_where(hold => hold.slabs.has(id)) }
+pub fn Ledger.is_reserved(self, id: SlabId) -> Bool {
+  claim result == any hold in @holds { hold.slab_ids().has(id) }
+
+  @holds.any(hold => hold.slab_ids().has(id))
+}
+
+pub fn Ledger.hold_on(self, id: SlabId) -> Hold? {
+  @holds.first_where(hold => hold.slab_ids().has(id))
+}
 
 // Reserves all of the hold's slabs. If any is taken, it reserves none and returns false.
 pub fn Ledger.reserve(edit self, hold: Hold) -> Bool {
-  claim result == every id in hold.slabs { not (old self).is_reserved(id) }
+  claim result == every id in hold.slab_ids() { not (old self).is_reserved(id) }
   claim @holds == if result { old @holds + [hold] } else { old @holds }
 
-  if hold.slabs.any(id => @is_reserved(id)) { return false }
+  if hold.slab_ids().any(id => @is_reserved(id)) { return false }
   @holds.push(hold)
   true
 }

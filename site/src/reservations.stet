@@ -94,7 +94,10 @@ pub action release(hold: Hold) {
   if outcome != :saved { return }
 
   // This is the last copy of the hold, so the Undo is offered again if it couldn't be saved.
-  while await toasts.show_with_button("{words.whereabouts(hold.slabs)}: back on sale.", "Undo") {
+  while await toasts.show_with_button(
+    "{words.whereabouts(hold.slab_ids())}: back on sale.",
+    "Undo",
+  ) {
     match save(it => it.reserve(hold)) {
       :saved => return
       :refused => {

@@ -12,7 +12,7 @@ import ./yard
 
 pub view Reserved(ledger: Ledger) {
   <ul tabindex="-1" aria-label="Reservations">
-    for hold in ledger.holds.reversed() key words.whereabouts(hold.slabs) {
+    for hold in ledger.holds.reversed() key words.whereabouts(hold.slab_ids()) {
       <HoldCard hold={hold}/>
     }
   </ul>
@@ -34,7 +34,7 @@ pub view Unreadable() {
 view HoldCard(hold: Hold) {
   var is_open = false
 
-  live slabs = hold.slabs.filter_map(id => yard.find_slab(id))
+  live slabs = hold.slab_ids().filter_map(id => yard.find_slab(id))
   live booked = hold.plan_on(@slabs).map(plan => Offer.surveying(plan))
 
   <li class="hold">
@@ -51,7 +51,7 @@ view HoldCard(hold: Hold) {
       <hgroup>
         <h2>{hold.customer}</h2>
         <p>{@slabs.first()?.stone.label else "Unknown stone"}</p>
-        <p>{words.whereabouts(hold.slabs)}</p>
+        <p>{words.whereabouts(hold.slab_ids())}</p>
         if hold.had_layout() and @booked is none {
           <p class="problem">"Its cut ticket is damaged. The slabs are still reserved."</p>
         }

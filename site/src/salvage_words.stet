@@ -3,8 +3,9 @@ import ./saved_ledger { Remains, Salvage }
 import ./words
 
 pub fn describe(salvage: Salvage) -> Text {
-  kept =
-    list_of(salvage.kept.holds.map(hold => "{hold.customer} ({words.whereabouts(hold.slabs)})"))
+  kept = list_of(
+    salvage.kept.holds.map(hold => "{hold.customer} ({words.whereabouts(hold.slab_ids())})")
+  )
   given_up = salvage.given_up
     else return "No list of reservations was found. Every reservation made in this browser is given up."
       + "\nThe opening three are kept: {kept}."

@@ -45,7 +45,7 @@ pub fn job_of(take pieces: List<Piece>) -> Job { Job { pieces, kerf: 4 } }
 pub fn frozen(slabs: [Slab]) -> List<Frozen<Slab>> { slabs.map(slab => Frozen.of(slab)) }
 
 pub fn hold_of(customer: Str, numbers: [Int]) -> Hold {
-  Hold { customer, slabs: numbers.map(number => SlabId { block: 1, number }) }
+  Hold(customer, numbers.map(number => SlabId { block: 1, number }))
 }
 
 // This is how the first version of the page saved a hold.

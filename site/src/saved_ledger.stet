@@ -6,8 +6,8 @@ import ./stock
 
 // A hold that the page could have made. Any other stands for slabs that nobody can name.
 spec fn is_real(hold: Hold) -> Bool {
-  hold.slabs.size > 0
-    and every id in hold.slabs { stock.slab_ids.has(id) and id.block == hold.slabs[0].block }
+  ids = hold.slab_ids()
+  ids.size > 0 and every id in ids { stock.slab_ids.has(id) and id.block == ids[0].block }
 }
 
 // Returns none unless it's clear, for every hold, whose it is and which slabs it has.
@@ -20,7 +20,7 @@ pub fn read_ledger(text: Str) -> Ledger? {
   holds = (try saved.list_at("holds")).map(hold => set_unread_layout_aside(hold))
   _ = saved.put("holds", :list(holds))
   ledger = try json.try_decode<Ledger>(saved.json())
-  if ledger.holds.all(hold => stock.has_in_one_block(hold.slabs)) { ledger } else { none }
+  if ledger.holds.all(hold => stock.has_in_one_block(hold.slab_ids())) { ledger } else { none }
 }
 
 // As much as can be read of a hold that's given up.
@@ -42,16 +42,23 @@ pub fn salvage(text: Str) -> Salvage {
   }
 
   saved = Tree.read_json(text) else Tree.null
+  top = without_holds(copy saved)
   items = saved.list_at("holds")
-    else return Salvage { kept: stock.opening_ledger(), given_up: none }
+    else return Salvage { kept: stock.opening_ledger().with_unknown_fields_of(top), given_up: none }
   var kept = Ledger(), given_up = List<Remains>()
   for item in items {
     hold = json.try_decode<Hold>(set_unread_layout_aside(item).json())
-    is_kept = hold is some(it) and stock.has_in_one_block(it.slabs) and kept.reserve(it)
+    is_kept = hold is some(it) and stock.has_in_one_block(it.slab_ids()) and kept.reserve(it)
     if not is_kept { given_up.push(remains_of(item)) }
   }
 
-  Salvage { kept, given_up }
+  Salvage { kept: kept.with_unknown_fields_of(top), given_up }
+}
+
+// What was saved has no fields to keep unless it's an object.
+fn without_holds(take saved: Tree) -> Ledger {
+  _ = saved.remove("holds")
+  json.try_decode<Ledger>(saved.json()) else Ledger()
 }
 
 fn remains_of(hold: Tree) -> Remains {

@@ -10,7 +10,7 @@ test "whatever the page saves reads back as it was" (holds: List<(Text, u8, u8)>
     block = stock.slab_ids[at % stock.slab_ids.size].block
     slabs =
       stock.slab_ids.filter(id => id.block == block and (Int(bits) >> (id.number - 1)) & 1 == 1)
-    if not slabs.is_empty() { _ = ledger.reserve(Hold { customer, slabs }) }
+    if not slabs.is_empty() { _ = ledger.reserve(Hold(customer, slabs)) }
   }
 
   _ = ledger.reserve(json.decode<Hold>(adas))
@@ -75,4 +75,14 @@ test "the holds that can be read are salvaged, and the first of two that share a
     saved.first_bytes(40),
   ].map(text => salvage(text).kept.holds.map(hold => hold.customer).join(", "))
   expect customers == ["Ada", "Ada", "Ben", "Hotel Miramare, Studio Bianchi, Okafor Kitchens"]
+}
+
+test "a field of any name and value is kept, and can't make a ledger unreadable" (
+  name: Text,
+  value: Map<Text, List<(Int?, Bool, Text)>>,
+) {
+  field = ",{json.quote("x{name}")}:{json.encode(value)}"
+  text = `{"holds":[{"customer":"Ada","slabs":[{"block":114,"number":1?}]?}]?}`.replace("?", field)
+  expect read_ledger(text).map(ledger => json.encode(ledger)) == text
+  expect json.encode(salvage(text).kept) == text
 }

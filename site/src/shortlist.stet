@@ -26,7 +26,7 @@ pub fn is_available(offer: Offer, ledger: Ledger?) -> Bool {
 
 spec fn is_known_to_be_free(offer: Offer, ledger: Ledger?) -> Bool {
   ledger is some(known) and every slab in offer.plan.slabs {
-    every hold in known.holds { not hold.slabs.has(slab.id) }
+    every hold in known.holds { not hold.slab_ids().has(slab.id) }
   }
 }
 

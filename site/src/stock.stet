@@ -55,5 +55,5 @@ pub fn opening_ledger() -> Ledger {
 }
 
 fn held(customer: Str, block: Int, numbers: [Int]) -> Hold {
-  Hold { customer, slabs: numbers.map(number => SlabId { block, number }) }
+  Hold(customer, numbers.map(number => SlabId { block, number }))
 }

@@ -69,10 +69,7 @@ test "a block that reservations rule out says so" {
   var taken = Ledger()
   holds: List<(Int, List<Int>)> = [(322, [1, 2, 3, 4, 5, 6]), (114, [2, 4, 6])]
   for (block, numbers) in holds {
-    expect taken.reserve(Hold {
-      customer: "Ada",
-      slabs: numbers.map(number => SlabId { block, number }),
-    })
+    expect taken.reserve(Hold("Ada", numbers.map(number => SlabId { block, number })))
   }
 
   tab.store(:unsent, "reservations", json.encode(taken))
