@@ -1,5 +1,5 @@
 import random
-import test_tabs { BrowserTab, css }
+import test_tabs { BrowserTab, TabStorageArea, css }
 import ./pages { enter_piece, first_marks, open_page, settle, start_from }
 
 with test_tabs
@@ -179,4 +179,20 @@ test "a row with a name and no sizes holds up the search" {
   enter_piece(tab, 4, "1500", "400")
   expect tab.texts(css(".total")) == ["5 pieces to cut, 5.15 m² in all"]
   expect first_marks(tab) == ["A", "B", "C1", "C2", "D"]
+}
+
+const unread = "The saved job couldn't be read"
+const cut_short = `{"rows":[{"id":0,"name":"Hearth","length":"1500","wid`
+
+test "the form says that the saved job couldn't be read, until the job is changed" {
+  set_time_limit(2m)
+  tab = open_page()
+  expect not tab.is_visible(unread)
+  tab.store(each(TabStorageArea.unsent, TabStorageArea.local), "job", cut_short)
+  tab.reload()
+  expect tab.is_visible(unread) and tab.value("Name of piece 1") == "Island top"
+  tab.type("Length of piece 1", "2000")
+  expect not tab.is_visible(unread)
+  tab.reload()
+  expect not tab.is_visible(unread) and tab.value("Length of piece 1") == "2000"
 }
