@@ -1,8 +1,8 @@
 import json
-import test_tabs { css }
+import test_tabs { BrowserTab, css }
 import ./draft { Draft, Row, most_rows }
 import ./drawings { expect_lawful, read_slabs }
-import ./pages { open_page, settle }
+import ./pages { open_page, reserve_for, settle }
 
 with test_tabs
 
@@ -41,4 +41,29 @@ test "each screen fits a phone" {
 test "no clicking or typing at random breaks the page" {
   set_time_limit(2m)
   open_page().run_random_steps(80)
+}
+
+// Opens the page, and does each kind of work that it saves.
+fn open_used_page() -> BrowserTab {
+  tab = open_page()
+  tab.type("Name of piece 1", "Hearth")
+  settle()
+  tab.click("Open Calacatta Oro")
+  tab.press_in("Move A", "shift+left")
+  reserve_for(tab, "Ada")
+  tab
+}
+
+test "whatever the page has saved, it says so for as long as that can't be read" {
+  set_time_limit(2m)
+  tab = open_used_page()
+  keys = tab.stored_keys(:unsent)
+  expect keys.size >= 3
+  for key in keys {
+    sound = tab.stored(:unsent, key) else panic("{key} was listed")
+    for text in [sound.first_bytes(sound.size / 2), "", "7", sound] {
+      tab.store(:unsent, key, text)
+      expect (key, tab.has_text(css("body"), "be read")) == (key, text != sound)
+    }
+  }
 }
