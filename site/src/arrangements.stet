@@ -10,6 +10,8 @@ data Arrangement is Json { slabs: List<SlabId>, places: List<Place> }
 
 live saved = storage.slot("arrangements", List<Arrangement>(), area: :unsent)
 
+pub live is_unreadable = not @saved.has_failed and @saved.is_unreadable
+
 // The offer as it was last arranged, if that still suits its job.
 pub fn recall(searched: Offer) -> Offer {
   claim result.plan.job == searched.plan.job and result.plan.slabs == searched.plan.slabs

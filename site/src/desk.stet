@@ -12,6 +12,10 @@ live saved = storage.slot("job", @earlier.value, from_text: read_draft, area: :u
 pub live draft = @saved.value
 pub live job = @draft.job()
 
+// Whether another job stands in for the saved one. Any change ends that, even if its save fails.
+pub live is_unreadable = not @saved.has_failed
+  and (@saved.is_unreadable or (@saved.found is none and @earlier.is_unreadable))
+
 fn first_draft() -> Draft {
   var first = Draft {}
   first.replace_rows(Example.kitchen.rows())

@@ -22,3 +22,4 @@ li { display: grid; gap: 0.375rem; padding: 0.375rem 0.625rem 0.625rem; border: 
 .saw > * { grid-column: auto; min-width: 0 }
 .saw output { text-align: end; font-variant-numeric: tabular-nums }
 .total { margin: 0; color: var(--muted-foreground) }
+.alert { margin: 0 }

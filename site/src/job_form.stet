@@ -19,6 +19,9 @@ pub view JobForm() {
       <h2>"The job"</h2>
       <ExampleMenu/>
     </header>
+    if desk.is_unreadable {
+      <p class="alert warning" role="alert">"The saved job couldn't be read"</p>
+    }
     <ol>
       for index, row in desk.draft.rows {
         <PieceFields row={row} number={index + 1} letter={desk.draft.letter_at(index)}/>

@@ -196,3 +196,26 @@ test "the form says that the saved job couldn't be read, until the job is change
   tab.reload()
   expect not tab.is_visible(unread) and tab.value("Length of piece 1") == "2000"
 }
+
+test "the notice outlasts a reload and an earlier version's job, but not a change of any kind" {
+  set_time_limit(2m)
+  tab = open_page()
+  tab.store(:local, "job", `{"rows":[{"id":0,"length":"900","width":"600"}],"next_id":1}`)
+  for change in 0..5 {
+    tab.store(:unsent, "job", cut_short)
+    tab.reload()
+    expect tab.is_visible(unread) and tab.value("Length of piece 1") == "900"
+    match change {
+      0 => tab.type("Saw width", "5")
+      1 => tab.click("Add a piece")
+      2 => tab.click("Remove piece 1")
+      3 => start_from(tab, "An empty job")
+      else => {
+        tab.set_storage_full(true)
+        tab.type("Name of piece 1", "Hearth")
+      }
+    }
+
+    expect not tab.is_visible(unread)
+  }
+}

@@ -45,6 +45,9 @@ view Results(on.open: Offer) {
         }
       </div>
     </header>
+    if arrangements.is_unreadable {
+      <p class="alert warning" role="alert">"The saved moves couldn't be read"</p>
+    }
     if yard.best_offers.is_empty() {
       <p class="empty">
         "Try splitting the largest piece at a seam, or letting its vein run either way."

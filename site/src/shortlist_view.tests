@@ -189,3 +189,13 @@ test "whatever was moved, each card shows the layout that it opens, and keeps it
 
   expect 4 <= times_moved <= 8
 }
+
+test "the shortlist says that the saved moves couldn't be read, until a piece is moved" {
+  set_time_limit(2m)
+  tab = open_page()
+  tab.store(:unsent, "arrangements", `[{"slabs":[{"blo`)
+  expect tab.is_visible("The saved moves couldn't be read")
+  tab.click("Open Calacatta Oro")
+  tab.press_in("Move A", "shift+left")
+  expect not tab.is_visible("The saved moves couldn't be read")
+}
