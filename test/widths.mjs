@@ -54,6 +54,19 @@ async function readCutList() {
   return lines;
 }
 
+// This runs in the page. It gives the words of the finished pieces' names that take several lines.
+function findBrokenWords() {
+  return [...document.querySelectorAll("dialog .details li > span")].flatMap((label) => {
+    const name = [...label.childNodes].findLast((node) => node.nodeType === Node.TEXT_NODE && node.data.trim());
+    return [...name.data.matchAll(/[^ -]+/g)].flatMap(({ 0: word, index }) => {
+      const range = document.createRange();
+      range.setStart(name, index);
+      range.setEnd(name, index + word.length);
+      return range.getClientRects().length > 1 ? [word] : [];
+    });
+  });
+}
+
 async function readAtEachWidth(page, what) {
   for (const width of widths) {
     await page.resize(width, 1600);
@@ -66,6 +79,16 @@ async function readAtEachWidth(page, what) {
 }
 
 await withPage(async (page) => {
+  const upstand = { id: 0, name: "Upstand behind the hob", length: "1200", width: "100" };
+  await page.visit({ job: JSON.stringify({ rows: [upstand], next_id: 1 }) });
+  await page.click("[aria-label='Open Rosa Portogallo']:enabled");
+  assert.deepEqual(await page.texts("dialog .details li"), ["A Upstand behind the hob"]);
+  for (const width of [1440, 390]) {
+    await page.resize(width, 900);
+    const broken = await page.evaluate(`(${findBrokenWords})()`);
+    assert.deepEqual(broken, [], `the upstand's name breaks ${broken.join(", ")} at ${width} pixels`);
+  }
+
   await openLayout(page, job);
   await readAtEachWidth(page, "the layout");
   await openTicket(page);
