@@ -54,15 +54,20 @@ async function readCutList() {
   return lines;
 }
 
-// This runs in the page. It gives the words of the finished pieces' names that take several lines.
+// This runs in the page. It gives the words of the finished pieces' names that take several lines,
+// though they'd fit in the dialog, or that stick out of their own piece's place.
 function findBrokenWords() {
+  const room = document.querySelector("dialog .details").clientWidth;
   return [...document.querySelectorAll("dialog .details li > span")].flatMap((label) => {
     const name = [...label.childNodes].findLast((node) => node.nodeType === Node.TEXT_NODE && node.data.trim());
     return [...name.data.matchAll(/[^ -]+/g)].flatMap(({ 0: word, index }) => {
       const range = document.createRange();
       range.setStart(name, index);
       range.setEnd(name, index + word.length);
-      return range.getClientRects().length > 1 ? [word] : [];
+      const parts = [...range.getClientRects()];
+      const isBroken = parts.length > 1 && parts.reduce((sum, it) => sum + it.width, 0) <= room;
+      const edge = Math.min(...["li", "ul"].map((it) => label.closest(it).getBoundingClientRect().right));
+      return isBroken || parts.some((it) => it.right > edge + 1) ? [word] : [];
     });
   });
 }
@@ -75,10 +80,18 @@ async function readAtEachWidth(page, what) {
     for (const [mark, hidden] of lines) {
       assert.deepEqual(hidden, [], `${what} hides ${mark}'s ${hidden.join(", ")} at ${width} pixels`);
     }
+
+    const broken = await page.evaluate(`(${findBrokenWords})()`);
+    assert.deepEqual(broken, [], `${what} breaks ${[...new Set(broken)].join(", ")} at ${width} pixels`);
   }
 }
 
 await withPage(async (page) => {
+  await openLayout(page, job);
+  await readAtEachWidth(page, "the layout");
+  await openTicket(page);
+  await readAtEachWidth(page, "the ticket");
+
   const upstand = { id: 0, name: "Upstand behind the hob", length: "1200", width: "100" };
   await page.visit({ job: JSON.stringify({ rows: [upstand], next_id: 1 }) });
   await page.click("[aria-label='Open Rosa Portogallo']:enabled");
@@ -88,9 +101,4 @@ await withPage(async (page) => {
     const broken = await page.evaluate(`(${findBrokenWords})()`);
     assert.deepEqual(broken, [], `the upstand's name breaks ${broken.join(", ")} at ${width} pixels`);
   }
-
-  await openLayout(page, job);
-  await readAtEachWidth(page, "the layout");
-  await openTicket(page);
-  await readAtEachWidth(page, "the ticket");
 });
