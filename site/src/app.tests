@@ -67,3 +67,11 @@ test "whatever the page has saved, it says so for as long as that can't be read"
     }
   }
 }
+
+// The scripts in test/ show that this area does outlast one.
+test "all that the page saves is in the area that outlasts a crash" {
+  set_time_limit(2m)
+  tab = open_used_page()
+  expect tab.stored_keys(:unsent).sorted() == ["arrangements", "job", "reservations"]
+  expect tab.stored_keys(:local).is_empty()
+}

@@ -79,6 +79,10 @@ async function openPage(sendToBrowser, address) {
       await evaluate(`${await find(selector)}[0].focus()`);
       await send("Input.insertText", { text });
     },
+    async pressWithShift(selector, key) {
+      await evaluate(`${await find(selector)}[0].focus()`);
+      for (const type of ["rawKeyDown", "keyUp"]) await send("Input.dispatchKeyEvent", { type, key, modifiers: 8 });
+    },
     async print([paperWidth, paperHeight]) {
       // A person wouldn't print while the dialog was still fading in.
       await evaluate("document.getAnimations().forEach((it) => it.finish())");
