@@ -26,6 +26,10 @@ pub fn Hold.new(customer: Str, ids: [SlabId]) -> Hold {
 }
 
 pub fn Hold.slab_ids(self) -> List<SlabId> {
+  claim result.size == @slabs.size and every at, slab in @slabs {
+    result[at].block == slab.block and result[at].number == slab.number
+  }
+
   @slabs.map(slab => SlabId { block: slab.block, number: slab.number })
 }
 

@@ -2,13 +2,14 @@
 import ./saved_ledger { Remains, Salvage }
 import ./words
 
+const no_list =
+  "No list of reservations was found. Every reservation made in this browser is given up."
+
 pub fn describe(salvage: Salvage) -> Text {
   kept = list_of(
     salvage.kept.holds.map(hold => "{hold.customer} ({words.whereabouts(hold.slab_ids())})")
   )
-  given_up = salvage.given_up
-    else return "No list of reservations was found. Every reservation made in this browser is given up."
-      + "\nThe opening three are kept: {kept}."
+  given_up = salvage.given_up else return "{no_list}\nThe opening three are kept: {kept}."
 
   var losses = given_up.filter_map(describe_loss)
   unread = given_up.size - losses.size
