@@ -50,7 +50,14 @@ test "a leftover is described by the best use of any of its remnants" {
   offer = offer_of([pair(1000, 1900)], slabs, [(0, rect(10, 10, 1010, 1910))])
 
   // A countertop of 792 × 1990 is left between the cracks, and 1981 × 1990 on the other slab.
-  expect words.leftover(offer) == "Leaves 5.52 m², enough for an island"
+  expect words.leftover(offer) == "Leaves 5.52 m² in 2 remnants, one enough for an island"
+}
+
+test "a slab that leaves nothing isn't counted among the remnants" {
+  places: List<(Size, Rect)> = [(0, rect(10, 10, 2610, 1610)), (1, rect(10, 10, 1010, 1910))]
+  offer =
+    offer_of([single(2600, 1600), single(1000, 1900)], [sample_slab(1), sample_slab(2)], places)
+  expect words.leftover(offer) == "Leaves 3.94 m², enough for an island"
 }
 
 test "an earlier arrangement is taken up only if it suits the job, and uses every slab" {

@@ -103,7 +103,8 @@ test "the remnant in the heading follows a moved piece" {
   tab.press_in("Move A", "shift+left")
   leftover = read_slabs(tab, "dialog").sum(slab => slab.remnant_area()).to_fixed(2)
   after = tab.texts(css("dialog .leftover"))
-  expect after != before and after == ["Leaves {leftover} m², enough for an island"]
+  expect after != before
+    and after == ["Leaves {leftover} m² in 2 remnants, one enough for an island"]
 }
 
 test "each finished piece has its letter and name, and the stone of the slab that it's drawn on" {

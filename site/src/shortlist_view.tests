@@ -63,7 +63,7 @@ test "the first card's words agree with its drawing" {
     "Calacatta Oro",
     "€{price.with_commas()}",
     "Block 322, slabs 3 and 4",
-    "Leaves {leftover} m², enough for an island",
+    "Leaves {leftover} m² in 2 remnants, one enough for an island",
   ]
   expect tab.texts(css(".offer:first-child .remnant"))
     == slabs.map(slab => "{slab.remnant_area().to_fixed(2)} m²")

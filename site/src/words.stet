@@ -39,9 +39,11 @@ pub fn whereabouts(ids: [SlabId]) -> Text {
 }
 
 pub fn leftover(offer: Offer) -> Text {
-  use = offer.remnants.filter_map(remnant => best_use(try remnant)).min_by(it => Int(it))
-    else return "Leaves no useful remnant"
-  "Leaves {square_meters(offer.remnant_area())}, enough for {use.label}"
+  uses = offer.remnants.filter_map(remnant => best_use(try remnant))
+  best = uses.min_by(it => Int(it)) else return "Leaves no useful remnant"
+  area = square_meters(offer.remnant_area())
+  if uses.size == 1 { return "Leaves {area}, enough for {best.label}" }
+  "Leaves {area} in {uses.size} remnants, one enough for {best.label}"
 }
 
 expect square_meters(2_045_000) == "2.05 m²"
