@@ -92,7 +92,8 @@ await withPage(async (page) => {
   await openTicket(page);
   await readAtEachWidth(page, "the ticket");
 
-  const upstand = { id: 0, name: "Upstand behind the hob", length: "1200", width: "100" };
+  // A piece is shown with its length across, so this one is a narrow strip.
+  const upstand = { id: 0, name: "Upstand behind the hob", length: "100", width: "1200" };
   await page.visit({ job: JSON.stringify({ rows: [upstand], next_id: 1 }) });
   await page.click("[aria-label='Open Rosa Portogallo']:enabled");
   assert.deepEqual(await page.texts("dialog .details li"), ["A Upstand behind the hob"]);

@@ -49,6 +49,12 @@ pub fn Piece.extents(self, vein: Axis) -> List<Extent> {
   }
 }
 
+// Whether the piece's length runs down the slab. Only the vein tells that of a square.
+pub fn Piece.stands(self, extent: Extent, vein: Axis) -> Bool {
+  if @vein == :either { return extent.width != @length }
+  (@vein == :along) == (vein == :vertical)
+}
+
 test "a piece stands on end when the vein calls for it" {
   top = Piece { name: "Top", length: 900, width: 600, vein: :along, is_mirrored: false }
   expect top.extents(:horizontal) == [Extent { width: 900, height: 600 }]

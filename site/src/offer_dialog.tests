@@ -294,3 +294,44 @@ test "an open layout can be reserved just when it has every piece that's now on 
 
   expect 5 <= times_open <= 25
 }
+
+test "a single piece is shown with its length across, however it lies" {
+  set_time_limit(2m)
+  (stone, length, width, vein, stands) = each(
+    ("Rosa Portogallo", 1200, 100, "Lengthwise", true),
+    ("Rosa Portogallo", 600, 600, "Lengthwise", true),
+    ("Rosa Portogallo", 1200, 100, "Crosswise", false),
+    ("Calacatta Oro", 400, 900, "Crosswise", true),
+    ("Calacatta Oro", 400, 2400, "Either way", true),
+  )
+  tab = open_page()
+  start_from(tab, "An empty job")
+  tab.type("Vein of piece 1", vein)
+  enter_piece(tab, 1, "{length}", "{width}")
+  tab.click("Open {stone}")
+  slab = read_slabs(tab, "dialog")[0]
+  cut = cut_marked([slab], "A")
+  expect (cut.width, cut.height)
+    == if stands { (F64(width), F64(length)) } else { (F64(length), F64(width)) }
+
+  // It's still the stone that's under the cut.
+  left = if slab.number() % 2 == 0 { slab.width - cut.x - cut.width } else { cut.x }
+  (x, y) = if stands { (-cut.y - cut.height, left) } else { (left, cut.y) }
+  expect numbers_at(tab, "dialog .cutout", "viewBox") == [x, y, F64(length), F64(width)]
+  expect tab.count(css("dialog .cutout [transform='rotate(90)'] use")) == Int(stands)
+  shown = tab.bounding_box(css("dialog .cutout"))
+  expect (shown.width / F64(length) * F64(width) - shown.height).abs() < 1.0
+  expect 0.08 < shown.width / F64(length) < 0.2
+}
+
+test "a mirrored pair that stands on its slabs stays joined at its long sides" {
+  set_time_limit(2m)
+  tab = open_page()
+  start_from(tab, "An empty job")
+  tab.click(css(".mirror input"))
+  enter_piece(tab, 1, "1200", "100")
+  tab.click("Open Rosa Portogallo")
+  for half in [1, 2] {
+    expect numbers_at(tab, "dialog .cutout:nth-child({half})", "viewBox")[2..] == [100.0, 1200.0]
+  }
+}
