@@ -1,11 +1,11 @@
 // Searches one block for the smallest sets of free slabs that can take a job. A job isn't split
 // between blocks, since two blocks never quite match in color.
-import ./job { Job }
+import ./job { Job, Piece }
 import ./ledger { Ledger }
 import ./offer { Offer }
 import ./packing { pack }
 import ./plan { Place, Plan }
-import ./slab { Slab, SlabId }
+import ./slab { Kerf, Slab, SlabId }
 import ./space { Space }
 
 // A slab's room, which is the same for every job.
@@ -14,6 +14,16 @@ pub data Survey { slab: Frozen<Slab>, on_paper: Frozen<Space>, sound: Frozen<Spa
 pub fn Survey.of(slab: Frozen<Slab>) -> Survey {
   on_paper = Space.on_paper(slab)
   Survey { slab, sound: Frozen.of(on_paper.without_flaws(slab)), on_paper: Frozen.of(on_paper) }
+}
+
+fn Survey.is_large_enough(self, piece: Piece, kerf: Kerf) -> Bool {
+  room = @on_paper.inset(kerf)
+  piece.extents(@slab.vein).any(extent => room.rects.any(rect => rect.fits(extent)))
+}
+
+// The pieces that none of these slabs could hold, even if it had no flaws.
+pub fn too_big_for(slabs: [Survey], job: Job) -> List<Piece> {
+  job.pieces.filter(piece => not slabs.any(slab => slab.is_large_enough(piece, job.kerf)))
 }
 
 // `on_paper` has the slabs that would have done for the job if no slab had a flaw.

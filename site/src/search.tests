@@ -153,3 +153,10 @@ test "the search goes on past its first layout, to leave larger remnants" {
     stock.blocks().flat_map(block => search_block(job, block.slabs.map(Survey.of), Ledger()).offers)
   expect offers.size >= 36 and offers.sum(offer => offer.remnant_area()) >= 134_600_000
 }
+
+test "a piece is too big only if no slab has room for it and the saw, as its vein has to run" {
+  slabs = frozen([sample_slab(1, flaws: [crack_at(1500)])]).map(Survey.of)
+  fitting: List<Piece> = [single(2990, 1990), pair(2990, 1990), single(600, 2500, vein: :either)]
+  too_big: List<Piece> = [single(2991, 600), pair(600, 1991), single(2500, 600, vein: :across)]
+  expect too_big_for(slabs, job_of(fitting + too_big)) == too_big
+}

@@ -2,7 +2,7 @@
 .results[aria-busy="true"] { opacity: 0.45 }
 header { display: flex; flex-wrap: wrap; align-items: center; justify-content: space-between; gap: 0.5rem 1rem }
 h2 { margin: 0; font-size: 1.5rem }
-.alert { margin: 0 }
+.alert { margin: 0; overflow-wrap: anywhere }
 
 .legend { display: flex; flex-wrap: wrap; gap: 0.25rem 1.25rem; margin: 0; padding: 0; list-style: none; color: var(--muted-foreground); font-size: 0.8125rem }
 .legend li { display: flex; align-items: center; gap: 0.4rem }

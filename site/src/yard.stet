@@ -1,9 +1,9 @@
 // The yard's state: its stock, and what the latest search found in it.
 import ./desk
-import ./job { Job }
+import ./job { Job, Piece }
 import ./ledger { Ledger }
 import ./reservations
-import ./search { Finding, Survey, Verdict, search_block }
+import ./search { Finding, Survey, Verdict, search_block, too_big_for }
 import ./shortlist { Order, leaders, shortlist }
 import ./slab { Slab, SlabId }
 import ./stock { Block }
@@ -12,7 +12,7 @@ pub live blocks = stock.blocks()
 live ledger = reservations.ledger
 
 // `findings` is keyed by block number.
-data Results { job: Job, ledger: Ledger, findings: Map<Int, Finding> }
+data Results { job: Job, ledger: Ledger, findings: Map<Int, Finding>, too_big: List<Piece> }
 
 var results: Results? = none
 var surveys = Map<Int, List<Survey>>()
@@ -33,6 +33,8 @@ live found = if @results is some(results) {
 
 pub live offers = shortlist(@found, @ledger, @order)
 pub live best_offers = leaders(@offers)
+
+pub live too_big: List<Piece> = @results?.too_big else []
 
 pub live ruled_out =
   @blocks.filter(block => not @offers.any(offer => offer.block() == block.number))
@@ -66,5 +68,6 @@ task search {
     findings[block.number] = search_block(job, @surveys[block.number], holds)
   }
 
-  @results = Results { job, ledger: holds, findings }
+  in_yard = @surveys.values().flat_map(block => block)
+  @results = Results { job, ledger: holds, findings, too_big: too_big_for(in_yard, job) }
 }

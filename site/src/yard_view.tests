@@ -78,3 +78,25 @@ test "a block that reservations rule out says so" {
   expect tab.texts(css("[data-block='114'] .reason"))
     == ["No two free slabs are neighbors, as a mirrored pair needs."]
 }
+
+test "an empty shortlist names a piece that's too big for every slab, and no other" {
+  set_time_limit(2m)
+  tab = open_page()
+  start_from(tab, "An empty job")
+  tab.click("Add a piece")
+  for (number, name, length, width) in [
+    (1, "Long counter", "3400", "620"), (2, "Shelf", "600", "150"),
+  ] {
+    tab.type("Name of piece {number}", name)
+    enter_piece(tab, number, length, width)
+  }
+
+  expect tab.is_visible("0 of 9 blocks can take this job")
+  expect tab.texts(css(".too-big"))
+    == ["Long counter is too big for every slab, whatever the flaws."]
+
+  // Only flaws are in the way of this one.
+  enter_piece(tab, 1, "3000", "1500")
+  expect tab.is_visible("0 of 9 blocks can take this job") and tab.count(css(".too-big")) == 0
+  expect tab.has_text(css("[data-block='322'] .reason"), "Large enough on paper")
+}
