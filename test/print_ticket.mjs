@@ -31,7 +31,7 @@ const longestJob = {
 };
 
 await withPage(async (page) => {
-  for (const [name, job, rowCount, mostSheets] of [
+  for (const [name, job, pieceCount, mostSheets] of [
     ["kitchen", null, 4, 1],
     ["longest", longestJob, 33, 4],
   ]) {
@@ -39,7 +39,8 @@ await withPage(async (page) => {
     await openLayout(page, job);
     await openTicket(page);
     const rows = await page.texts("dialog tbody tr");
-    assert.equal(rows.length, rowCount);
+    const remnants = await page.evaluate(`document.querySelectorAll("dialog .remnant").length`);
+    assert.equal(rows.length, pieceCount + remnants);
     await page.evaluate("window.print = () => { window.hasPrinted = true }");
     await page.click("dialog button.primary");
     assert.ok(await page.evaluate("window.hasPrinted"), "Print should ask the browser to print");

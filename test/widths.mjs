@@ -73,10 +73,11 @@ function findBrokenWords() {
 }
 
 async function readAtEachWidth(page, what) {
+  const remnants = await page.evaluate(`document.querySelectorAll("dialog .remnant").length`);
   for (const width of widths) {
     await page.resize(width, 1600);
     const lines = Object.entries(await page.evaluate(`(${readCutList})()`));
-    assert.equal(lines.length, 52, `${what} should list every piece at ${width} pixels`);
+    assert.equal(lines.length, 52 + remnants, `${what} should list every piece and remnant at ${width} pixels`);
     for (const [mark, hidden] of lines) {
       assert.deepEqual(hidden, [], `${what} hides ${mark}'s ${hidden.join(", ")} at ${width} pixels`);
     }

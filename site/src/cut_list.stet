@@ -1,7 +1,10 @@
 // The table that the sawyer works from.
 import fields
 import extra/data_table
-import ./plan { Plan }
+import ./geometry { Rect }
+import ./offer { Offer }
+import ./job { Vein }
+import ./slab { Slab }
 import ./words
 
 // `left` and `top` are measured on the polished face, from the slab's outermost points. `size`
@@ -20,31 +23,46 @@ data Line {
 
 pub Line is fields.Fields
 
-fn lines_of(plan: Plan) -> List<Line> {
-  var lines = List<Line>()
-  for index, slab in plan.slabs {
-    bounds = slab.on_face(slab.outline.bounds())
-    for position in plan.pieces_on(index) {
-      piece = plan.job.pieces[position]
-      rect = slab.on_face(plan.places[position].rect)
-      lines.push(Line {
-        mark: words.mark(plan, position, index),
-        name: piece.name,
-        size: "{piece.length} × {piece.width}",
-        vein: piece.vein.label,
-        slab: slab.id.label(),
-        left: rect.left - bounds.left,
-        top: rect.top - bounds.top,
-        across: rect.width(),
-        down: rect.height(),
-      })
-    }
+fn Line.new(mark: Str, name: Str, size: Str, vein: Vein, slab: Slab, rect: Rect) -> Line {
+  (seen, bounds) = (slab.on_face(rect), slab.on_face(slab.outline.bounds()))
+  Line {
+    mark,
+    name,
+    size,
+    vein: vein.label,
+    slab: slab.id.label(),
+    left: seen.left - bounds.left,
+    top: seen.top - bounds.top,
+    across: rect.width(),
+    down: rect.height(),
   }
-
-  lines
 }
 
-pub view CutList(plan: Plan) {
+// The pieces come first, by their marks, and then the remnants that the sawyer has to save.
+fn lines_of(offer: Offer) -> List<Line> {
+  plan = offer.plan
+  var pieces = List<Line>(), remnants = List<Line>()
+  for index, slab in plan.slabs {
+    for position in plan.pieces_on(index) {
+      piece = plan.job.pieces[position]
+      (mark, size) = (words.mark(plan, position, index), "{piece.length} × {piece.width}")
+      pieces.push(Line(mark, piece.name, size, piece.vein, slab, plan.places[position].rect))
+    }
+
+    if offer.remnants[index] is some(rect) { remnants.push(remnant_line(slab, rect)) }
+  }
+
+  pieces.sorted_by(line => line.mark) + remnants
+}
+
+fn remnant_line(slab: Slab, rect: Rect) -> Line {
+  (length, width) = (max(rect.width(), rect.height()), min(rect.width(), rect.height()))
+  is_along = length == if slab.vein == :horizontal { rect.width() } else { rect.height() }
+  vein = if is_along { Vein.along } else { Vein.across }
+  Line(slab.id.next_remnant().label(), "Remnant", "{length} × {width}", vein, slab, rect)
+}
+
+pub view CutList(offer: Offer) {
   live columns = [
     data_table.column("mark", "Mark"),
     data_table.column("name", "Piece", cell_class: "wrap"),
@@ -56,13 +74,7 @@ pub view CutList(plan: Plan) {
     data_table.column("across", "Across", sortable: false, numeric: true),
     data_table.column("down", "Down", sortable: false, numeric: true),
   ]
-  live table = data_table.table(
-    lines_of(plan),
-    line => line.mark,
-    @columns,
-    default_sort: "mark",
-    is_paged: false,
-  )
+  live table = data_table.table(lines_of(offer), line => line.mark, @columns, is_paged: false)
 
   <div><data_table.Table table={@table} label="Cut list"/></div>
 }

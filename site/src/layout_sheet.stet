@@ -28,7 +28,7 @@ pub view LayoutSheet(offer: Offer, drawing: view(), actions: view(), on.close) {
     </section>
     <section>
       <h3>"Cut list"</h3>
-      <CutList plan={offer.plan}/>
+      <CutList offer={offer}/>
       <small>
         "In millimeters, from the slab's outermost points, for a saw of {offer.plan.job.kerf} mm."
       </small>

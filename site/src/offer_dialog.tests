@@ -27,6 +27,12 @@ test "the cut list gives each piece where it's drawn" {
     expected.extend(size.split_text(" × ").list().map(side => "{side}"))
   }
 
+  expected.extend([
+    "322-3R1", "Remnant", "3097 × 1046", "Lengthwise", "322-3", "46", "52", "3097", "1046",
+  ])
+  expected.extend([
+    "322-4R1", "Remnant", "1058 × 532", "Lengthwise", "322-4", "27", "63", "1058", "532",
+  ])
   expect tab.texts(css("dialog tbody td")) == expected
 }
 
@@ -61,7 +67,8 @@ test "the cut list gives a piece's size and vein as they were typed, however it 
   cut = cut_marked(slabs, "A")
   (left, top) = slabs[0].offset_of(cut)
   lying = [cut.width, cut.height].map(side => side.to_fixed(0))
-  expect tab.texts(css("dialog tbody td"))
+  expect tab.count(css("dialog tbody tr")) == 2
+  expect tab.texts(css("dialog tbody tr:first-of-type td"))
     == ["A", "Piece A", "400 × 900", vein, slabs[0].label, "{left}", "{top}", lying[0], lying[1]]
 }
 
@@ -221,10 +228,11 @@ test "the cut list says which way round a piece lies, when its vein may run eith
   tab.click("Open Calacatta Oro")
   cut = cut_marked(read_slabs(tab, "dialog"), "A")
   expect tab.texts(css("dialog thead th"))[7..] == ["Across", "Down"]
-  expect tab.texts(css("dialog tbody td"))[7..] == [cut.width.to_fixed(0), cut.height.to_fixed(0)]
+  expect tab.texts(css("dialog tbody tr:first-of-type td"))[7..]
+    == [cut.width.to_fixed(0), cut.height.to_fixed(0)]
 }
 
-test "the cut list alone is enough to mark out every piece as it's drawn" {
+test "the cut list alone is enough to mark out every piece and remnant as it's drawn" {
   set_time_limit(2m)
   tab = open_page()
   start_from(tab, each("Bathroom", "Book-matched lobby wall"))
@@ -233,13 +241,18 @@ test "the cut list alone is enough to mark out every piece as it's drawn" {
     slabs = read_slabs(tab, "dialog")
     headings = tab.texts(css("dialog thead th"))
     lines = tab.texts(css("dialog tbody td")).chunks(headings.size).list()
-    expect lines.size == slabs.sum(slab => slab.cuts.size)
+    expect lines.size == slabs.sum(slab => slab.cuts.size + Int(slab.remnant is not none))
     for line in lines {
       read = ["Mark", "Slab", "From left", "From top", "Across", "Down"].map(
         heading => line[headings.find(heading) else panic("no column is headed {heading}")]
       )
       slab = slabs.first_where(it => it.label == read[1]) else panic("{read[1]} isn't drawn")
-      cut = cut_marked([slab], read[0])
+      cut = if read[0] == "{slab.label}R1" {
+        slab.remnant else panic("{read[0]} isn't drawn")
+      } else {
+        cut_marked([slab], read[0])
+      }
+
       (left, top) = slab.offset_of(cut)
       expect read[2..] == ["{left}", "{top}", cut.width.to_fixed(0), cut.height.to_fixed(0)]
     }

@@ -4,6 +4,17 @@ import ./geometry { Point, Rect }
 // Any polygon. The last corner is joined to the first.
 pub data Outline { corners: List<Point> }
 
+pub fn Outline.of(rect: Rect) -> Outline {
+  Outline {
+    corners: [
+      Point { x: rect.left, y: rect.top },
+      Point { x: rect.right, y: rect.top },
+      Point { x: rect.right, y: rect.bottom },
+      Point { x: rect.left, y: rect.bottom },
+    ],
+  }
+}
+
 fn Outline.corner_after(self, index: Int) -> Point {
   if index + 1 < @corners.size { @corners[index + 1] } else { @corners[0] }
 }

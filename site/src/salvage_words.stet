@@ -34,7 +34,7 @@ fn describe_loss(hold: Remains) -> Text? {
     numbers.get_or_insert(figure(slab.block), []).push(figure(slab.number))
   }
 
-  blocks = numbers.map((block, slabs) => "{block}, {words.slab_numbers(slabs)}")
+  blocks = numbers.map((block, slabs) => "{block}, {words.stones(slabs, [])}")
   "{hold.customer else "An unknown customer"} (Block {blocks.join(", and block ")})"
 }
 

@@ -50,7 +50,9 @@ view Results(on.open: Offer) {
     }
     if yard.best_offers.is_empty() {
       for index, piece in yard.too_big key index {
-        <p class="alert warning too-big">"{piece.name} is too big for every slab, whatever the flaws."</p>
+        <p class="alert warning too-big">
+          "{piece.name} is too big for every slab, whatever the flaws."
+        </p>
       }
       <p class="empty">
         "Try splitting the largest piece at a seam, or letting its vein run either way."

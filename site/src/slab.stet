@@ -5,18 +5,29 @@
 import json { Json }
 import ./geometry { Extent, Point, Rect, apart_is_distant, are_distant }
 import ./outline { Outline }
+import ./remnant { is_useful }
 import ./stone { Stone }
 
-// Slabs are numbered in the order that they were sawn from their block.
-pub data SlabId is Json { block: Int, number: Int }
+// Slabs are numbered in the order that they were sawn from their block. `remnant` is 0 for a whole
+// slab, 1 for its remnant, 2 for that one's remnant, and so on.
+pub data SlabId is Json { block: Int, number: Int, remnant: Int = 0 }
 
+pub fn SlabId.is_whole(self) -> Bool { @remnant == 0 }
+
+pub fn SlabId.whole(self) -> SlabId { SlabId { ..self, remnant: 0 } }
+
+pub fn SlabId.next_remnant(self) -> SlabId { SlabId { ..self, remnant: @remnant + 1 } }
+
+// A remnant's neighbors are whatever is left of its slab's.
 pub fn SlabId.follows(self, other: SlabId) -> Bool {
   claim result == (@block == other.block and @number == other.number + 1)
 
   @block == other.block and @number > other.number and @number - 1 == other.number
 }
 
-pub fn SlabId.label(self) -> Text { "{@block}-{@number}" }
+pub fn SlabId.label(self) -> Text {
+  if @is_whole() { "{@block}-{@number}" } else { "{@block}-{@number}R{@remnant}" }
+}
 
 pub type Axis = horizontal | vertical
 
@@ -27,7 +38,8 @@ pub data Stroke { from: Point, to: Point }
 // A flaw is all the stone within `radius` of its strokes. A pit has one stroke, of no length.
 pub data Flaw { kind: FlawKind, strokes: List<Stroke>, radius: Int } where radius >= 0
 
-// `extent` is the face of the block, which the outline lies in.
+// `extent` is the face of the block, which the outline lies in. A remnant is a Slab too, so every
+// rule of cutting holds on it.
 pub data Slab {
   id: SlabId,
   stone: Stone,
@@ -37,7 +49,7 @@ pub data Slab {
   flaws: List<Flaw>,
 }
 
-// A slab is sold whole, by the area inside its outline, to the nearest euro.
+// A slab or a remnant is sold uncut, by the area inside its outline, to the nearest euro.
 pub fn Slab.price(self) -> Int { (@outline.area() * @stone.price + 500_000) / 1_000_000 }
 
 pub const widest_kerf = 12
@@ -96,6 +108,20 @@ pub fn Slab.can_yield(self, rect: Rect, kerf: Kerf) -> Bool {
 pub fn Slab.has_on_face(self, rect: Rect) -> Bool {
   face = Rect.at(Point { x: 0, y: 0 }, @extent)
   face.holds(rect.corner()) and face.holds(Point { x: rect.right, y: rect.bottom })
+}
+
+// The part of this slab that's inside `edges`, if that's useful and sound. It keeps its veins, its
+// polished face and its place in the block.
+pub fn Slab.remnant(self, count: Int, edges: Rect) -> Slab? {
+  claim if result is some(part) {
+    part.id == SlabId { ..@id, remnant: count }
+      and (part.stone, part.extent, part.vein) == (@stone, @extent, @vein)
+      and part.outline == Outline.of(edges)
+      and @is_sound(edges, 1)
+  }
+
+  if not (@has_on_face(edges) and is_useful(edges) and @can_yield(edges, 1)) { return none }
+  Slab { ..self, id: SlabId { ..@id, remnant: count }, outline: Outline.of(edges), flaws: [] }
 }
 
 // Every second slab is polished on its back, so that neighbors open like the pages of a book.

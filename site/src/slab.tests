@@ -25,3 +25,23 @@ test "an even slab shows its back" {
 }
 
 test "a slab is priced by its area" { expect sample_slab(1).price() == 6 * 420 }
+
+test "a remnant is priced by its area, and a piece keeps the saw's width from its edges" {
+  remnant = sample_slab(2, flaws: [crack_at(900)]).remnant(1, rect(1000, 100, 2058, 632))
+    else panic("it's clear of the crack")
+  expect remnant.id.label() == "1-2R1" and remnant.price() == 236 and remnant.is_turned_over()
+  expect remnant.can_yield(rect(1005, 105, 2053, 627), 4)
+  expect not remnant.can_yield(rect(1003, 105, 2053, 627), 4)
+  expect not remnant.can_yield(rect(100, 700, 800, 1200), 4)
+}
+
+test "a remnant has to be useful, sound and on its slab" {
+  edges = each(
+    rect(1000, 100, 1899, 632),
+    rect(800, 100, 2058, 632),
+    rect(2000, 100, 3058, 632),
+    rect(2058, 632, 1000, 100),
+    rect(-Int.max_value(), 100, Int.max_value(), 632),
+  )
+  expect sample_slab(2, flaws: [crack_at(900)]).remnant(1, edges) is none
+}

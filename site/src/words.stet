@@ -27,15 +27,28 @@ pub fn size_of(rect: Rect) -> Text {
   "{max(rect.width(), rect.height())} × {min(rect.width(), rect.height())} mm"
 }
 
-pub fn slab_numbers(numbers: [Text]) -> Text {
-  last = numbers.last() else return "no slabs"
-  if numbers.size == 1 { return "slab {last}" }
-  "slabs {numbers[..numbers.size - 1].join(", ")} and {last}"
+// As in "a, b and c".
+pub fn series(items: [Text], joint: Str = "and") -> Text {
+  if items.size < 2 { return items.join("") }
+  "{items[..items.size - 1].join(", ")} {joint} {items[items.size - 1]}"
+}
+
+fn counted(noun: Str, names: [Text]) -> Text {
+  "{noun}{if names.size == 1 { "" } else { "s" }} {series(names)}"
+}
+
+// Whole slabs go by their numbers, and remnants by their full names.
+pub fn stones(numbers: [Text], remnants: [Text]) -> Text {
+  if remnants.is_empty() { return counted("slab", numbers) }
+  if numbers.is_empty() { return counted("remnant", remnants) }
+  "{counted("slab", numbers)} with {counted("remnant", remnants)}"
 }
 
 pub fn whereabouts(ids: [SlabId]) -> Text {
   first = ids.first() else return "No slabs"
-  "Block {first.block}, {slab_numbers(ids.map(id => "{id.number}"))}"
+  numbers = ids.filter(id => id.is_whole()).map(id => "{id.number}")
+  remnants = ids.filter(id => not id.is_whole()).map(id => id.label())
+  "Block {first.block}, {stones(numbers, remnants)}"
 }
 
 pub fn leftover(offer: Offer) -> Text {
@@ -52,3 +65,9 @@ expect euros(12_400) == "€12,400"
 
 expect whereabouts([2, 3, 5].map(number => SlabId { block: 1, number }))
   == "Block 1, slabs 2, 3 and 5"
+
+expect whereabouts([(2, 0), (3, 1), (5, 2)].map(((number, remnant)) => SlabId {
+  block: 1,
+  number,
+  remnant,
+})) == "Block 1, slab 2 with remnants 1-3R1 and 1-5R2"
