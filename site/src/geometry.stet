@@ -1,9 +1,10 @@
 // Points and upright rectangles. Every length is in whole millimeters, so nothing is ever rounded.
+import json { Json }
 
 pub data Point { x: Int, y: Int }
 
 // A rectangle includes its four sides. As on a screen, y grows downward.
-pub data Rect { left: Int, top: Int, right: Int, bottom: Int }
+pub data Rect is Json { left: Int, top: Int, right: Int, bottom: Int }
 
 pub data Extent { width: Int, height: Int }
 

@@ -11,9 +11,9 @@ test "a hold that overlaps another reserves nothing" {
 test "releasing a hold twice leaves the next customer's alone" {
   var ledger = Ledger()
   expect ledger.reserve(hold_of("Ada", [1, 2]))
-  ledger.release(hold_of("Ada", [1, 2]))
+  expect ledger.release(hold_of("Ada", [1, 2]))
   expect ledger.reserve(hold_of("Ben", [1, 2]))
-  ledger.release(hold_of("Ada", [1, 2]))
+  expect not ledger.release(hold_of("Ada", [1, 2]))
   expect ledger.holds == [hold_of("Ben", [1, 2])]
 }
 
@@ -40,4 +40,38 @@ test "no saved position, however wild, makes a ticket panic" (places: List<Place
   hold = Hold { ..hold_of("Ada", [1, 2]), layout }
   plan = hold.plan_on(frozen([sample_slab(1), sample_slab(2)]))
   expect plan is none or plan?.places == places
+}
+
+fn hold_on_remnant(customer: Str, remnant: Int) -> Hold {
+  Hold(customer, [SlabId { block: 1, number: 1, remnant }])
+}
+
+test "a cut is final, and leaves only the next remnant to reserve" {
+  var ledger = Ledger()
+  ada = hold_of("Ada", [1])
+  expect not ledger.mark_as_cut(ada, [none])
+  expect ledger.reserve(ada) and not ledger.reserve(hold_on_remnant("Ben", 1))
+  expect ledger.mark_as_cut(ada, [rect(5, 5, 2000, 1000)])
+  cut = copy ledger.holds[0]
+  expect ledger.reservations().is_empty() and ledger.cut_jobs() == [cut]
+  for stale in [copy ada, copy cut] {
+    expect not ledger.release(stale)
+      and not ledger.mark_as_cut(stale, [none])
+      and not ledger.reserve(stale)
+  }
+
+  ben = hold_on_remnant("Ben", 1)
+  expect ledger.reserve(ben) and ledger.mark_as_cut(ben, [rect(10, 10, 1000, 900)])
+  expect not ledger.reserve(hold_on_remnant("Cy", 1)) and ledger.reserve(hold_on_remnant("Cy", 2))
+  expect json.try_decode<Ledger>(json.encode(ledger)) == ledger
+}
+
+test "a cut job stays cut when either of its marks is lost" {
+  var ledger = Ledger()
+  expect ledger.reserve(hold_of("Ada", [1])) and ledger.mark_as_cut(hold_of("Ada", [1]), [none])
+  saved = json.encode(ledger)
+  expect saved
+    == `{"holds":[{"customer":"Ada","slabs":[{"block":1,"number":1,"leaves":null}],"cut":true}]}`
+  (sound, damaged) = each((`"cut"`, `"cu"`), (`true`, `false`), (`"leaves"`, `"eaves"`))
+  expect json.decode<Ledger>(saved.replace(sound, damaged)).holds[0].is_cut()
 }

@@ -85,13 +85,7 @@ pub fn reserve(plan: Plan, customer: Str) -> Bool {
 pub action release(hold: Hold) {
   overlap if running
 
-  outcome = save(it => {
-    is_held = it.holds.has(hold)
-    it.release(hold)
-    is_held
-  })
-
-  if outcome != :saved { return }
+  if save(it => it.release(hold)) != :saved { return }
 
   // This is the last copy of the hold, so the Undo is offered again if it couldn't be saved.
   while await toasts.show_with_button(

@@ -7,7 +7,7 @@ import ./stock
 // A hold that the page could have made. Any other stands for slabs that nobody can name.
 spec fn is_real(hold: Hold) -> Bool {
   ids = hold.slab_ids()
-  ids.size > 0 and every id in ids { stock.slab_ids.has(id) and id.block == ids[0].block }
+  ids.size > 0 and every id in ids { stock.slab_ids.has(id.whole()) and id.block == ids[0].block }
 }
 
 // Returns none unless it's clear, for every hold, whose it is and which slabs it has.

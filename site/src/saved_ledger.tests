@@ -46,6 +46,9 @@ test "nothing is read if it isn't clear which slabs are whose" {
     saved.replace(`"number":2`, `"number":"two"`),
     saved.replace(`"number":2`, `"number":4`),
     saved.replace(`"number":2`, `"number":9`),
+    saved.replace(`"number":2`, `"number":2,"remnant":-1`),
+    saved.replace(`"number":2`, `"number":2,"remnant":9223372036854775807`),
+    saved.replace(`"number":2`, `"number":4,"remnant":1`),
     saved.replace(`322,"number":2`, `114,"number":2`),
     saved.replace(`[{"block":322,"number":4}]`, `[]`),
     saved.replace(`[{"block":322,"number":4}]`, `null`),

@@ -35,7 +35,7 @@ pub fn search_block(job: Job, block: [Survey], ledger: Ledger) -> Finding {
 
   var finding = Finding {}
   if job.pieces.is_empty() { return finding }
-  free = block.filter(survey => not ledger.is_reserved(survey.slab.id))
+  free = block.filter(survey => ledger.is_free(survey.slab.id))
   for count in 1..=free.size {
     sets = sets_of(free, count)
     if finding.on_paper.is_empty() { finding.on_paper = slabs_needed_on_paper(job, sets) }

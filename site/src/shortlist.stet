@@ -21,19 +21,19 @@ fn Order.rank_of(self, offer: Offer) -> (Int, Int, Int) {
 pub fn is_available(offer: Offer, ledger: Ledger?) -> Bool {
   claim result == is_known_to_be_free(offer, ledger)
 
-  ledger is some(known) and offer.plan.slabs.all(slab => not known.is_reserved(slab.id))
+  ledger is some(known) and offer.plan.slabs.all(slab => known.is_free(slab.id))
 }
 
 spec fn is_known_to_be_free(offer: Offer, ledger: Ledger?) -> Bool {
   ledger is some(known) and every slab in offer.plan.slabs {
-    every hold in known.holds { not hold.slab_ids().has(slab.id) }
+    every hold in known.holds { not hold.rules_out(slab.id) }
   }
 }
 
 // Everything that the page offers comes through here. A search takes a moment, so what it found
 // may include a slab that has been reserved since.
 pub fn shortlist(found: [Offer], ledger: Ledger?, order: Order) -> List<Offer> {
-  // A reserved slab is never offered.
+  // Stone that's reserved or cut away is never offered.
   claim every offer in result { is_known_to_be_free(offer, ledger) }
 
   // Nothing else is dropped.

@@ -16,6 +16,13 @@ pub fn SlabId.is_whole(self) -> Bool { @remnant == 0 }
 
 pub fn SlabId.whole(self) -> SlabId { SlabId { ..self, remnant: 0 } }
 
+// Whether the two are the same slab, or what was left of it at different times.
+pub fn SlabId.shares_stone_with(self, other: SlabId) -> Bool {
+  claim result == (@block == other.block and @number == other.number)
+
+  @whole() == other.whole()
+}
+
 pub fn SlabId.next_remnant(self) -> SlabId { SlabId { ..self, remnant: @remnant + 1 } }
 
 // A remnant's neighbors are whatever is left of its slab's.

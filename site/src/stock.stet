@@ -24,9 +24,12 @@ pub fn blocks() -> List<Block> {
 
 pub const slab_ids: List<SlabId> = blocks().flat_map(block => block.slabs.map(slab => slab.id))
 
+// A saved remnant may have any count, which mustn't be negative, or overflow at the next cut.
 pub fn has_in_one_block(ids: [SlabId]) -> Bool {
   first = ids.first() else return false
-  ids.all(id => id.block == first.block and slab_ids.has(id))
+  ids.all(
+    id => id.block == first.block and slab_ids.has(id.whole()) and u32.of(id.remnant) is not none
+  )
 }
 
 fn sawn(number: Int, stone: Stone, width: Int, height: Int, vein: Axis, slabs: [Int]) -> Block {
