@@ -1,0 +1,96 @@
+// What's left of each slab, by the ledger's cut tickets. `stock` has the yard's slabs as they came.
+import json
+import ./geometry { Rect }
+import ./ledger { HeldSlab, Hold, Ledger }
+import ./offer { Offer }
+import ./outline { Outline }
+import ./slab { Slab, SlabId }
+
+pub type Left = stone(Frozen<Slab>) | used_up | damaged
+
+pub fn Left.slab(self) -> Frozen<Slab>? {
+  if self is :stone(slab) { slab } else { none }
+}
+
+// A hold's layout, on its stone as that was when it was reserved. This is none if it's damaged.
+pub fn ticket_of(hold: Hold, ledger: Ledger, stock: [Frozen<Slab>]) -> Offer? {
+  claim if result is some(ticket) {
+    ticket.plan.slabs.map(slab => slab.id) == hold.slab_ids()
+      and hold.layout is some(saved)
+      and ticket.plan.job == saved.job
+      and ticket.plan.places == saved.places
+  }
+
+  layout = try hold.layout
+  var slabs = List<Frozen<Slab>>()
+  for at, id in hold.slab_ids() {
+    whole = try stock.first_where(slab => slab.id == id.whole())
+    if id.is_whole() {
+      slabs.push(whole)
+    } else {
+      edges = try (try (try layout.edges).get(at))
+      if is_contradicted(id, edges, ledger) { return none }
+      slabs.push(Frozen.of(try whole.remnant(id.remnant, edges)))
+    }
+  }
+
+  Offer.surveying(try hold.plan_on(slabs))
+}
+
+// Whether the cut that made this remnant gave it other edges. If that record can't be read, the
+// ticket's own edges stand, so that one job's damage doesn't cost the next its ticket.
+fn is_contradicted(id: SlabId, edges: Rect, ledger: Ledger) -> Bool {
+  ledger.holds.any(
+    hold => hold.slabs.any(
+      slab => slab.id().next_remnant() == id and saved_edges(slab) is some(saved) and saved != edges
+    )
+  )
+}
+
+fn saved_edges(slab: HeldSlab) -> Rect? { json.try_decode<Rect>((try slab.leaves).text()) }
+
+fn was_used_up(slab: HeldSlab) -> Bool { slab.leaves?.text() == "null" }
+
+// A remnant is saved when it's cut, and only counts while its ticket shows the same one. So damage
+// to either is noticed.
+pub fn left_of(whole: Frozen<Slab>, ledger: Ledger, stock: [Frozen<Slab>]) -> Left {
+  claim if ledger.last_cut_of(whole.id) is none { result == :stone(whole) }
+
+  // What's left of a slab is just the remnant on its last cut ticket.
+  claim if result is :stone(left) and ledger.last_cut_of(whole.id) is some(job) {
+    ticket_of(job, ledger, stock) is some(ticket) and shows(ticket, left)
+  }
+
+  job = ledger.last_cut_of(whole.id) else return :stone(whole)
+  at = job.slabs.find_where(slab => slab.id().shares_stone_with(whole.id))
+    else panic("a slab's last cut has that slab")
+  taken = job.slabs[at]
+  edges = shown_on(ticket_of(job, ledger, stock), at)
+    else return if was_used_up(taken) { :used_up } else { :damaged }
+  if saved_edges(taken) != edges { return :damaged }
+  :stone(Frozen.of(whole.remnant(taken.id().remnant + 1, edges) else return :damaged))
+}
+
+fn shown_on(ticket: Offer?, slab: Size) -> Rect? { (try ticket).remnants[slab] }
+
+spec fn shows(ticket: Offer, remnant: Slab) -> Bool {
+  any at, slab in ticket.plan.slabs {
+    (remnant.id.block, remnant.id.number) == (slab.id.block, slab.id.number)
+      and remnant.id.remnant == slab.id.remnant + 1
+      and ticket.remnants[at] is some(edges)
+      and remnant.outline == Outline.of(edges)
+  }
+}
+
+// What cutting this hold puts on the rack, for each of its slabs.
+pub fn remnants_from(hold: Hold, ledger: Ledger, stock: [Frozen<Slab>]) -> List<Rect?> {
+  claim result.size == hold.slabs.size
+  claim if ticket_of(hold, ledger, stock) is some(ticket) {
+    result == ticket.remnants
+  } else {
+    result.all(it => it is none)
+  }
+
+  ticket = ticket_of(hold, ledger, stock) else return hold.slabs.map(_ => none)
+  ticket.remnants
+}
