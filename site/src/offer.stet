@@ -50,6 +50,14 @@ fn room_around(plan: Plan, sound: Space, pieces: [Size]) -> Space {
 
 pub fn Offer.remnant_area(self) -> Int { @remnants.sum(remnant => remnant?.area() else 0) }
 
+pub fn Offer.whole_slabs(self) -> Int { @plan.slabs.count(slab => slab.id.is_whole()) }
+
+// The area of the remnants that it leaves, less that of those that it takes.
+pub fn Offer.rack_gain(self) -> Int {
+  @remnant_area()
+    - @plan.slabs.sum(slab => if slab.id.is_whole() { 0 } else { slab.outline.area() })
+}
+
 pub fn Offer.block(self) -> Int {
   claim every slab in @plan.slabs { slab.id.block == result }
 

@@ -53,3 +53,8 @@ pub const saved_hold = `{"customer":"Ada","slabs":[{"block":1,"number":1},{"bloc
   + `"layout":{"job":{"pieces":[{"name":"Panel","length":1000,"width":600,"vein":"along",`
   + `"is_mirrored":true}],"kerf":4},`
   + `"places":[{"slab":0,"rect":{"left":10,"top":20,"right":1010,"bottom":620}}]}}`
+
+// The first remnant of a sample slab.
+pub fn sample_remnant(number: Int, edges: Rect) -> Slab {
+  sample_slab(number).remnant(1, edges) else panic("a remnant has to be useful, and on its slab")
+}

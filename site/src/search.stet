@@ -1,5 +1,5 @@
-// Searches one block for the smallest sets of free slabs that can take a job. A job isn't split
-// between blocks, since two blocks never quite match in color.
+// Searches one block for the smallest sets of free slabs and remnants that can take a job. A job
+// isn't split between blocks, since two blocks never quite match in color.
 import ./job { Job, Piece }
 import ./ledger { Ledger }
 import ./offer { Offer }
@@ -36,19 +36,34 @@ pub fn search_block(job: Job, block: [Survey], ledger: Ledger) -> Finding {
   var finding = Finding {}
   if job.pieces.is_empty() { return finding }
   free = block.filter(survey => ledger.is_free(survey.slab.id))
-  for count in 1..=free.size {
-    sets = sets_of(free, count)
-    if finding.on_paper.is_empty() { finding.on_paper = slabs_needed_on_paper(job, sets) }
-    for set in sets {
-      offer = offer_from(job, set) else continue
+  whole_count = free.count(survey => survey.slab.id.is_whole())
 
-      // Two sets come to the same slabs if each has one that nothing is cut from.
-      if not finding.offers.any(other => other.plan.slab_ids() == offer.plan.slab_ids()) {
-        finding.offers.push(offer)
+  // A set with more whole slabs than one that does the job is only worth trying if it has fewer
+  // remnants. So the search ends with the fewest whole slabs that do it alone.
+  var remnant_limit = free.size - whole_count + 1, limit_on_paper = remnant_limit
+  for whole in 0..=whole_count {
+    for remnants in 0..remnant_limit {
+      sets = sets_of(free, whole + remnants)
+        .filter(set => set.count(it => it.slab.id.is_whole()) == whole)
+      if remnants < limit_on_paper {
+        needed = slabs_needed_on_paper(job, sets)
+        if not needed.is_empty() { limit_on_paper = remnants }
+        finding.on_paper += needed
+      }
+
+      offers = sets.filter_map(set => offer_from(job, set))
+      for offer in offers {
+        // Two sets come to the same slabs if each has one that nothing is cut from.
+        if not finding.offers.any(other => other.plan.slab_ids() == offer.plan.slab_ids()) {
+          finding.offers.push(offer)
+        }
+      }
+
+      if not offers.is_empty() {
+        remnant_limit = remnants
+        break
       }
     }
-
-    if not finding.offers.is_empty() { break }
   }
 
   finding

@@ -1,6 +1,8 @@
 import random { Rng }
 import ./job { Piece, Vein }
-import ./samples { crack_at, frozen, hold_of, job_of, pair, pit, sample_slab, single }
+import ./samples {
+  crack_at, frozen, hold_of, job_of, pair, pit, rect, sample_remnant, sample_slab, single,
+}
 import ./stock
 import ./tight_jobs { tight_plan }
 
@@ -75,6 +77,26 @@ test "each slab that's passed over has its reason" {
   expect search(huge, slabs).verdict_on(slabs[4], job_of(huge), ids, Ledger()) == :no_room
 }
 
+fn Finding.labels(self) -> List<Text> {
+  @offers.map(offer => offer.plan.slab_ids().map(id => id.label()).join(" + "))
+}
+
+test "remnants are offered even where one whole slab would do, and so is that slab" {
+  slabs = [
+    sample_slab(1),
+    sample_remnant(2, rect(10, 10, 1210, 710)),
+    sample_remnant(3, rect(1500, 10, 2700, 710)),
+    sample_slab(4),
+  ]
+  top = single(1000, 600)
+  expect search([top], slabs).labels() == ["1-2R1", "1-3R1", "1-1", "1-4"]
+  expect search([top, top], slabs).labels() == ["1-2R1 + 1-3R1", "1-1", "1-4"]
+  expect search([top, single(2900, 1900)], slabs, reserved: [3, 4]).labels() == ["1-1 + 1-2R1"]
+
+  // The two remnants are neighbors, but have no place in the block in common.
+  expect search([pair(1000, 600)], slabs).labels() == ["1-1 + 1-2R1", "1-3R1 + 1-4"]
+}
+
 fn everyday_job(edit rng: Rng) -> Job {
   var pieces = List<Piece>()
   for _ in 0..rng.between(2, 5) {
@@ -104,6 +126,42 @@ test "no choice of a block's slabs takes a job on fewer of them, or leaves more 
       if best is some((fewest, _)) and chosen.size > -fewest { continue }
       rival = offer_from(job, chosen) else continue
       expect best is some(merit) and merit >= merit_of(rival)
+    }
+  }
+}
+
+// Cuts about half of the block's slabs down to a sound part, at random.
+fn partly_cut(edit rng: Rng, slabs: [Frozen<Slab>]) -> List<Frozen<Slab>> {
+  slabs.map(slab => {
+    rooms = Space.sound(slab).inset(4).rects.filter_map(room => slab.remnant(1, room))
+    if rooms.is_empty() or rng.chance(0.4) { slab } else { Frozen.of(rooms[rng.below(rooms.size)]) }
+  })
+}
+
+// As the ticket words it: the least of these is the best.
+fn demerit_of(offer: Offer) -> (Int, Int, Int) {
+  taken = offer.plan.slabs.filter(slab => slab.id.label().has('R'))
+  lost = taken.sum(slab => slab.outline.bounds().area()) - offer.remnant_area()
+  (offer.plan.slabs.size - taken.size, taken.size, lost)
+}
+
+test "no mix of slabs and remnants beats the search's best, and whole slabs keep their offers" {
+  set_time_limit(2m)
+  block = stock.blocks()[each(0..9)]
+  var rng = random.new(block.number)
+  for _ in 0..4 {
+    surveys = partly_cut(edit rng, block.slabs).map(Survey.of)
+    job = everyday_job(edit rng)
+    finding = search_block(job, surveys, Ledger())
+    alone = search_block(job, surveys.filter(it => it.slab.id.is_whole()), Ledger())
+    expect alone.offers.all(offer => finding.offers.has(offer))
+    best = finding.offers.map(demerit_of).min()
+    positions = List.filled_by(surveys.size, at => at)
+    for bits in 1..1 << surveys.size {
+      chosen = positions.filter(at => (bits >> at) & 1 == 1).map(at => surveys[at])
+      rival = offer_from(job, chosen) else continue
+      if rival.plan.slabs.size < chosen.size { continue }
+      expect best is some(least) and least <= demerit_of(rival)
     }
   }
 }

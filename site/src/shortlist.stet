@@ -8,12 +8,12 @@ pub table Order | label: Str {
   price         | "Lowest price"
 }
 
-// Opening one more slab always leaves more over, so remnants only decide between offers that take
-// the same number of slabs.
-fn Order.rank_of(self, offer: Offer) -> (Int, Int, Int) {
+// Opening one more slab always leaves more over, so what's left only decides between offers that
+// take the same numbers of whole slabs and of remnants.
+fn Order.rank_of(self, offer: Offer) -> (Int, Int, Int, Int) {
   match self {
-    :remnant => (offer.plan.slabs.size, -offer.remnant_area(), offer.price())
-    :price => (offer.price(), -offer.remnant_area(), 0)
+    :remnant => (offer.whole_slabs(), offer.plan.slabs.size, -offer.rack_gain(), offer.price())
+    :price => (offer.price(), -offer.remnant_area(), 0, 0)
   }
 }
 
@@ -51,12 +51,19 @@ spec fn is_ranked(offers: [Offer], order: Order) -> Bool {
 
 spec fn belongs_before(a: Offer, b: Offer, order: Order) -> Bool {
   match order {
-    :remnant => a.plan.slabs.size < b.plan.slabs.size
-      or (a.plan.slabs.size == b.plan.slabs.size and a.remnant_area() >= b.remnant_area())
+    :remnant => {
+      if wholes_taken(a) != wholes_taken(b) { return wholes_taken(a) < wholes_taken(b) }
+      if remnants_taken(a) != remnants_taken(b) { return remnants_taken(a) < remnants_taken(b) }
+      a.rack_gain() > b.rack_gain() or (a.rack_gain() == b.rack_gain() and a.price() <= b.price())
+    }
     :price =>
       a.price() < b.price() or (a.price() == b.price() and a.remnant_area() >= b.remnant_area())
   }
 }
+
+spec fn wholes_taken(offer: Offer) -> Int { offer.plan.slabs.count(slab => slab.id.remnant == 0) }
+
+spec fn remnants_taken(offer: Offer) -> Int { offer.plan.slabs.size - wholes_taken(offer) }
 
 // The first offer from each block, which is its best in the order that they were ranked by.
 pub fn leaders(ranked: [Offer]) -> List<Offer> {

@@ -1,5 +1,5 @@
 import ./plan { Place, Plan }
-import ./samples { crack_at, frozen, hold_of, job_of, rect, sample_slab, single }
+import ./samples { crack_at, frozen, hold_of, job_of, rect, sample_remnant, sample_slab, single }
 import ./slab { Slab, SlabId }
 
 // A strip of 1000 down the left of each slab.
@@ -30,6 +30,21 @@ test "fewer slabs come first, and then larger remnants" {
   ranked = shortlist(offers(), Ledger(), :remnant)
   expect first_slabs(ranked) == [2, 1, 7, 3]
   expect first_slabs(leaders(ranked)) == [2, 7]
+}
+
+test "the rack is used up first: by whole slabs, then remnants taken, then area gained" {
+  (narrow, wide) = (rect(5, 5, 1020, 1920), rect(5, 5, 2995, 1995))
+  found = [
+    offer_on([sample_slab(1), sample_remnant(2, narrow)]),
+    offer_on([sample_slab(2)]),
+    offer_on([sample_remnant(3, narrow), sample_remnant(4, narrow)]),
+    // This leaves more than the next, but takes more still.
+    offer_on([sample_remnant(4, wide)]),
+    offer_on([Slab { ..sample_remnant(5, narrow), stone: :viola }]),
+    offer_on([sample_remnant(6, narrow)]),
+  ]
+  expect first_slabs(shortlist(found, Ledger(), :remnant)) == [6, 5, 4, 3, 2, 1]
+  expect first_slabs(shortlist(found, Ledger(), :price)) == [6, 5, 3, 4, 2, 1]
 }
 
 test "by price, the remnant breaks a tie" {
