@@ -132,6 +132,7 @@ test "a saved layout that breaks a rule or can't be read isn't drawn, but its sl
 }
 
 const unreadable = "The saved reservations can't be read"
+const warning = "Giving up a cut job may put sawn stone on sale."
 
 // Reserves for Ada, and gives the saved text with one of Okafor's slabs made unreadable.
 fn damaged_text(tab: BrowserTab) -> Text {
@@ -178,6 +179,7 @@ test "unreadable reservations are given up only after a yes, and the rest are ke
   expect tab.is_visible(
     "Still reserved: Hotel Miramare (Block 203, slabs 6 and 7); Studio Bianchi (Block 218, slab 2);"
       + " Ada (Block 322, slabs 3 and 4).\nGiven up: Okafor Kitchens (Block 351, slabs 4 and ?)."
+      + "\n{warning}"
   )
   tab.press("escape")
   expect tab.is_visible(unreadable) and saved_text(tab) == damaged
@@ -370,6 +372,7 @@ test "recovery says who loses their reservation" {
   expect question_about(tab, damaged)
     == "Still reserved: Ada (Block 322, slab 3). "
       + "Given up: Ben (Block 322, slabs 3 and 4); Cy (Block 32, slab 3); 1 more that can't be read."
+      + " {warning}"
   tab.click("Put them on sale")
   show_reserved(tab)
   expect tab.texts(css(".hold hgroup")) == ["Ada Calacatta Oro Block 322, slab 3"]
@@ -379,8 +382,28 @@ test "recovery says that every reservation is given up, if no list can be found"
   set_time_limit(2m)
   expect question_about(open_page(), each(`{"holds":[{"cust`, `{"holds":7}`, "[]"))
     == "No list of reservations was found. Every reservation made in this browser is given up. "
-      + "The opening three are kept: Hotel Miramare (Block 203, slabs 6 and 7); "
-      + "Studio Bianchi (Block 218, slab 2); Okafor Kitchens (Block 351, slabs 4 and 5)."
+      + "So is every cut job. The opening three are kept: Hotel Miramare (Block 203, slabs 6 and 7); "
+      + "Studio Bianchi (Block 218, slab 2); Okafor Kitchens (Block 351, slabs 4 and 5). {warning}"
+}
+
+test "recovery keeps, lists and counts cut jobs too" {
+  set_time_limit(2m)
+  tab = open_page()
+  ada = `{"customer":"Ada","slabs":[{"block":114,"number":1,"leaves":null}],"cut":true}`
+  cy = `{"customer":"Cy","slabs":[{"block":114,"number":2,"remnant":1}]}`
+  lost: List<Text> = [
+    `{"customer":7,"slabs":[{"block":114,"number":2,"leaves":null}]}`,
+    `{"customer":"Dan","slabs":[{"block":114,"number":3},{"block":114,"number":4,"remnant":[]}],"cut":true}`,
+    `{"customer":"Eve","slabs":[{"block":114,"number":1}]}`,
+    `{"cut":true}`,
+  ]
+  expect question_about(tab, `{"holds":[` + "{ada},{lost.join(",")},{cy}" + `]}`)
+    == "Still reserved: Cy (Block 114, remnant 114-2R1). Still cut: Ada (Block 114, slab 1). "
+      + "Given up: An unknown customer (Block 114, slab 2, already cut); "
+      + "Dan (Block 114, slab 3 with remnant 114-4R?, already cut); Eve (Block 114, slab 1); "
+      + "1 more that can't be read. {warning}"
+  tab.click("Put them on sale")
+  expect saved_text(tab) == `{"holds":[` + "{ada},{cy}" + `]}`
 }
 
 // What may be saved as a hold's slabs, and as much of that as a person could read.
@@ -429,7 +452,7 @@ test "however the holds are damaged, each one that a yes gives up was listed or 
     }
 
     listed.push("{counted}{if listed.is_empty() { "" } else { " more" }} that can't be read")
-    expect question.cut_text("Given up: ").1 == "{listed.join("; ")}."
+    expect question.cut_text("Given up: ").1 == "{listed.join("; ")}. {warning}"
   }
 
   expect times_kept >= 5

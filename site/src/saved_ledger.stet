@@ -24,8 +24,8 @@ pub fn read_ledger(text: Str) -> Ledger? {
 }
 
 // As much as can be read of a hold that's given up.
-pub data Remains { customer: Text?, slabs: List<SlabRemains> }
-pub data SlabRemains { block: Int?, number: Int? }
+pub data Remains { customer: Text?, slabs: List<SlabRemains>, is_cut: Bool }
+pub data SlabRemains { block: Int?, number: Int?, is_whole: Bool, remnant: Int? }
 
 // If there's no list to look in, `given_up` is none, and the opening holds are the ones kept.
 pub data Salvage { kept: Ledger, given_up: List<Remains>? }
@@ -63,14 +63,18 @@ fn without_holds(take saved: Tree) -> Ledger {
 
 fn remains_of(hold: Tree) -> Remains {
   name = (hold.get("customer")?.as_text() else "").trim()
-  slabs = (hold.list_at("slabs") else []).map(slab => SlabRemains {
+  entries = hold.list_at("slabs") else []
+  slabs = entries.map(slab => SlabRemains {
     block: figure_at(slab, "block"),
     number: figure_at(slab, "number"),
+    is_whole: slab.get("remnant") is none,
+    remnant: figure_at(slab, "remnant"),
   })
 
   Remains {
     customer: if name.is_empty() { none } else { name },
     slabs: slabs.filter(slab => slab.block is not none or slab.number is not none),
+    is_cut: hold.get("cut") is not none or entries.any(slab => slab.get("leaves") is not none),
   }
 }
 
