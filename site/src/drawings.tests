@@ -67,7 +67,8 @@ fn read_flaws(tab: BrowserTab, figure: Str) -> List<Spot> {
 // A cut would seem clear of a flaw that wasn't drawn, so each picture has to show its slab exactly
 // as the stock has it. Even-numbered slabs are seen from the back.
 fn expect_true_to_stock(drawn: DrawnSlab) {
-  slab = stocked.first_where(it => "{it.id.block}-{it.id.number}" == drawn.label)
+  (name, count) = drawn.label.cut('R')
+  slab = stocked.first_where(it => "{it.id.block}-{it.id.number}" == name)
     else panic("{drawn.label} isn't in stock")
   var flaws = List<Spot>()
   for flaw in slab.flaws {
@@ -81,8 +82,28 @@ fn expect_true_to_stock(drawn: DrawnSlab) {
 
   (scale, shift) = if slab.id.number % 2 == 0 { (-1.0, F64(slab.extent.width)) } else { (1.0, 0.0) }
   expect drawn.width == F64(slab.extent.width)
-  expect drawn.outline == turned(slab.outline.corners.map(it => spot_at(it, 0)), scale, shift)
-  expect drawn.flaws == turned(flaws, scale, shift)
+  whole = DrawnSlab {
+    ..drawn,
+    outline: turned(slab.outline.corners.map(it => spot_at(it, 0)), scale, shift),
+    flaws: turned(flaws, scale, shift),
+  }
+
+  if count is none {
+    expect drawn == whole
+    return
+  }
+
+  // A remnant is a rectangle of its slab that has no flaw in it.
+  edges = drawn.bounds()
+  expect drawn.outline.size == 4 and (drawn.area() * 1e6 - edges.width * edges.height).abs() < 0.5
+  expect drawn.flaws.is_empty() and whole.holds(edges, 1.0)
+  expect whole.flaws.all(flaw => edges.clears(flaw, 1.0))
+}
+
+pub fn DrawnSlab.bounds(self) -> Box {
+  (xs, ys) = (@outline.map(spot => spot.x), @outline.map(spot => spot.y))
+  (x, y) = (xs.min() else 0.0, ys.min() else 0.0)
+  Box { x, y, width: (xs.max() else 0.0) - x, height: (ys.max() else 0.0) - y }
 }
 
 fn spot_at(point: Point, radius: Int) -> Spot {
@@ -154,7 +175,7 @@ fn DrawnSlab.holds(self, box: Box, gap: F64) -> Bool {
 }
 
 pub fn DrawnSlab.number(self) -> Int {
-  (@label.cut('-').1 else "").to_int() else panic("a slab's label ends with its number")
+  (@label.cut('-').1 else "").cut('R').0.to_int() else panic("a slab's label has its number")
 }
 
 // Checks the brief's rules on the drawing.

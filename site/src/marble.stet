@@ -1,6 +1,6 @@
 // The look of each block's stone. It's defined once, and every picture of a slab refers to it.
 import ./outline { Outline }
-import ./slab { Slab }
+import ./slab { Slab, SlabId }
 import ./stock { Block }
 import ./veins { veins_of }
 
@@ -76,8 +76,27 @@ view Figure(block: Block) {
 // A slab's stone, in the block's measurements. The veins slide a little with each slice.
 pub view Marble(slab: Slab) {
   <g clip-path="url(#edge-{slab.id.block}-{slab.id.number})">
-    <use href="#marble-{slab.id.block}" x={slab.id.number * 6} y={slab.id.number * 4}/>
+    if slab.id.is_whole() {
+      <Slice id={slab.id}/>
+    } else {
+      // An inner picture shows only what's within its own edges.
+      edges = slab.outline.bounds()
+      <svg
+        class="trim"
+        x={edges.left}
+        y={edges.top}
+        width={edges.width()}
+        height={edges.height()}
+        viewBox="{edges.left} {edges.top} {edges.width()} {edges.height()}"
+      >
+        <Slice id={slab.id}/>
+      </svg>
+    }
   </g>
+}
+
+view Slice(id: SlabId) {
+  <use href="#marble-{id.block}" x={id.number * 6} y={id.number * 4}/>
 }
 
 pub fn corner_list(outline: Outline) -> Text {

@@ -8,6 +8,7 @@ import ./layout_sheet { LayoutSheet }
 import ./offer { Offer }
 import ./reservations
 import ./shortlist { is_available }
+import ./slab { SlabId }
 import ./words
 import ./yard
 
@@ -27,7 +28,7 @@ pub view OfferDialog(first: Offer, on.close) {
   }
 
   fn reserve(customer: Str) {
-    if not reservations.reserve(@offer.plan, customer) { return }
+    if not reservations.reserve(@offer.plan, customer, yard.stocked) { return }
     toasts.show(
       "{words.whereabouts(@offer.plan.slab_ids())}: reserved for {customer}.",
       kind: :success,
@@ -35,8 +36,8 @@ pub view OfferDialog(first: Offer, on.close) {
     on.close()
   }
 
-  if not is_available(@offer, reservations.ledger) {
-    <Taken on.close={on.close()}/>
+  if not is_available(@offer, reservations.ledger, yard.on_rack) {
+    <Taken ids={@offer.plan.slab_ids()} on.close={on.close()}/>
     return
   }
 
@@ -118,10 +119,14 @@ view ReserveForm(on.reserve: Text) {
   </form>
 }
 
-view Taken(on.close) {
+view Taken(ids: [SlabId], on.close) {
   <dialog.Dialog aria-label="No longer on offer" on.close={on.close()}>
     <h2>"No longer on offer"</h2>
-    <p>"A slab in this layout has just been reserved in another tab."</p>
+    if ids.any(id => yard.left_of(id) == :damaged) {
+      <p>"The saved record of a slab in this layout is damaged."</p>
+    } else {
+      <p>"A slab in this layout has just been reserved in another tab."</p>
+    }
     <button class="primary" on.click={on.close()}>"Back to the shortlist"</button>
   </dialog.Dialog>
 }

@@ -1,5 +1,8 @@
 // Steps that the page tests share.
+import json
 import test_tabs { BrowserTab, css, open_tab, wait }
+import ./draft { Draft, Row }
+import ./stock
 
 // Waits for the search to catch up.
 pub fn settle() { wait(1s) }
@@ -39,3 +42,49 @@ pub fn reserve_calacatta(tab: BrowserTab, customer: Str) {
 }
 
 pub fn show_reserved(tab: BrowserTab) { tab.click(css("[role=tab]:nth-of-type(3)")) }
+
+// Replaces the job with pieces of these lengths and widths.
+pub fn enter_job(tab: BrowserTab, sizes: [(Int, Int)], is_mirrored: Bool = false) {
+  var draft = Draft {}
+  draft.replace_rows(sizes.map(((length, width)) => Row {
+    id: 0,
+    length: "{length}",
+    width: "{width}",
+    is_mirrored,
+  }))
+
+  tab.store(:unsent, "job", json.encode(draft))
+  settle()
+}
+
+// The opening job's first offer, cut for Ada, as the first version with cuts saved it. A change
+// to how remnants are found has to leave these two readable.
+pub const adas_cut = `{"customer":"Ada","slabs":[`
+  + `{"block":322,"number":3,"leaves":{"left":77,"top":76,"right":3174,"bottom":1122}},`
+  + `{"block":322,"number":4,"leaves":{"left":2175,"top":91,"right":3233,"bottom":623}}],`
+  + `"layout":{"job":{"pieces":[`
+  + `{"name":"Island top","length":2100,"width":950,"vein":"along","is_mirrored":false},`
+  + `{"name":"Counter","length":1800,"width":620,"vein":"along","is_mirrored":false},`
+  + `{"name":"Backsplash","length":1200,"width":600,"vein":"along","is_mirrored":true}],"kerf":4},`
+  + `"places":[{"slab":1,"rect":{"left":71,"top":180,"right":2171,"bottom":1130}},`
+  + `{"slab":1,"rect":{"left":1299,"top":1312,"right":3099,"bottom":1932}},`
+  + `{"slab":0,"rect":{"left":95,"top":1318,"right":1295,"bottom":1918}}]},"cut":true}`
+
+pub fn open_after_adas_cut() -> BrowserTab {
+  tab = open_tab("/")
+  tab.store(
+    :unsent,
+    "reservations",
+    json.encode(stock.opening_ledger()).replace(`]}]}`, `]},` + adas_cut + `]}`),
+  )
+  settle()
+  tab
+}
+
+// The slabs and the price on one of the shortlist's cards.
+pub fn card(tab: BrowserTab, nth: Int) -> Text {
+  within = ".offer:nth-child({nth})"
+  "{tab.texts(css("{within} figcaption")).join(" + ")} at {tab.texts(css("{within} .price"))[0]}"
+}
+
+pub fn choices(tab: BrowserTab) -> List<Text> { tab.texts(css("dialog .segmented button")) }

@@ -4,6 +4,7 @@ import ./geometry { Rect }
 import ./ledger { HeldSlab, Hold, Ledger }
 import ./offer { Offer }
 import ./outline { Outline }
+import ./plan { Plan }
 import ./slab { Slab, SlabId }
 
 pub type Left = stone(Frozen<Slab>) | used_up | damaged
@@ -93,4 +94,21 @@ pub fn remnants_from(hold: Hold, ledger: Ledger, stock: [Frozen<Slab>]) -> List<
 
   ticket = ticket_of(hold, ledger, stock) else return hold.slabs.map(_ => none)
   ticket.remnants
+}
+
+// Reserves a plan, unless some of its stone is taken, or is no longer what's left of its slab.
+pub fn reserve(edit ledger: Ledger, plan: Plan, customer: Str, stock: [Frozen<Slab>]) -> Bool {
+  claim if result {
+    every slab in plan.slabs {
+      (old ledger).is_free(slab.id)
+        and any whole in stock { left_of(whole, old ledger, stock) == :stone(slab) }
+    }
+  }
+
+  plan.slabs.all(slab => is_on_rack(slab, ledger, stock))
+    and ledger.reserve(Hold.of(plan, customer))
+}
+
+fn is_on_rack(slab: Frozen<Slab>, ledger: Ledger, stock: [Frozen<Slab>]) -> Bool {
+  stock.any(whole => whole.id == slab.id.whole() and left_of(whole, ledger, stock) == :stone(slab))
 }

@@ -6,17 +6,16 @@ fn two_slabs() -> List<Frozen<Slab>> { frozen([sample_slab(1), sample_slab(2)]) 
 fn first_left(ledger: Ledger) -> Left { left_of(two_slabs()[0], ledger, two_slabs()) }
 
 // Reserves one piece on whatever is left of the first slab.
-fn reserve(edit ledger: Ledger, customer: Str, piece: Rect) -> Hold {
+fn reserve_piece(edit ledger: Ledger, customer: Str, piece: Rect) -> Hold {
   slab = first_left(ledger).slab() else panic("nothing is left")
   job = job_of([single(piece.width(), piece.height())])
   plan = Plan.checked(job, [slab], [Place { slab: 0, rect: piece }]) else panic("it doesn't fit")
-  hold = Hold.of(plan, customer)
-  expect ledger.reserve(hold)
-  hold
+  expect reserve(edit ledger, plan, customer, two_slabs())
+  Hold.of(plan, customer)
 }
 
 fn cut(edit ledger: Ledger, customer: Str, piece: Rect) {
-  hold = reserve(edit ledger, customer, piece)
+  hold = reserve_piece(edit ledger, customer, piece)
   remnants = remnants_from(hold, ledger, two_slabs())
   expect ledger.mark_as_cut(hold, remnants)
 }
@@ -77,7 +76,7 @@ test "a remnant is damaged unless its ticket and its saved edges agree" {
 test "a ticket can't make its remnant larger than the cut before left it" {
   var ledger = Ledger()
   cut(edit ledger, "Ada", adas)
-  _ = reserve(edit ledger, "Ben", bens)
+  _ = reserve_piece(edit ledger, "Ben", bens)
   grown = edited(ledger, `"edges":[{"left":1014`, `"edges":[{"left":14`)
   expect ticket_of(ledger.holds[1], ledger, two_slabs()) is not none
   expect ticket_of(grown.holds[1], grown, two_slabs()) is none

@@ -6,8 +6,10 @@ import widgets/toasts
 import ./desk
 import ./ledger { Hold, Ledger }
 import ./plan { Plan }
+import ./rack
 import ./salvage_words
 import ./saved_ledger { read_ledger, salvage }
+import ./slab { Slab }
 import ./stock
 import ./words
 
@@ -72,14 +74,13 @@ fn save(change: pure fn(edit Ledger) -> Bool) -> Outcome {
 }
 
 // Returns false, and reserves nothing, unless the plan has every piece that's on the desk, all of
-// its slabs are free, and that was saved.
-pub fn reserve(plan: Plan, customer: Str) -> Bool {
+// its stone is free, and that was saved. `slabs` is the yard's stock.
+pub fn reserve(plan: Plan, customer: Str, slabs: [Frozen<Slab>]) -> Bool {
   claim if result { Storage.set_if_unchanged returned true }
   claim if result { (old desk.draft).is_covered_by(plan.job) }
 
   if not desk.draft.is_covered_by(plan.job) { return false }
-  hold = Hold.of(plan, customer)
-  save(it => it.reserve(hold)) == :saved
+  save(it => rack.reserve(edit it, plan, customer, slabs)) == :saved
 }
 
 pub action release(hold: Hold) {

@@ -5,6 +5,7 @@ import ./cut_drawing { CutDrawing }
 import ./layout_sheet { LayoutSheet }
 import ./ledger { Hold, Ledger }
 import ./offer { Offer }
+import ./rack
 import ./reservations
 import ./slab_picture { SlabPicture }
 import ./words
@@ -13,7 +14,7 @@ import ./yard
 pub view Reserved(ledger: Ledger) {
   <ul tabindex="-1" aria-label="Reservations">
     for hold in ledger.holds.reversed() key words.whereabouts(hold.slab_ids()) {
-      <HoldCard hold={hold}/>
+      <HoldCard hold={hold} ledger={ledger}/>
     }
   </ul>
   if ledger.holds.is_empty() {
@@ -31,11 +32,11 @@ pub view Unreadable() {
   </section>
 }
 
-view HoldCard(hold: Hold) {
+view HoldCard(hold: Hold, ledger: Ledger) {
   var is_open = false
 
   live slabs = hold.slab_ids().filter_map(id => yard.find_slab(id))
-  live booked = hold.plan_on(@slabs).map(plan => Offer.surveying(plan))
+  live booked = rack.ticket_of(hold, ledger, yard.stocked)
 
   <li class="hold">
     <div class="stage">
@@ -50,7 +51,7 @@ view HoldCard(hold: Hold) {
     <div class="summary">
       <hgroup>
         <h2>{hold.customer}</h2>
-        <p>{@slabs.first()?.stone.label else "Unknown stone"}</p>
+        <p>{yard.find_slab(hold.slab_ids()[0].whole())?.stone.label else "Unknown stone"}</p>
         <p>{words.whereabouts(hold.slab_ids())}</p>
         if hold.had_layout() and @booked is none {
           <p class="problem">"Its cut ticket is damaged. The slabs are still reserved."</p>

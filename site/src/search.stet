@@ -21,8 +21,10 @@ fn Survey.is_large_enough(self, piece: Piece, kerf: Kerf) -> Bool {
   piece.extents(@slab.vein).any(extent => room.rects.any(rect => rect.fits(extent)))
 }
 
-// The pieces that none of these slabs could hold, even if it had no flaws.
+// The pieces that none of these slabs could hold, even if it had no flaws. If there are no slabs,
+// no piece is to blame.
 pub fn too_big_for(slabs: [Survey], job: Job) -> List<Piece> {
+  if slabs.is_empty() { return [] }
   job.pieces.filter(piece => not slabs.any(slab => slab.is_large_enough(piece, job.kerf)))
 }
 

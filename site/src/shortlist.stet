@@ -2,6 +2,7 @@
 import ./ledger { Hold, Ledger }
 import ./offer { Offer }
 import ./plan { Plan }
+import ./slab { Slab }
 
 pub table Order | label: Str {
   remnant       | "Best remnant"
@@ -17,30 +18,39 @@ fn Order.rank_of(self, offer: Offer) -> (Int, Int, Int, Int) {
   }
 }
 
-// The ledger is none while it can't be read, and then any slab might be someone's.
-pub fn is_available(offer: Offer, ledger: Ledger?) -> Bool {
-  claim result == is_known_to_be_free(offer, ledger)
+// The ledger is none while it can't be read, and then any slab might be someone's. `on_rack` has
+// what's left of the yard's slabs.
+pub fn is_available(offer: Offer, ledger: Ledger?, on_rack: [Frozen<Slab>]) -> Bool {
+  claim result == is_known_to_be_free(offer, ledger, on_rack)
 
-  ledger is some(known) and offer.plan.slabs.all(slab => known.is_free(slab.id))
+  ledger is some(known)
+    and offer.plan.slabs.all(slab => known.is_free(slab.id) and on_rack.has(slab))
 }
 
-spec fn is_known_to_be_free(offer: Offer, ledger: Ledger?) -> Bool {
+spec fn is_known_to_be_free(offer: Offer, ledger: Ledger?, on_rack: [Frozen<Slab>]) -> Bool {
   ledger is some(known) and every slab in offer.plan.slabs {
-    every hold in known.holds { not hold.rules_out(slab.id) }
+    on_rack.has(slab) and every hold in known.holds { not hold.rules_out(slab.id) }
   }
 }
 
 // Everything that the page offers comes through here. A search takes a moment, so what it found
-// may include a slab that has been reserved since.
-pub fn shortlist(found: [Offer], ledger: Ledger?, order: Order) -> List<Offer> {
+// may include a slab that has been reserved or cut since.
+pub fn shortlist(
+  found: [Offer],
+  ledger: Ledger?,
+  on_rack: [Frozen<Slab>],
+  order: Order,
+) -> List<Offer> {
   // Stone that's reserved or cut away is never offered.
-  claim every offer in result { is_known_to_be_free(offer, ledger) }
+  claim every offer in result { is_known_to_be_free(offer, ledger, on_rack) }
 
   // Nothing else is dropped.
-  claim is_permutation(result, found.filter(offer => is_available(offer, ledger)))
+  claim is_permutation(result, found.filter(offer => is_available(offer, ledger, on_rack)))
   claim is_ranked(result, order)
 
-  found.filter(offer => is_available(offer, ledger)).sorted_by(offer => order.rank_of(offer))
+  found
+    .filter(offer => is_available(offer, ledger, on_rack))
+    .sorted_by(offer => order.rank_of(offer))
 }
 
 spec fn is_ranked(offers: [Offer], order: Order) -> Bool {
@@ -104,21 +114,22 @@ spec fn are_unbeaten(shown: [Offer], rivals: [Offer], order: Order) -> Bool {
   }
 }
 
-// Once a plan has been reserved, nothing that's offered has any of its slabs.
+// Once a plan has been reserved, nothing that's offered has any part of its slabs.
 pub proof fn reserved_plan_is_not_offered(
   plan: Plan,
   customer: Str,
   ledger: Ledger,
   found: [Offer],
+  on_rack: [Frozen<Slab>],
   order: Order,
 ) {
   claim if Hold.of(plan, customer) returns hold
       and ledger.holds.has(hold)
-      and shortlist(found, ledger, order) returns ranked
+      and shortlist(found, ledger, on_rack, order) returns ranked
       and leaders(ranked) returns shown {
     every offer in shown {
       every slab in offer.plan.slabs {
-        every taken in plan.slabs { slab.id != taken.id }
+        every taken in plan.slabs { slab.id.whole() != taken.id.whole() }
       }
     }
   }

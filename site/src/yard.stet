@@ -2,6 +2,7 @@
 import ./desk
 import ./job { Job, Piece }
 import ./ledger { Ledger }
+import ./rack { Left }
 import ./reservations
 import ./search { Finding, Survey, Verdict, search_block, too_big_for }
 import ./shortlist { Order, leaders, shortlist }
@@ -9,13 +10,30 @@ import ./slab { Slab, SlabId }
 import ./stock { Block }
 
 pub live blocks = stock.blocks()
+pub live stocked = @blocks.flat_map(block => block.slabs)
 live ledger = reservations.ledger
+
+// What's left of each slab that was stocked. Nothing is known while the ledger can't be read.
+live left: Map<SlabId, Left> = if @ledger is some(holds) {
+  Map.of(@stocked, slab => (slab.id, rack.left_of(slab, holds, @stocked)))
+} else {
+  Map()
+}
+
+pub live on_rack = @left.values().filter_map(it => it.slab())
+pub live damaged = @left.keys().filter(id => @left[id] == :damaged)
+
+pub fn left_of(id: SlabId) -> Left { @left.get(id.whole()) else :damaged }
+
+pub fn on_rack_in(block: Block) -> List<Frozen<Slab>> {
+  @on_rack.filter(slab => slab.id.block == block.number)
+}
 
 // `findings` is keyed by block number.
 data Results { job: Job, ledger: Ledger, findings: Map<Int, Finding>, too_big: List<Piece> }
 
 var results: Results? = none
-var surveys = Map<Int, List<Survey>>()
+var surveys = Map<SlabId, Survey>()
 
 pub var order = Order.remnant
 
@@ -31,7 +49,7 @@ live found = if @results is some(results) {
   []
 }
 
-pub live offers = shortlist(@found, @ledger, @order)
+pub live offers = shortlist(@found, @ledger, @on_rack, @order)
 pub live best_offers = leaders(@offers)
 
 pub live too_big: List<Piece> = @results?.too_big else []
@@ -45,14 +63,22 @@ pub fn verdict_on(block: Block, slab: Slab) -> Verdict? {
   if holds.hold_on(slab.id) is some(hold) { return :reserved(hold.customer) }
   latest = try @results
   if desk.job is none or latest.job.pieces.is_empty() { return none }
-  latest.findings[block.number].verdict_on(slab, latest.job, block.slabs.map(it => it.id), holds)
+  ids = on_rack_in(block).map(it => it.id)
+  latest.findings[block.number].verdict_on(slab, latest.job, ids, holds)
 }
 
 pub fn find_slab(id: SlabId) -> Frozen<Slab>? {
-  @blocks.flat_map(block => block.slabs).first_where(slab => slab.id == id)
+  (if id.is_whole() { @stocked } else { @on_rack }).first_where(slab => slab.id == id)
 }
 
 pub fn sort_by(order: Order) { @order = order }
+
+// A whole slab is slow to survey, and never changes.
+fn survey_of(slab: Frozen<Slab>) -> Survey {
+  if not slab.id.is_whole() { return Survey.of(slab) }
+  if not @surveys.has(slab.id) { @surveys[slab.id] = Survey.of(slab) }
+  @surveys[slab.id]
+}
 
 // The search pauses before each block, so that typing stays smooth and can start it over.
 task search {
@@ -61,13 +87,13 @@ task search {
   job = copy (desk.job else return)
   holds = copy (@ledger else return)
   if @has_searched { await sleep(150ms) }
-  var findings = Map<Int, Finding>()
+  var findings = Map<Int, Finding>(), in_yard = List<Survey>()
   for block in copy @blocks {
     await sleep(1ms)
-    if not @surveys.has(block.number) { @surveys[block.number] = block.slabs.map(Survey.of) }
-    findings[block.number] = search_block(job, @surveys[block.number], holds)
+    surveyed = on_rack_in(block).map(slab => survey_of(slab))
+    findings[block.number] = search_block(job, surveyed, holds)
+    in_yard += surveyed
   }
 
-  in_yard = @surveys.values().flat_map(block => block)
   @results = Results { job, ledger: holds, findings, too_big: too_big_for(in_yard, job) }
 }
