@@ -33,6 +33,18 @@ pub view SlabPicture(slab: Slab, cuts: [Rect] = [], children: view(), ...svg) {
   </div>
 }
 
+// Where a slab stood that has nothing left to draw.
+pub view Gap(slab: Slab) {
+  <svg
+    class="gap"
+    class.turned={slab.is_turned_over()}
+    viewBox="0 0 {slab.extent.width} {slab.extent.height}"
+    aria-hidden="true"
+  >
+    <polygon points={corner_list(slab.outline)}/>
+  </svg>
+}
+
 fn rect_path(rect: Rect) -> Text {
   "M{rect.left} {rect.top}H{rect.right}V{rect.bottom}H{rect.left}Z"
 }

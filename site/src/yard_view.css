@@ -8,6 +8,7 @@ ul { display: grid; grid-template-columns: repeat(6, 1fr); gap: 0.75rem 0.375rem
 @media (width < 30rem) { ul { grid-template-columns: repeat(2, 1fr) } }
 li { display: grid; align-content: start; min-width: 0; color: var(--on-stage); font-size: 0.75rem; text-align: center }
 li button { display: block; width: 100%; margin-bottom: 0.25rem; padding: 0; cursor: zoom-in }
+.gone .name { margin-top: 0.25rem }
 .passed-over button:not(:hover, :focus-visible) :global(.stone) { opacity: 0.5 }
 .verdict { overflow-wrap: anywhere }
 .rack[aria-busy="true"] .verdict { opacity: 0.35 }

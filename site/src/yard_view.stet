@@ -1,10 +1,10 @@
-// Every slab in stock, block by block, with what the search made of it.
+// What's left of every slab, block by block, with what the search made of it.
 import icons { Icon }
 import extra/zoomable { Zoomable }
 import widgets/dialog
 import ./search { Verdict }
 import ./slab { FlawKind, Slab }
-import ./slab_picture { SlabPicture }
+import ./slab_picture { Gap, SlabPicture }
 import ./stock { Block }
 import ./words
 import ./yard
@@ -24,25 +24,41 @@ view Rack(block: Block, on.inspect: Frozen<Slab>) {
     </header>
     <ul>
       for slab in block.slabs key slab.id.number {
-        verdict = yard.verdict_on(block, slab)
-        <li class.passed-over={verdict is some(it) and it != :offered}>
-          <button
-            class="plain"
-            aria-label="Inspect slab {slab.id.label()}"
-            on.click={on.inspect(slab)}
-          >
-            <SlabPicture slab={slab}></SlabPicture>
-          </button>
-          <span class="name">{slab.id.label()}</span>
-          if verdict is some(it) {
-            <span class="verdict" class.fits={it == :offered} class.flawed={it == :flawed}>
-              {describe(it)}
-            </span>
-          }
-        </li>
+        match yard.left_of(slab.id) {
+          :stone(left) => <OnRack block={block} slab={left} on.inspect={on.inspect(left)}/>
+          :used_up => <Gone slab={slab} why="Used up"/>
+          :damaged => <Gone slab={slab} why="Its record is damaged"/>
+        }
       }
     </ul>
   </section>
+}
+
+view OnRack(block: Block, slab: Slab, on.inspect) {
+  live verdict = yard.verdict_on(block, slab)
+
+  <li class.passed-over={@verdict is some(it) and it != :offered}>
+    <button class="plain" aria-label="Inspect slab {slab.id.label()}" on.click={on.inspect()}>
+      <SlabPicture slab={slab}></SlabPicture>
+    </button>
+    <span class="name">{slab.id.label()}</span>
+    if not slab.id.is_whole() {
+      <span class="size">{words.size_of(slab.outline.bounds())}</span>
+    }
+    if @verdict is some(it) {
+      <span class="verdict" class.fits={it == :offered} class.flawed={it == :flawed}>
+        {describe(it)}
+      </span>
+    }
+  </li>
+}
+
+view Gone(slab: Slab, why: Str) {
+  <li class="gone">
+    <Gap slab={slab}/>
+    <span class="name">{slab.id.label()}</span>
+    <span class="verdict">{why}</span>
+  </li>
 }
 
 fn describe(verdict: Verdict) -> Text {

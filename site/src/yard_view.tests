@@ -1,7 +1,8 @@
 import json
 import test_tabs { css }
+import ./drawings { read_slab }
 import ./ledger { Hold, Ledger }
-import ./pages { enter_piece, open_page, settle, start_from }
+import ./pages { enter_job, enter_piece, open_after_adas_cut, open_page, settle, start_from }
 import ./slab { SlabId }
 
 with test_tabs
@@ -99,4 +100,65 @@ test "an empty shortlist names a piece that's too big for every slab, and no oth
   enter_piece(tab, 1, "3000", "1500")
   expect tab.is_visible("0 of 9 blocks can take this job") and tab.count(css(".too-big")) == 0
   expect tab.has_text(css("[data-block='322'] .reason"), "Large enough on paper")
+}
+
+test "a remnant stands in its slab's place, with its name, size, verdict and price" {
+  set_time_limit(2m)
+  tab = open_after_adas_cut()
+  enter_job(tab, [(900, 500)])
+  tab.click("The yard")
+  rack = ".rack[data-block='322']"
+  expect tab.texts(css("{rack} .name"))
+    == ["322-1", "322-2", "322-3R1", "322-4R1", "322-5", "322-6"]
+  expect tab.texts(css("{rack} .size")) == ["3097 × 1046 mm", "1058 × 532 mm"]
+  expect tab.texts(css("{rack} .verdict")) == List<Text>.filled(6, "Fits the job")
+
+  // Reading a picture also checks that it's to its block's scale, and on sound stone.
+  for (nth, figures) in [
+    (3, ["3097 × 1046 mm", "3.24 m²", "€1,361"]),
+    (4, ["1058 × 532 mm", "0.56 m²", "€236"]),
+  ] {
+    edges = read_slab(tab, "{rack} li:nth-child({nth})").bounds()
+    expect "{edges.width.to_fixed(0)} × {edges.height.to_fixed(0)} mm" == figures[0]
+    tab.click("Inspect slab 322-{nth}R1")
+    expect tab.texts(css("dialog dd"))
+      == [figures[0], figures[1], figures[2], "Side to side", "None"]
+    tab.click("Close")
+  }
+}
+
+test "a block that's ruled out doesn't call a slab reserved, free or a neighbor once it's gone" {
+  set_time_limit(2m)
+  tab = open_page()
+  var taken = Ledger()
+  holds: List<(Int, List<Int>, Bool)> = [
+    (322, [1, 2, 3, 4, 5, 6], true),
+    (114, [2, 4, 6], true),
+    (218, [1, 2, 3], true),
+    (218, [4, 5, 6], false),
+    (409, [1, 2, 3, 4, 5, 6], true),
+  ]
+  for (block, numbers, is_cut) in holds {
+    hold = Hold("Ada", numbers.map(number => SlabId { block, number }))
+    expect taken.reserve(hold)
+    if is_cut { expect taken.mark_as_cut(hold, numbers.map(_ => none)) }
+  }
+
+  tab.store(
+    :unsent,
+    "reservations",
+    json.encode(taken).replace(`409,"number":1,"leaves":null`, `409,"number":1`),
+  )
+  settle()
+  expect [322, 114, 218, 409].flat_map(block => tab.texts(css("[data-block='{block}'] .reason")))
+    == [
+      "Every slab is used up.",
+      "No two free slabs are neighbors, as a mirrored pair needs.",
+      "Every slab is reserved or used up.",
+      "Every slab is used up or held back by a damaged record.",
+    ]
+  expect tab.count(css("[data-block='322'] .slab-picture")) == 0
+  tab.click("The yard")
+  expect tab.texts(css("[data-block='114'] .verdict"))[..2] == ["No free neighbor", "Used up"]
+  expect tab.texts(css("[data-block='409'] .verdict"))[..2] == ["Its record is damaged", "Used up"]
 }
