@@ -27,6 +27,7 @@ h1, h2, h3 { font-family: var(--font-heading); font-weight: 600; letter-spacing:
 .app > main { width: 100%; max-width: 90rem; margin-inline: auto; padding: 0.5rem 1.5rem 3rem }
 [role="tabpanel"] { padding-top: 1rem }
 :root:has(:modal) { overflow: hidden }
+[role="alertdialog"] :is(h2, p) { white-space: pre-line; overflow-wrap: anywhere }
 dialog.layout { width: 82rem; max-width: calc(100vw - 1rem); padding: 1rem 1.25rem 1.25rem }
 
 @media screen and (width >= 52rem) {

@@ -13,9 +13,12 @@ import ./yard
 import ./yard_view { Racks }
 
 // Reservations that can't be read are only given up by someone who has said yes to that.
-// The second claim stops any handler from going around the two functions that save them.
 claim before reservations.replace_ledger(_, _) { dialog.confirm returned true }
 
+// Nor is a job marked as cut without one.
+claim before reservations.save_cut(_, _, _) { dialog.confirm returned true }
+
+// No handler goes around the two functions that save reservations.
 claim never uses Storage.set except [
   reservations.change_ledger,
   reservations.replace_ledger,
@@ -43,6 +46,7 @@ view Page() {
     <main>
       if reservations.ledger is some(ledger) { <Screens ledger={ledger}/> } else { <Unreadable/> }
     </main>
+    <dialog.ConfirmDialog/>
     <toasts.ToastList/>
   </div>
 }
@@ -60,7 +64,7 @@ view Screens(ledger: Ledger) {
     view label(tab) {
       {tab.label}
       if tab == :reserved {
-        <span class="badge">"{ledger.holds.size}"</span>
+        <span class="badge">"{ledger.reservations().size}"</span>
       }
     }
   </tabs.Tabs>

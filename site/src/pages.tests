@@ -88,3 +88,16 @@ pub fn card(tab: BrowserTab, nth: Int) -> Text {
 }
 
 pub fn choices(tab: BrowserTab) -> List<Text> { tab.texts(css("dialog .segmented button")) }
+
+// Asks to mark a customer's job as cut, and gives the question's words.
+pub fn ask_to_cut(tab: BrowserTab, customer: Str) -> Text {
+  show_reserved(tab)
+  tab.click("Mark as cut for {customer}")
+  tab.texts(css("dialog p")).join(" ")
+}
+
+pub fn mark_as_cut(tab: BrowserTab, customer: Str) {
+  _ = ask_to_cut(tab, customer)
+  tab.click("Mark as cut")
+  settle()
+}

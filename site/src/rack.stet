@@ -112,3 +112,15 @@ pub fn reserve(edit ledger: Ledger, plan: Plan, customer: Str, stock: [Frozen<Sl
 fn is_on_rack(slab: Frozen<Slab>, ledger: Ledger, stock: [Frozen<Slab>]) -> Bool {
   stock.any(whole => whole.id == slab.id.whole() and left_of(whole, ledger, stock) == :stone(slab))
 }
+
+// Marks a reservation as cut, unless its ticket no longer shows the remnants that were `agreed`.
+pub fn mark_as_cut(
+  edit ledger: Ledger,
+  hold: Hold,
+  agreed: [Rect?],
+  stock: [Frozen<Slab>],
+) -> Bool {
+  claim if result { agreed == remnants_from(hold, old ledger, stock) }
+
+  agreed == remnants_from(hold, ledger, stock) and ledger.mark_as_cut(hold, agreed)
+}

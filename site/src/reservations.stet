@@ -1,9 +1,10 @@
-// The yard's reservations, which are saved in the browser and shared by its tabs.
+// The yard's reservations and cut jobs, which are saved in the browser and shared by its tabs.
 import json
 import storage
 import widgets/dialog
 import widgets/toasts
 import ./desk
+import ./geometry { Rect }
 import ./ledger { Hold, Ledger }
 import ./plan { Plan }
 import ./rack
@@ -102,6 +103,33 @@ pub action release(hold: Hold) {
       :unreadable | :not_saved => {}
     }
   }
+}
+
+// A cut is final, so this asks first.
+pub action ask_to_cut(hold: Hold, slabs: List<Frozen<Slab>>) {
+  skip if running
+
+  remnants = rack.remnants_from(hold, @ledger else return, slabs)
+  is_agreed = await dialog.confirm(
+    "Mark the job for {hold.customer} as cut?",
+    detail: "{words.after_cutting(hold.slab_ids(), remnants)}\nThis can't be undone.",
+    accept: "Mark as cut",
+    is_destructive: true,
+  )
+
+  if not is_agreed { return }
+  match save_cut(hold, remnants, slabs) {
+    :saved => toasts.show("{words.whereabouts(hold.slab_ids())}: marked as cut.", kind: :success)
+    :refused =>
+      toasts.show("That reservation has changed in another tab, so nothing was done.", kind: :error)
+    :unreadable | :not_saved => {}
+  }
+}
+
+pub fn save_cut(hold: Hold, remnants: [Rect?], slabs: [Frozen<Slab>]) -> Outcome {
+  claim if result == :saved { Storage.set_if_unchanged(area: :unsent) returned true }
+
+  save(it => rack.mark_as_cut(edit it, hold, remnants, slabs))
 }
 
 // Offers to go on with the reservations that can still be read.

@@ -1,4 +1,4 @@
-// The reservations, each with the layout that it was made for.
+// The reservations and the cut jobs, each with the layout that it was made for.
 import icons { Icon }
 import widgets/dialog
 import ./cut_drawing { CutDrawing }
@@ -12,14 +12,24 @@ import ./words
 import ./yard
 
 pub view Reserved(ledger: Ledger) {
-  <ul tabindex="-1" aria-label="Reservations">
-    for hold in ledger.holds.reversed() key words.whereabouts(hold.slab_ids()) {
+  <Cards label="Reservations" holds={ledger.reservations()} ledger={ledger}/>
+  if ledger.reservations().is_empty() {
+    <p class="empty">"Nothing is reserved. Open a layout on the shortlist to reserve its slabs."</p>
+  }
+  if not ledger.cut_jobs().is_empty() {
+    <section class="cut-jobs">
+      <h2>"Cut"</h2>
+      <Cards label="Cut" holds={ledger.cut_jobs()} ledger={ledger}/>
+    </section>
+  }
+}
+
+view Cards(label: Str, holds: List<Hold>, ledger: Ledger) {
+  <ul tabindex="-1" aria-label={label}>
+    for hold in holds.reversed() key words.whereabouts(hold.slab_ids()) {
       <HoldCard hold={hold} ledger={ledger}/>
     }
   </ul>
-  if ledger.holds.is_empty() {
-    <p class="empty">"Nothing is reserved. Open a layout on the shortlist to reserve its slabs."</p>
-  }
 }
 
 // This takes the place of every screen while the saved reservations can't be read.
@@ -28,7 +38,6 @@ pub view Unreadable() {
     <h2>"The saved reservations can't be read"</h2>
     <p>"Any slab might be promised to someone, so none is on offer."</p>
     <button on.click={reservations.recover()}>"See which can be kept"</button>
-    <dialog.ConfirmDialog/>
   </section>
 }
 
@@ -37,6 +46,7 @@ view HoldCard(hold: Hold, ledger: Ledger) {
 
   live slabs = hold.slab_ids().filter_map(id => yard.find_slab(id))
   live booked = rack.ticket_of(hold, ledger, yard.stocked)
+  live damaged = yard.damaged.filter(id => ledger.last_cut_of(id) == hold)
 
   <li class="hold">
     <div class="stage">
@@ -54,8 +64,12 @@ view HoldCard(hold: Hold, ledger: Ledger) {
         <p>{yard.find_slab(hold.slab_ids()[0].whole())?.stone.label else "Unknown stone"}</p>
         <p>{words.whereabouts(hold.slab_ids())}</p>
         if hold.had_layout() and @booked is none {
-          <p class="problem">"Its cut ticket is damaged. The slabs are still reserved."</p>
+          <p class="problem">
+            "Its cut ticket is damaged."
+            if not hold.is_cut() { " The slabs are still reserved." }
+          </p>
         }
+        if not @damaged.is_empty() { <p class="problem">{words.damage_to(@damaged)}</p> }
       </hgroup>
       if @booked is not none {
         <button
@@ -66,13 +80,22 @@ view HoldCard(hold: Hold, ledger: Ledger) {
           "Cut ticket"
         </button>
       }
-      <button
-        class="small ghost"
-        aria-label="Release for {hold.customer}"
-        on.click={reservations.release(hold)}
-      >
-        "Release"
-      </button>
+      if not hold.is_cut() {
+        <button
+          class="small"
+          aria-label="Mark as cut for {hold.customer}"
+          on.click={reservations.ask_to_cut(hold, yard.stocked)}
+        >
+          "Mark as cut"
+        </button>
+        <button
+          class="small ghost"
+          aria-label="Release for {hold.customer}"
+          on.click={reservations.release(hold)}
+        >
+          "Release"
+        </button>
+      }
     </div>
     if @is_open and @booked is some(offer) {
       <Ticket offer={offer} customer={hold.customer} on.close={@is_open = false}/>

@@ -49,10 +49,7 @@ view Results(on.open: Offer) {
       <p class="alert warning" role="alert">"The saved moves couldn't be read"</p>
     }
     if not yard.damaged.is_empty() {
-      names = words.series(yard.damaged.map(id => id.label()))
-      <p class="alert warning" role="alert">
-        "The record of what's left of {names} is damaged, so that isn't offered."
-      </p>
+      <p class="alert warning" role="alert">{words.damage_to(yard.damaged)}</p>
     }
     if yard.best_offers.is_empty() {
       for index, piece in yard.too_big key index {

@@ -59,6 +59,27 @@ pub fn leftover(offer: Offer) -> Text {
   "Leaves {area} in {uses.size} remnants, one enough for {best.label}"
 }
 
+// `remnants` has what's left of each of the slabs.
+pub fn after_cutting(ids: [SlabId], remnants: [Rect?]) -> Text {
+  var racked = List<Text>(), used_up = List<Text>()
+  for at, id in ids {
+    if remnants[at] is some(rect) {
+      racked.push("{id.next_remnant().label()} ({size_of(rect)})")
+    } else {
+      used_up.push(id.label())
+    }
+  }
+
+  subject = if racked.is_empty() { "No remnant" } else { series(racked) }
+  rack = "{subject} {if racked.size > 1 { "go" } else { "goes" }} on the rack."
+  if used_up.is_empty() { return rack }
+  "{rack} {series(used_up)} {if used_up.size > 1 { "are" } else { "is" }} used up."
+}
+
+pub fn damage_to(ids: [SlabId]) -> Text {
+  "The record of what's left of {series(ids.map(id => id.label()))} is damaged, so that isn't offered."
+}
+
 expect square_meters(2_045_000) == "2.05 m²"
 expect square_meters(999_999) == "1.00 m²"
 expect euros(12_400) == "€12,400"
