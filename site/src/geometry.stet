@@ -106,7 +106,7 @@ pub proof fn apart_is_distant(a: Rect, b: Rect, gap: Int, p: Point, q: Point) {
   squares_grow(gap, p.y - q.y)
 }
 
-proof fn squares_grow(gap: Int, step: Int) {
+pub proof fn squares_grow(gap: Int, step: Int) {
   claim step * step >= 0
   claim if 0 <= gap and (step >= gap or step <= -gap) { step * step >= gap * gap }
 }

@@ -54,6 +54,9 @@ pub fn Offer.whole_slabs(self) -> Int { @plan.slabs.count(slab => slab.id.is_who
 
 // The area of the remnants that it leaves, less that of those that it takes.
 pub fn Offer.rack_gain(self) -> Int {
+  // So until something is cut, offers are ranked by what they leave.
+  claim if @plan.slabs.all(slab => slab.id.remnant == 0) { result == @remnant_area() }
+
   @remnant_area()
     - @plan.slabs.sum(slab => if slab.id.is_whole() { 0 } else { slab.outline.area() })
 }

@@ -78,6 +78,12 @@ pub fn Outline.holds(self, point: Point) -> Bool {
   is_inside
 }
 
+// No point outside a rectangle is inside its outline.
+pub proof fn stays_within(rect: Rect, point: Point) {
+  require rect.left <= rect.right and rect.top <= rect.bottom
+  claim if Outline.of(rect) returns outline and outline.is_around(point) { rect.holds(point) }
+}
+
 fn Outline.stays_out_of(self, rect: Rect) -> Bool {
   claim result == every index in 0..@corners.size { @edge_box(index).is_apart(rect, 1) }
 

@@ -59,7 +59,7 @@ pub fn left_of(whole: Frozen<Slab>, ledger: Ledger, stock: [Frozen<Slab>]) -> Le
 
   // What's left of a slab is just the remnant on its last cut ticket.
   claim if result is :stone(left) and ledger.last_cut_of(whole.id) is some(job) {
-    ticket_of(job, ledger, stock) is some(ticket) and shows(ticket, left)
+    ticket_of(job, ledger, stock) is some(ticket) and shows(ticket, whole, left)
   }
 
   job = ledger.last_cut_of(whole.id) else return :stone(whole)
@@ -74,12 +74,13 @@ pub fn left_of(whole: Frozen<Slab>, ledger: Ledger, stock: [Frozen<Slab>]) -> Le
 
 fn shown_on(ticket: Offer?, slab: Size) -> Rect? { (try ticket).remnants[slab] }
 
-spec fn shows(ticket: Offer, remnant: Slab) -> Bool {
+spec fn shows(ticket: Offer, whole: Slab, remnant: Slab) -> Bool {
   any at, slab in ticket.plan.slabs {
     (remnant.id.block, remnant.id.number) == (slab.id.block, slab.id.number)
       and remnant.id.remnant == slab.id.remnant + 1
       and ticket.remnants[at] is some(edges)
       and remnant.outline == Outline.of(edges)
+      and whole.remnant(remnant.id.remnant, edges) == remnant
   }
 }
 

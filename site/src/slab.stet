@@ -3,8 +3,8 @@
 // Positions are measured in the block, before it was sawn. So the same rectangle on two
 // neighboring slabs is the same stone, a slice apart.
 import json { Json }
-import ./geometry { Extent, Point, Rect, apart_is_distant, are_distant }
-import ./outline { Outline }
+import ./geometry { Extent, Point, Rect, apart_is_distant, are_distant, squares_grow }
+import ./outline { Outline, stays_within }
 import ./remnant { is_useful }
 import ./stone { Stone }
 
@@ -129,6 +129,41 @@ pub fn Slab.remnant(self, count: Int, edges: Rect) -> Slab? {
 
   if not (@has_on_face(edges) and is_useful(edges) and @can_yield(edges, 1)) { return none }
   Slab { ..self, id: SlabId { ..@id, remnant: count }, outline: Outline.of(edges), flaws: [] }
+}
+
+// A remnant has no flaws of its own. Still, whatever is fit to cut from it is inside its slab's
+// outline and clear of that slab's flaws, with a saw of any width.
+pub proof fn sound_on_remnant(whole: Slab, count: Int, edges: Rect, rect: Rect, kerf: Kerf) {
+  require rect.left <= rect.right and rect.top <= rect.bottom
+  claim if whole.remnant(count, edges) returns some(part) and part.is_sound(rect, kerf) {
+    edges.covers(rect.grown(kerf)) and whole.is_sound(rect, kerf)
+  }
+
+  if whole.remnant(count, edges) returns some(part) and part.is_sound(rect, kerf) {
+    stays_within(edges, Point { x: rect.left - kerf, y: rect.top - kerf })
+    stays_within(edges, Point { x: rect.right + kerf, y: rect.bottom + kerf })
+    prove every flaw in whole.flaws { flaw.is_clear_of(rect, kerf) } by {
+      clear_inside(flaw, edges, rect, kerf)
+    }
+  }
+}
+
+// What lies the saw's width inside `edges` is that much farther from a flaw outside them.
+proof fn clear_inside(flaw: Flaw, edges: Rect, rect: Rect, kerf: Kerf) {
+  claim if flaw.misses(edges, 1) returns true and edges.covers(rect.grown(kerf)) {
+    flaw.is_clear_of(rect, kerf)
+  }
+
+  if flaw.misses(edges, 1) returns true and edges.covers(rect.grown(kerf)) {
+    prove every stroke in flaw.strokes {
+      every p: Point, q: Point {
+        if rect.holds(p) and stroke.box().holds(q) { are_distant(p, q, flaw.radius + kerf) }
+      }
+    } by {
+      squares_grow(flaw.radius + kerf, p.x - q.x)
+      squares_grow(flaw.radius + kerf, p.y - q.y)
+    }
+  }
 }
 
 // Every second slab is polished on its back, so that neighbors open like the pages of a book.
