@@ -1,5 +1,10 @@
-import ./plan { Place, Plan }
-import ./samples { frozen, hold_of, job_of, rect, sample_slab, single }
+import random
+import ./job { Job }
+import ./plan { Place }
+import ./samples { frozen, hold_of, job_of, pair, rect, sample_slab, single }
+import ./saved_ledger { read_ledger }
+import ./search { Survey, search_block }
+import ./stock
 
 fn two_slabs() -> List<Frozen<Slab>> { frozen([sample_slab(1), sample_slab(2)]) }
 
@@ -89,4 +94,108 @@ test "damage to an earlier job doesn't cost a later one its ticket or its remnan
   (sound, damaged) =
     each((`"leaves":{"left":1014`, `"leaves":{"left":"far"`), (`"left":10,`, `"left":11,`))
   expect first_left(edited(ledger, sound, damaged)) == first_left(ledger)
+}
+
+fn calacatta() -> List<Frozen<Slab>> { stock.blocks()[6].slabs }
+
+// Every piece of a plan, with the number of the slab that it's on.
+fn pieces_of(plan: Plan) -> List<(Int, Rect)> {
+  var pieces = List<(Int, Rect)>()
+  for at, slab in plan.slabs {
+    pieces += plan.pieces_on(at).map(piece => (slab.id.number, plan.places[piece].rect))
+  }
+
+  pieces
+}
+
+// The test keeps its own record of what was sawn, as the sawyer would. Its plans are of any age, as
+// from a tab that was left open, and so are the holds that it releases, restores and cuts.
+test "whatever is done, no sawn stone is offered or reserved, and none is reserved twice" {
+  set_time_limit(2m)
+  slabs = calacatta()
+  var rng = random.new(each(0..4)), ledger = Ledger(), deepest = 0
+  var offers = List<Offer>(), made = List<(Hold, Offer)>(), sawn = List<(Int, Rect)>()
+  var expected = Map.of(slabs, slab => (slab.id.number, some(slab.outline.bounds())))
+  for step in 0..90 {
+    left = slabs.filter_map(slab => left_of(slab, ledger, slabs).slab())
+    expect left.map(slab => some(slab.outline.bounds()))
+      == expected.values().filter(it => it is not none)
+    deepest = max(deepest, left.map(slab => slab.id.remnant).max() else 0)
+    if step % 3 == 0 {
+      (length, width) = (rng.between(300, 1300), rng.between(200, 700))
+      piece = if rng.chance(0.3) {
+        pair(length, width)
+      } else {
+        single(length, width, vein: :either)
+      }
+
+      job = Job { pieces: [piece], kerf: rng.between(1, 12) }
+      found = search_block(job, left.map(Survey.of), ledger).offers
+      for offer in found { expect_uncut(offer.plan, sawn, slabs) }
+      offers += found[..min(2, found.size)]
+    }
+
+    offer = offers[max(0, offers.size - 1 - rng.below(4))]
+    if reserve(edit ledger, offer.plan, "{step}", slabs) {
+      made.push((Hold.of(offer.plan, "{step}"), offer))
+    }
+
+    (hold, booked) = made[max(0, made.size - 1 - rng.below(5))]
+    match rng.below(4) {
+      0 => _ = ledger.release(hold)
+      1 => _ = ledger.reserve(hold)
+      else => if mark_as_cut(edit ledger, hold, booked.remnants, slabs) {
+        sawn += pieces_of(booked.plan)
+        for at, slab in booked.plan.slabs { expected[slab.id.number] = booked.remnants[at] }
+      }
+    }
+
+    ledger = read_ledger(json.encode(ledger)) else panic("what was saved can be read")
+    numbers = ledger.reservations().flat_map(it => it.slabs.map(slab => slab.number))
+    expect Set.of(numbers).size == numbers.size
+    for held in ledger.reservations() {
+      expect_uncut(
+        (ticket_of(held, ledger, slabs) else panic("it has its ticket")).plan,
+        sawn,
+        slabs,
+      )
+    }
+  }
+
+  expect deepest >= 3
+}
+
+// The plan would do on the whole slabs too, and keeps the saw's width from all that was sawn.
+fn expect_uncut(plan: Plan, sawn: [(Int, Rect)], slabs: [Frozen<Slab>]) {
+  expect Plan.checked(plan.job, plan.slabs.map(slab => slabs[slab.id.number - 1]), plan.places)
+    is not none
+  for (number, piece) in pieces_of(plan) {
+    expect sawn.all(((on, gone)) => on != number or gone.is_apart(piece, plan.job.kerf))
+  }
+}
+
+test "no sawn stone comes back when any one character of a cut job is lost" {
+  set_time_limit(2m)
+  slabs = calacatta()
+  var ledger = Ledger()
+  for customer in ["Ada", "Ben"] {
+    left = left_of(slabs[2], ledger, slabs).slab() else panic("there's a remnant")
+    offer = search_block(job_of([single(1500, 600)]), [Survey.of(left)], ledger).offers[0]
+    expect reserve(edit ledger, offer.plan, customer, slabs)
+    expect mark_as_cut(edit ledger, Hold.of(offer.plan, customer), offer.remnants, slabs)
+  }
+
+  (saved, sound) = (json.encode(ledger), left_of(slabs[2], ledger, slabs))
+  expect sound.slab()?.id.label() == "322-3R2"
+  var times_damaged = 0
+  for at in 0..saved.size {
+    damaged =
+      read_ledger(concat([saved.bytes[..at], saved.bytes[at + 1..]]).utf8_lossy()) else continue
+    expect damaged.reservations().is_empty()
+    left = left_of(slabs[2], damaged, slabs)
+    expect left == sound or left == :damaged
+    times_damaged += Int(left == :damaged)
+  }
+
+  expect times_damaged > 100
 }
