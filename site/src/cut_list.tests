@@ -1,5 +1,5 @@
 import test_tabs { BrowserTab, css }
-import ./pages { open_page, reserve_for, show_reserved }
+import ./pages { enter_job, open_after_adas_cut, open_page, reserve_for, show_reserved }
 
 with test_tabs
 
@@ -25,4 +25,19 @@ test "a piece's figures are all in view on a tablet and a phone, in a layout and
   show_reserved(tab)
   tab.click("Cut ticket for Ada")
   expect_first_line_in_view(tab)
+}
+
+test "a remnant's cut list measures from its edges, and its longer names are all in view" {
+  set_time_limit(2m)
+  tab = open_after_adas_cut()
+  enter_job(tab, [(1500, 1030)])
+  tab.click("Open Calacatta Oro")
+  expect tab.texts(css("dialog tbody td")) == [
+    "A", "Piece A", "1500 × 1030", "Lengthwise", "322-3R1", "5", "5", "1500", "1030",
+    "322-3R2", "Remnant", "1583 × 1036", "Lengthwise", "322-3R1", "1509", "5", "1583", "1036",
+  ]
+  for width in [390, 769, 820] {
+    tab.resize(width, 1100)
+    expect not tab.overflows_horizontally(css("dialog, dialog [aria-label='Cut list']"))
+  }
 }

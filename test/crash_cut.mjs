@@ -1,0 +1,29 @@
+#!/usr/bin/env node
+// Kills Chromium soon after a job was marked as cut, and looks for its remnants afterward.
+import assert from "node:assert/strict";
+import { setTimeout as sleep } from "node:timers/promises";
+import { withPage } from "./support/chromium.mjs";
+
+await withPage(async (before, crash) => {
+  await before.open();
+  await before.click(".offer button:enabled");
+  await before.type("#customer", "Ada");
+  await before.click("dialog form button");
+  await before.click("[role=tab]:nth-of-type(3)");
+
+  // As in crash_moves.mjs, the cut has to miss Chromium's first write of local storage to disk.
+  await sleep(7000);
+  await before.click("[aria-label='Mark as cut for Ada']");
+  await before.click("dialog button:last-of-type");
+  assert.deepEqual(await before.texts(".cut-jobs .hold h2"), ["Ada"]);
+  await sleep(3000);
+
+  const after = await crash();
+  await after.open();
+  await after.texts(".offer button:enabled");
+  await sleep(3000);
+  await after.click("[role=tab]:nth-of-type(2)");
+  const names = await after.texts(".rack[data-block='322'] .name");
+  assert.deepEqual(names, ["322-1", "322-2", "322-3R1", "322-4R1", "322-5", "322-6"]);
+  assert.deepEqual(await after.texts(".badge"), ["3"], "Ada's job should still be cut");
+});
