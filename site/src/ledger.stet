@@ -162,6 +162,17 @@ pub fn Ledger.hold_on(self, id: SlabId) -> Hold? {
 }
 
 pub fn Ledger.last_cut_of(self, id: SlabId) -> Hold? {
+  claim if result is some(job) { @holds.has(job) and job.is_cut() }
+
+  // No cut of this slab is overlooked, and none took a later remnant of it.
+  claim every other in @holds {
+    every taken in other.slab_ids() {
+      if other.is_cut() and taken.block == id.block and taken.number == id.number {
+        result is some(job) and job.rules_out(taken)
+      }
+    }
+  }
+
   @holds.last_where(hold => hold.is_cut() and hold.has_part_of(id))
 }
 
