@@ -4,7 +4,7 @@ import assert from "node:assert/strict";
 import { setTimeout as sleep } from "node:timers/promises";
 import { withPage } from "./support/chromium.mjs";
 
-const fromLeft = "dialog td[data-label='From left']";
+const fromLeft = "dialog tbody tr:first-of-type td[data-label='From left']";
 const openLayout = (page) => page.click(".offer[data-block='305']:first-child button:enabled");
 
 await withPage(async (before, crash) => {
