@@ -76,6 +76,11 @@ fn Hold.as_cut(self, remnants: [Rect?]) -> Hold {
   Hold { ..self, slabs, cut: true }
 }
 
+// Both marks go, whatever has become of them.
+fn Hold.as_reserved(self) -> Hold {
+  Hold { ..self, slabs: @slabs.map(slab => HeldSlab { ..slab, leaves: none }), cut: none }
+}
+
 // Whether this hold stands in the way of reserving that slab or remnant. A cut leaves only the
 // remnants that come after what it took.
 pub fn Hold.rules_out(self, id: SlabId) -> Bool {
@@ -148,6 +153,14 @@ fn Hold.has_part_of(self, id: SlabId) -> Bool {
   @slab_ids().any(held => held.shares_stone_with(id))
 }
 
+// Whether that's a remnant that this job's cut left, or a later one of the same slab.
+pub fn Hold.led_to(self, id: SlabId) -> Bool { @has_part_of(id) and not @rules_out(id) }
+
+// The jobs that have reserved or cut what this job left.
+pub fn Ledger.jobs_on_remnants_of(self, job: Hold) -> List<Hold> {
+  @holds.filter(other => other.slab_ids().any(id => job.led_to(id)))
+}
+
 pub fn Ledger.is_reserved(self, id: SlabId) -> Bool {
   claim result == any hold in @holds {
     not hold.is_cut()
@@ -201,7 +214,7 @@ pub fn Ledger.release(edit self, hold: Hold) -> Bool {
   claim every other in @holds { (old @holds).has(other) }
   claim @holds.size == old @holds.size - Int(result)
 
-  // A cut is final.
+  // A release never removes a cut job.
   claim every other in old @holds { not other.is_cut() or @holds.has(other) }
 
   if hold.is_cut() { return false }
@@ -230,5 +243,13 @@ pub fn Ledger.mark_as_cut(edit self, hold: Hold, remnants: [Rect?]) -> Bool {
 
   if hold.is_cut() { return false }
   @holds[@holds.find(hold) else return false] = hold.as_cut(remnants)
+  true
+}
+
+// Turns a cut job back into a reservation, unless another job has some of what it left. As for a
+// release, the whole hold has to match.
+pub fn Ledger.take_back(edit self, job: Hold) -> Bool {
+  if not job.is_cut() or not @jobs_on_remnants_of(job).is_empty() { return false }
+  @holds[@holds.find(job) else return false] = job.as_reserved()
   true
 }

@@ -46,7 +46,7 @@ fn hold_on_remnant(customer: Str, remnant: Int) -> Hold {
   Hold(customer, [SlabId { block: 1, number: 1, remnant }])
 }
 
-test "a cut is final, and leaves only the next remnant to reserve" {
+test "a cut job can't be released, and leaves only the next remnant to reserve" {
   var ledger = Ledger()
   ada = hold_of("Ada", [1])
   expect not ledger.mark_as_cut(ada, [none])
@@ -74,4 +74,39 @@ test "a cut job stays cut when either of its marks is lost" {
     == `{"holds":[{"customer":"Ada","slabs":[{"block":1,"number":1,"leaves":null}],"cut":true}]}`
   (sound, damaged) = each((`"cut"`, `"cu"`), (`true`, `false`), (`"leaves"`, `"eaves"`))
   expect json.decode<Ledger>(saved.replace(sound, damaged)).holds[0].is_cut()
+}
+
+test "a cut that's taken back is the reservation that it was, even if its marks are damaged" {
+  var ledger = Ledger()
+  ada = json.decode<Hold>(saved_hold)
+  expect ledger.reserve(ada) and ledger.reserve(hold_of("Ben", [3])) and not ledger.take_back(ada)
+  reserved = json.encode(ledger)
+  expect ledger.mark_as_cut(ada, [rect(5, 700, 2000, 1900), none])
+  (sound, damaged) = each(
+    (`"cut"`, `"cut"`),
+    (`"cut":true`, `"cut":false`),
+    (`,"cut":true`, ""),
+    (`,"leaves":null`, ""),
+    (`"top":700`, `"top":"far"`),
+  )
+  expect json.encode(ledger).contains(sound)
+  ledger = json.decode<Ledger>(json.encode(ledger).replace(sound, damaged))
+  cut = copy ledger.holds[0]
+  expect ledger.take_back(cut) and not ledger.take_back(cut)
+  expect json.encode(ledger) == reserved
+}
+
+test "cuts of one slab are taken back from the last, and not while a remnant is reserved" {
+  var ledger = Ledger()
+  (ada, ben, cy) = (hold_of("Ada", [1, 2]), hold_on_remnant("Ben", 1), hold_on_remnant("Cy", 2))
+  expect ledger.reserve(ada) and ledger.mark_as_cut(ada, [rect(5, 5, 2000, 1000), none])
+  expect ledger.reserve(ben) and ledger.mark_as_cut(ben, [rect(10, 10, 1000, 900)])
+  expect ledger.reserve(cy)
+  (adas_cut, bens_cut) = (copy ledger.holds[0], copy ledger.holds[1])
+  expect ledger.jobs_on_remnants_of(adas_cut) == [bens_cut, cy]
+  expect not ledger.take_back(adas_cut) and not ledger.take_back(bens_cut)
+  expect ledger.release(cy) and not ledger.take_back(adas_cut)
+  expect ledger.take_back(bens_cut) and ledger.holds == [adas_cut, ben]
+  expect not ledger.take_back(adas_cut)
+  expect ledger.release(ben) and ledger.take_back(adas_cut) and ledger.holds == [ada]
 }
