@@ -110,6 +110,16 @@ pub fn reserve(edit ledger: Ledger, plan: Plan, customer: Str, stock: [Frozen<Sl
     and ledger.reserve(Hold.of(plan, customer))
 }
 
+// Undoes a release. `seen` is the ledger that the hold was in. A cut that left its remnant may have
+// been taken back since, so unless its slabs' cuts are as they were, its stone has to be on the
+// rack.
+pub fn restore(edit ledger: Ledger, hold: Hold, seen: Ledger, stock: [Frozen<Slab>]) -> Bool {
+  is_there = hold.slab_ids().all(id => ledger.last_cut_of(id) == seen.last_cut_of(id))
+    or (ticket_of(hold, ledger, stock) is some(ticket)
+      and ticket.plan.slabs.all(slab => is_on_rack(slab, ledger, stock)))
+  is_there and ledger.reserve(hold)
+}
+
 fn is_on_rack(slab: Frozen<Slab>, ledger: Ledger, stock: [Frozen<Slab>]) -> Bool {
   stock.any(whole => whole.id == slab.id.whole() and left_of(whole, ledger, stock) == :stone(slab))
 }

@@ -96,6 +96,36 @@ test "damage to an earlier job doesn't cost a later one its ticket or its remnan
   expect first_left(edited(ledger, sound, damaged)) == first_left(ledger)
 }
 
+test "a release isn't undone onto a remnant that has gone with its cut, unless it's back as it was" {
+  var ledger = Ledger()
+  cut(edit ledger, "Ada", adas)
+  ben = reserve_piece(edit ledger, "Ben", bens)
+  seen = copy ledger
+  expect ledger.release(ben) and ledger.take_back(seen.holds[0])
+  expect not restore(edit ledger, ben, seen, two_slabs())
+  expect ledger.release(copy ledger.holds[0]) and not restore(edit ledger, ben, seen, two_slabs())
+
+  // These leave a smaller remnant of the same name, none, and the very same one.
+  piece = each(rect(10, 10, 1510, 1910), rect(10, 10, 2910, 1910), adas)
+  cut(edit ledger, "Cy", piece)
+  expect restore(edit ledger, ben, seen, two_slabs()) == (piece == adas)
+  expect ledger.holds.has(ben) == (piece == adas)
+}
+
+test "a release is undone though the cut before it is damaged or was given up" {
+  var ledger = Ledger()
+  cut(edit ledger, "Ada", adas)
+  ben = reserve_piece(edit ledger, "Ben", bens)
+  ledger = edited(ledger, `"leaves":{"left":1014`, `"leaves":{"left":"far"`)
+  if each(true, false) {
+    ledger = Ledger()
+    expect ledger.reserve(ben)
+  }
+
+  seen = copy ledger
+  expect ledger.release(ben) and restore(edit ledger, ben, seen, two_slabs()) and ledger == seen
+}
+
 fn calacatta() -> List<Frozen<Slab>> { stock.blocks()[6].slabs }
 
 // Every piece of a plan, with the number of the slab that it's on.
@@ -109,14 +139,19 @@ fn pieces_of(plan: Plan) -> List<(Int, Rect)> {
 }
 
 // The test keeps its own record of what was sawn, as the sawyer would. Its plans are of any age, as
-// from a tab that was left open, and so are the holds that it releases, restores and cuts.
+// from a tab that was left open, and so are the holds that it releases, restores, cuts and takes
+// back. A job that's taken back was never sawn.
 test "whatever is done, no sawn stone is offered or reserved, and none is reserved twice" {
   set_time_limit(2m)
   slabs = calacatta()
-  var rng = random.new(each(0..4)), ledger = Ledger(), deepest = 0
-  var offers = List<Offer>(), made = List<(Hold, Offer)>(), sawn = List<(Int, Rect)>()
-  var expected = Map.of(slabs, slab => (slab.id.number, some(slab.outline.bounds())))
-  for step in 0..90 {
+  var rng = random.new(each(0..12)), ledger = Ledger(), deepest = 0, taken_back = 0
+  var offers = List<Offer>(), made = List<(Hold, Offer, Ledger)>(), cuts = List<(Text, Offer)>()
+  for step in 0..180 {
+    var expected = Map.of(slabs, slab => (slab.id.number, some(slab.outline.bounds())))
+    for (_, done) in cuts {
+      for at, slab in done.plan.slabs { expected[slab.id.number] = done.remnants[at] }
+    }
+
     left = slabs.filter_map(slab => left_of(slab, ledger, slabs).slab())
     expect left.map(slab => some(slab.outline.bounds()))
       == expected.values().filter(it => it is not none)
@@ -131,22 +166,40 @@ test "whatever is done, no sawn stone is offered or reserved, and none is reserv
 
       job = Job { pieces: [piece], kerf: rng.between(1, 12) }
       found = search_block(job, left.map(Survey.of), ledger).offers
-      for offer in found { expect_uncut(offer.plan, sawn, slabs) }
+      for offer in found { expect_uncut(offer.plan, cuts, slabs) }
       offers += found[..min(2, found.size)]
     }
 
     offer = offers[max(0, offers.size - 1 - rng.below(4))]
     if reserve(edit ledger, offer.plan, "{step}", slabs) {
-      made.push((Hold.of(offer.plan, "{step}"), offer))
+      made.push((Hold.of(offer.plan, "{step}"), offer, ledger))
     }
 
-    (hold, booked) = made[max(0, made.size - 1 - rng.below(5))]
-    match rng.below(4) {
+    (hold, booked, seen) = made[max(0, made.size - 1 - rng.below(5))]
+    match rng.below(5) {
       0 => _ = ledger.release(hold)
-      1 => _ = ledger.reserve(hold)
+      1 => _ = restore(edit ledger, hold, seen, slabs)
+      2 => if not cuts.is_empty() {
+        if rng.chance(0.5) {
+          for held in ledger.reservations() { expect ledger.release(held) }
+        }
+
+        at = max(0, cuts.size - 1 - rng.below(3))
+        (customer, mistake) = copy cuts[at]
+        later = cuts[at + 1..].flat_map(it => it.1.plan.slab_ids())
+          + ledger.reservations().flat_map(it => it.slab_ids())
+        is_last = later.all(id => mistake.plan.slabs.all(slab => slab.id.number != id.number))
+        job = copy ledger.cut_jobs().filter(it => it.customer == customer)[0]
+        expect ledger.take_back(job) == is_last
+        if is_last {
+          expect ledger.holds.has(Hold.of(mistake.plan, customer))
+          if rng.chance(0.5) { expect ledger.release(Hold.of(mistake.plan, customer)) }
+          _ = cuts.remove(at)
+          taken_back += 1
+        }
+      }
       else => if mark_as_cut(edit ledger, hold, booked.remnants, slabs) {
-        sawn += pieces_of(booked.plan)
-        for at, slab in booked.plan.slabs { expected[slab.id.number] = booked.remnants[at] }
+        cuts.push((hold.customer, booked))
       }
     }
 
@@ -154,19 +207,18 @@ test "whatever is done, no sawn stone is offered or reserved, and none is reserv
     numbers = ledger.reservations().flat_map(it => it.slabs.map(slab => slab.number))
     expect Set.of(numbers).size == numbers.size
     for held in ledger.reservations() {
-      expect_uncut(
-        (ticket_of(held, ledger, slabs) else panic("it has its ticket")).plan,
-        sawn,
-        slabs,
-      )
+      plan = (ticket_of(held, ledger, slabs) else panic("it has its ticket")).plan
+      expect_uncut(plan, cuts, slabs)
+      expect plan.slabs.all(slab => is_on_rack(slab, ledger, slabs))
     }
   }
 
-  expect deepest >= 3
+  expect deepest >= 3 and taken_back >= 2
 }
 
 // The plan would do on the whole slabs too, and keeps the saw's width from all that was sawn.
-fn expect_uncut(plan: Plan, sawn: [(Int, Rect)], slabs: [Frozen<Slab>]) {
+fn expect_uncut(plan: Plan, cuts: [(Text, Offer)], slabs: [Frozen<Slab>]) {
+  sawn = cuts.flat_map(((_, done)) => pieces_of(done.plan))
   expect Plan.checked(plan.job, plan.slabs.map(slab => slabs[slab.id.number - 1]), plan.places)
     is not none
   for (number, piece) in pieces_of(plan) {

@@ -84,9 +84,10 @@ pub fn reserve(plan: Plan, customer: Str, slabs: [Frozen<Slab>]) -> Bool {
   save(it => rack.reserve(edit it, plan, customer, slabs)) == :saved
 }
 
-pub action release(hold: Hold) {
+pub action release(hold: Hold, slabs: List<Frozen<Slab>>) {
   overlap if running
 
+  seen = copy (@ledger else return)
   if save(it => it.release(hold)) != :saved { return }
 
   // This is the last copy of the hold, so the Undo is offered again if it couldn't be saved.
@@ -94,10 +95,16 @@ pub action release(hold: Hold) {
     "{words.whereabouts(hold.slab_ids())}: back on sale.",
     "Undo",
   ) {
-    match save(it => it.reserve(hold)) {
+    match save(it => rack.restore(edit it, hold, seen, slabs)) {
       :saved => return
       :refused => {
-        toasts.show("That can't be undone, since a slab has been reserved again.", kind: :error)
+        why = if @ledger is some(now) and hold.slab_ids().all(id => now.is_free(id)) {
+          "its remnant is no longer on the rack"
+        } else {
+          "a slab has been reserved again"
+        }
+
+        toasts.show("That can't be undone, since {why}.", kind: :error)
         return
       }
       :unreadable | :not_saved => {}

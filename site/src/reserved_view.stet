@@ -91,7 +91,7 @@ view HoldCard(hold: Hold, ledger: Ledger) {
         <button
           class="small ghost"
           aria-label="Release for {hold.customer}"
-          on.click={reservations.release(hold)}
+          on.click={reservations.release(hold, yard.stocked)}
         >
           "Release"
         </button>
