@@ -149,7 +149,7 @@ pub fn Ledger.reservations(self) -> List<Hold> { @holds.filter(hold => not hold.
 
 pub fn Ledger.cut_jobs(self) -> List<Hold> { @holds.filter(hold => hold.is_cut()) }
 
-fn Hold.has_part_of(self, id: SlabId) -> Bool {
+pub fn Hold.has_part_of(self, id: SlabId) -> Bool {
   @slab_ids().any(held => held.shares_stone_with(id))
 }
 

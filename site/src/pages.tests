@@ -2,6 +2,7 @@
 import json
 import test_tabs { BrowserTab, css, open_tab, wait }
 import ./draft { Draft, Row }
+import ./drawings { DrawnSlab, read_slabs }
 import ./stock
 
 // Waits for the search to catch up.
@@ -100,4 +101,39 @@ pub fn mark_as_cut(tab: BrowserTab, customer: Str) {
   _ = ask_to_cut(tab, customer)
   tab.click("Mark as cut")
   settle()
+}
+
+// Asks to take back a customer's cut, and gives the question's words.
+pub fn ask_to_take_back(tab: BrowserTab, customer: Str) -> Text {
+  show_reserved(tab)
+  tab.click("Not cut after all for {customer}")
+  tab.texts(css("dialog p")).join(" ")
+}
+
+pub fn take_back(tab: BrowserTab, customer: Str) {
+  _ = ask_to_take_back(tab, customer)
+  tab.click("Not cut after all")
+  settle()
+}
+
+pub fn show_shortlist(tab: BrowserTab) {
+  tab.click("Shortlist")
+  settle()
+}
+
+// A ticket's drawing, and all of its words.
+pub fn read_ticket(tab: BrowserTab, customer: Str) -> (List<DrawnSlab>, List<Text>) {
+  show_reserved(tab)
+  tab.click("Cut ticket for {customer}")
+  ticket = (read_slabs(tab, "dialog"), tab.texts(css("dialog :is(p, td)")))
+  tab.click("Close")
+  ticket
+}
+
+pub fn saved_text(tab: BrowserTab) -> Text { tab.stored(:unsent, "reservations") else "" }
+
+// What the yard says under one of a block's slabs.
+pub fn in_yard(tab: BrowserTab, block: Int, nth: Int) -> List<Text> {
+  tab.click("The yard")
+  tab.texts(css(".rack[data-block='{block}'] li:nth-child({nth}) > span"))
 }

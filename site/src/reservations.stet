@@ -112,14 +112,14 @@ pub action release(hold: Hold, slabs: List<Frozen<Slab>>) {
   }
 }
 
-// A cut is final, so this asks first.
+// A cut puts remnants on sale and writes off the rest, so this asks first.
 pub action ask_to_cut(hold: Hold, slabs: List<Frozen<Slab>>) {
   skip if running
 
   remnants = rack.remnants_from(hold, @ledger else return, slabs)
   is_agreed = await dialog.confirm(
     "Mark the job for {hold.customer} as cut?",
-    detail: "{words.after_cutting(hold.slab_ids(), remnants)}\nThis can't be undone.",
+    detail: words.after_cutting(hold.slab_ids(), remnants),
     accept: "Mark as cut",
     is_destructive: true,
   )
@@ -137,6 +137,53 @@ pub fn save_cut(hold: Hold, remnants: [Rect?], slabs: [Frozen<Slab>]) -> Outcome
   claim if result == :saved { Storage.set_if_unchanged(area: :unsent) returned true }
 
   save(it => rack.mark_as_cut(edit it, hold, remnants, slabs))
+}
+
+// If the job was sawn after all, its stone could be released and sold again, so this asks first.
+pub action ask_to_take_back(job: Hold, slabs: List<Frozen<Slab>>) {
+  skip if running
+
+  seen = copy (@ledger else return)
+  if not seen.jobs_on_remnants_of(job).is_empty() {
+    explain_refusal(job)
+    return
+  }
+
+  cut = slabs.filter(slab => job.has_part_of(slab.id))
+  racked = cut.filter_map(slab => rack.left_of(slab, seen, slabs).slab())
+  damaged = cut.filter(slab => rack.left_of(slab, seen, slabs) == :damaged).map(slab => slab.id)
+  is_agreed = await dialog.confirm(
+    "Take back the cut for {job.customer}?",
+    detail: "This is for a job that was never sawn.\n{words.after_taking_back(racked, damaged)}",
+    accept: "Not cut after all",
+    is_destructive: true,
+  )
+
+  if not is_agreed { return }
+  match save_take_back(job) {
+    :saved => toasts.show(
+      "{words.whereabouts(job.slab_ids())}: reserved for {job.customer} again.",
+      kind: :success,
+    )
+    :refused => explain_refusal(job)
+    :unreadable | :not_saved => {}
+  }
+}
+
+pub fn save_take_back(job: Hold) -> Outcome {
+  claim if result == :saved { Storage.set_if_unchanged(area: :unsent) returned true }
+
+  save(it => it.take_back(job))
+}
+
+fn explain_refusal(job: Hold) {
+  now = @ledger else return
+  others = now.jobs_on_remnants_of(job)
+  if now.holds.has(job) and not others.is_empty() {
+    toasts.show(words.cannot_take_back(job, others), kind: :error)
+  } else {
+    toasts.show("That job has changed in another tab, so nothing was done.", kind: :error)
+  }
 }
 
 // Offers to go on with the reservations that can still be read.

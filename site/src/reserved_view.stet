@@ -80,7 +80,15 @@ view HoldCard(hold: Hold, ledger: Ledger) {
           "Cut ticket"
         </button>
       }
-      if not hold.is_cut() {
+      if hold.is_cut() {
+        <button
+          class="small ghost"
+          aria-label="Not cut after all for {hold.customer}"
+          on.click={reservations.ask_to_take_back(hold, yard.stocked)}
+        >
+          "Not cut after all"
+        </button>
+      } else {
         <button
           class="small"
           aria-label="Mark as cut for {hold.customer}"

@@ -1,8 +1,8 @@
-import test_tabs { BrowserTab, css }
-import ./drawings { DrawnSlab, expect_lawful, read_slabs }
+import test_tabs { css }
+import ./drawings { expect_lawful, read_slabs }
 import ./pages {
-  adas_cut, ask_to_cut, card, enter_job, mark_as_cut, open_after_adas_cut, open_page,
-  reserve_calacatta, reserve_for, settle, show_reserved,
+  adas_cut, ask_to_cut, card, enter_job, in_yard, mark_as_cut, open_after_adas_cut, open_page,
+  read_ticket, reserve_calacatta, reserve_for, saved_text, settle, show_reserved, show_shortlist,
 }
 
 with test_tabs
@@ -46,23 +46,6 @@ test "a reservation that has no layout shows each of its slabs" {
   }
 }
 
-// A ticket's drawing, and all of its words.
-fn read_ticket(tab: BrowserTab, customer: Str) -> (List<DrawnSlab>, List<Text>) {
-  show_reserved(tab)
-  tab.click("Cut ticket for {customer}")
-  ticket = (read_slabs(tab, "dialog"), tab.texts(css("dialog :is(p, td)")))
-  tab.click("Close")
-  ticket
-}
-
-fn saved_text(tab: BrowserTab) -> Text { tab.stored(:unsent, "reservations") else "" }
-
-// What the yard says under one of a block's slabs.
-fn in_yard(tab: BrowserTab, block: Int, nth: Int) -> List<Text> {
-  tab.click("The yard")
-  tab.texts(css(".rack[data-block='{block}'] li:nth-child({nth}) > span"))
-}
-
 test "a job is marked as cut only after a yes, and then keeps its ticket and has no Release" {
   set_time_limit(2m)
   tab = open_page()
@@ -71,7 +54,7 @@ test "a job is marked as cut only after a yes, and then keeps its ticket and has
   reserve_calacatta(tab, "Ada")
   (ticket, reserved) = (read_ticket(tab, "Ada"), saved_text(tab))
   expect ask_to_cut(tab, "Ada")
-    == "322-3R1 (3097 × 1046 mm) and 322-4R1 (1058 × 532 mm) go on the rack. This can't be undone."
+    == "322-3R1 (3097 × 1046 mm) and 322-4R1 (1058 × 532 mm) go on the rack."
   tab.click("Cancel")
   expect saved_text(tab) == reserved and tab.texts(css("[role=tab] .badge")) == ["4"]
   expect tab.count(css(".cut-jobs")) == 0
@@ -81,16 +64,11 @@ test "a job is marked as cut only after a yes, and then keeps its ticket and has
   for _ in 0..2 {
     expect read_ticket(tab, "Ada") == ticket and tab.texts(css("[role=tab] .badge")) == ["3"]
     expect tab.texts(css(".cut-jobs h2")) == ["Cut", "Ada"] and tab.count(css(".hold")) == 4
-    expect tab.texts(css(".cut-jobs button")) == ["Cut ticket"]
+    expect tab.texts(css(".cut-jobs button")) == ["Cut ticket", "Not cut after all"]
     expect in_yard(tab, 322, 3)[..2] == ["322-3R1", "3097 × 1046 mm"]
     tab.reload()
     settle()
   }
-}
-
-fn show_shortlist(tab: BrowserTab) {
-  tab.click("Shortlist")
-  settle()
 }
 
 test "a remnant is reserved, released and cut until it's used up, and each ticket stays as it was" {
@@ -129,8 +107,7 @@ test "a remnant is reserved, released and cut until it's used up, and each ticke
 test "a reservation that has no ticket uses its slab up" {
   set_time_limit(2m)
   tab = open_page()
-  expect ask_to_cut(tab, "Studio Bianchi")
-    == "No remnant goes on the rack. 218-2 is used up. This can't be undone."
+  expect ask_to_cut(tab, "Studio Bianchi") == "No remnant goes on the rack. 218-2 is used up."
   tab.click("Mark as cut")
   expect tab.count(css(".problem")) == 0 and in_yard(tab, 218, 2) == ["218-2", "Used up"]
 }
@@ -186,7 +163,8 @@ test "nothing of a cut job's slabs is offered once no position on them can be re
   show_reserved(tab)
   tab.click("Release for Studio Bianchi")
   expect tab.texts(css(".cut-jobs .problem")) == ["Its cut ticket is damaged.", notice]
-  expect tab.count(css(".cut-jobs button")) == 0 and saved_text(tab).contains(`"was":2175`)
+  expect tab.texts(css(".cut-jobs button")) == ["Not cut after all"]
+  expect saved_text(tab).contains(`"was":2175`)
 }
 
 test "a yes does nothing if another tab has released or cut the job while it was asked" {

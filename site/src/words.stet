@@ -1,9 +1,10 @@
 // How the page writes its figures.
 import ./geometry { Rect }
+import ./ledger { Hold }
 import ./offer { Offer }
 import ./plan { Plan }
 import ./remnant { best_use }
-import ./slab { SlabId }
+import ./slab { Slab, SlabId }
 
 // The mark on a piece, from its position in the job.
 pub fn letter(piece: Int) -> Text { "{Char(u8(65 + piece % 26))}" }
@@ -74,6 +75,25 @@ pub fn after_cutting(ids: [SlabId], remnants: [Rect?]) -> Text {
   rack = "{subject} {if racked.size > 1 { "go" } else { "goes" }} on the rack."
   if used_up.is_empty() { return rack }
   "{rack} {series(used_up)} {if used_up.size > 1 { "are" } else { "is" }} used up."
+}
+
+// `racked` has the remnants that the cut left, and `damaged` the slabs whose record is damaged.
+pub fn after_taking_back(racked: [Frozen<Slab>], damaged: [SlabId]) -> Text {
+  names = racked.map(slab => "{slab.id.label()} ({size_of(slab.outline.bounds())})")
+  subject = if names.is_empty() { "No remnant" } else { series(names) }
+  rack = "{subject} {if names.size > 1 { "come" } else { "comes" }} off the rack."
+  if damaged.is_empty() { return rack }
+  "{rack} The damaged record of what's left of {series(damaged.map(id => id.label()))} is cleared."
+}
+
+// `others` has the jobs on this job's remnants.
+pub fn cannot_take_back(job: Hold, others: [Hold]) -> Text {
+  uses = others.flat_map(other => {
+    verb = if other.is_cut() { "has been cut" } else { "is reserved" }
+    other.slab_ids().filter(id => job.led_to(id)).map(id => "{id.label()} {verb} for {other.customer}")
+  })
+
+  "That cut can't be taken back, since {series(uses)}."
 }
 
 pub fn damage_to(ids: [SlabId]) -> Text {
