@@ -2,7 +2,7 @@
 import test_tabs { BrowserTab, css }
 import ./pages {
   ask_to_take_back, card, choices, enter_job, in_yard, mark_as_cut, open_after_adas_cut, open_page,
-  read_ticket, reserve_calacatta, saved_text, settle, show_reserved, show_shortlist, start_from,
+  read_ticket, reserve_calacatta, reserve_for, saved_text, settle, show_reserved, show_shortlist,
   take_back,
 }
 
@@ -118,4 +118,140 @@ test "a cut isn't taken back while other jobs have its remnants, and the page na
   tab.click("Release for Ben")
   take_back(tab, "Ada")
   expect count_on_tab(tab) == "4" and tab.count(css(".cut-jobs")) == 0
+}
+
+test "taking back happens only if it's saved, reaches other tabs and keeps unknown fields" {
+  set_time_limit(3m)
+  (tab, other) = (open_after_adas_cut(), open_page())
+  cut = saved_text(tab)
+    .replace(`"cut":true`, `"cut":true,"paid":5`)
+    .replace(`"bottom":623}`, `"bottom":623},"bay":2`)
+  tab.store(:unsent, "reservations", cut)
+  tab.set_storage_full(true)
+  take_back(tab, "Ada")
+  expect tab.is_visible("That couldn't be saved, so the reservations haven't changed.")
+  expect tab.texts(css(".cut-jobs h2")) == ["Cut", "Ada"] and saved_text(tab) == cut
+  expect count_on_tab(other) == "3"
+
+  tab.set_storage_full(false)
+  take_back(tab, "Ada")
+  expect count_on_tab(other) == "4"
+  expect saved_text(tab).contains(`[{"block":322,"number":3},{"block":322,"number":4,"bay":2}]`)
+  expect saved_text(tab).ends_with(`}}]},"paid":5}]}`)
+}
+
+fn damage(tab: BrowserTab, sound: Str, damaged: Str) {
+  expect saved_text(tab).contains(sound)
+  tab.store(:unsent, "reservations", saved_text(tab).replace(sound, damaged))
+  settle()
+}
+
+// How many of the three screens speak of damage.
+fn screens_with_damage(tab: BrowserTab) -> Int {
+  var count = 0
+  for nth in 1..=3 {
+    tab.click(css("[role=tab]:nth-of-type({nth})"))
+    count += Int(tab.screen().contains("damaged"))
+  }
+
+  count
+}
+
+test "taking a cut back and marking it again clears damage to a remnant's edges" {
+  set_time_limit(3m)
+  tab = open_after_adas_cut()
+  sound = saved_text(tab)
+  damage(tab, `"left":77`, each(`"left":7`, `"left":"far"`))
+  expect in_yard(tab, 322, 3) == ["322-3", "Its record is damaged"]
+    and screens_with_damage(tab) == 3
+  expect ask_to_take_back(tab, "Ada")
+    == "{never_sawn} 322-4R1 (1058 × 532 mm) comes off the rack. "
+      + "The damaged record of what's left of 322-3 is cleared."
+  tab.click("Not cut after all")
+  expect screens_with_damage(tab) == 0
+  mark_as_cut(tab, "Ada")
+  expect in_yard(tab, 322, 3)[..2] == ["322-3R1", "3097 × 1046 mm"] and saved_text(tab) == sound
+  expect first_card_for(tab, 1500, 600) == "322-3R1 at €1,361"
+}
+
+test "if its ticket can't be read either, the same two steps use its slabs up" {
+  set_time_limit(3m)
+  tab = open_after_adas_cut()
+  damage(tab, `"left":77`, `"left":7`)
+  damage(tab, `"kerf":4`, `"kerf":"wide"`)
+  expect screens_with_damage(tab) == 3
+  take_back(tab, "Ada")
+  expect tab.texts(css(".problem")) == ["Its cut ticket is damaged. The slabs are still reserved."]
+  mark_as_cut(tab, "Ada")
+  for nth in [3, 4] { expect in_yard(tab, 322, nth) == ["322-{nth}", "Used up"] }
+
+  show_shortlist(tab)
+  expect not tab.screen().contains("damaged") and saved_text(tab).contains(`"kerf":"wide"`)
+}
+
+test "a yes does nothing if another tab has taken the cut back, or its remnant, while it was asked" {
+  set_time_limit(3m)
+  (tab, other) = (open_after_adas_cut(), open_page())
+  _ = ask_to_take_back(tab, "Ada")
+  is_reserved = each(true, false)
+  if is_reserved { reserve_remnant_for_ben(other) } else { take_back(other, "Ada") }
+
+  before = saved_text(other)
+  tab.click("Not cut after all")
+  expect saved_text(tab) == before
+  expect tab.is_visible(
+    if is_reserved {
+      "That cut can't be taken back, since 322-3R1 is reserved for Ben."
+    } else {
+      "That job has changed in another tab, so nothing was done."
+    }
+  )
+}
+
+test "a tab that hasn't heard of a job on the remnant, or of damage, doesn't save over it" {
+  set_time_limit(2m)
+  tab = open_after_adas_cut()
+  (number, why) = each(
+    (3, "That cut can't be taken back, since 322-3R1 is reserved for Ben."),
+    (9, "The saved reservations can't be read"),
+  )
+  ben = `{"customer":"Ben","slabs":[{"block":322,"number":?,"remnant":1}]}`.replace("?", "{number}")
+  unheard = saved_text(tab).replace(`"cut":true}`, `"cut":true},` + ben)
+  tab.store(:unsent, "reservations", unheard, is_heard: false)
+  take_back(tab, "Ada")
+  expect tab.is_visible(why) and saved_text(tab) == unheard
+}
+
+test "a tab that hasn't heard of a taking back can't reserve the remnant" {
+  set_time_limit(3m)
+  tab = open_after_adas_cut()
+  cut = saved_text(tab)
+  take_back(tab, "Ada")
+  if each(true, false) { tab.click("Release for Ada") }
+  unheard = saved_text(tab)
+  tab.store(:unsent, "reservations", cut)
+  expect first_card_for(tab, 1500, 600) == "322-3R1 at €1,361"
+  tab.click("Open Calacatta Oro")
+  tab.store(:unsent, "reservations", unheard, is_heard: false)
+  reserve_for(tab, "Ben")
+  expect tab.is_visible("No longer on offer") and saved_text(tab) == unheard
+}
+
+test "a remnant's release is undone only if that remnant is on the rack again" {
+  set_time_limit(3m)
+  (tab, other) = (open_after_adas_cut(), open_page())
+  reserve_remnant_for_ben(tab)
+  with_ben = saved_text(tab)
+  damage(tab, `"leaves":{"left":77`, `"leaves":{"left":7`)
+  show_reserved(tab)
+  tab.click("Release for Ben")
+  take_back(other, "Ada")
+  is_cut_again = each(true, false)
+  if is_cut_again { mark_as_cut(other, "Ada") } else { other.click("Release for Ada") }
+
+  before = saved_text(tab)
+  tab.click("Undo")
+  expect saved_text(tab) == if is_cut_again { with_ben } else { before }
+  expect tab.is_visible("That can't be undone, since its remnant is no longer on the rack.")
+    == not is_cut_again
 }
