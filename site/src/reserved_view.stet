@@ -106,17 +106,19 @@ view HoldCard(hold: Hold, ledger: Ledger) {
       }
     </div>
     if @is_open and @booked is some(offer) {
-      <Ticket offer={offer} customer={hold.customer} on.close={@is_open = false}/>
+      <Ticket offer={offer} hold={hold} on.close={@is_open = false}/>
     }
   </li>
 }
 
-view Ticket(offer: Offer, customer: Str, on.close) {
+view Ticket(offer: Offer, hold: Hold, on.close) {
   <dialog.Dialog class="layout" aria-label="Cut ticket" on.close={on.close()}>
     <LayoutSheet offer={offer} on.close={on.close()}>
       view drawing() { <CutDrawing offer={offer}/> }
       view actions() {
-        <p class="customer">"Reserved for {customer}"</p>
+        <p class="customer">
+          "{if hold.is_cut() { "Cut" } else { "Reserved" }} for {hold.customer}"
+        </p>
         <button class="primary" on.click={Window.print()}>
           <Icon name={icons.printer}/>"Print"
         </button>

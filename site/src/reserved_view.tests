@@ -1,5 +1,5 @@
 import test_tabs { css }
-import ./drawings { expect_lawful, read_slabs }
+import ./drawings { DrawnSlab, expect_lawful, read_slabs }
 import ./pages {
   adas_cut, ask_to_cut, card, enter_job, in_yard, mark_as_cut, open_after_adas_cut, open_page,
   read_ticket, reserve_calacatta, reserve_for, saved_text, settle, show_reserved, show_shortlist,
@@ -46,6 +46,23 @@ test "a reservation that has no layout shows each of its slabs" {
   }
 }
 
+// What a reservation's ticket becomes once it's cut. Only the words before its customer change.
+fn once_cut(ticket: (List<DrawnSlab>, List<Text>)) -> (List<DrawnSlab>, List<Text>) {
+  expect ticket.1.count(text => text.starts_with("Reserved for ")) == 1
+  (ticket.0, ticket.1.map(text => text.replace("Reserved for ", "Cut for ")))
+}
+
+test "a cut job's ticket says that it's cut, on screen and on paper" {
+  set_time_limit(2m)
+  tab = open_after_adas_cut()
+  show_reserved(tab)
+  tab.click("Cut ticket for Ada")
+  for is_printing in [false, true] {
+    tab.set_printing(is_printing)
+    expect tab.is_visible("Cut for Ada") and not tab.has_text(css("dialog"), "Reserved")
+  }
+}
+
 test "a job is marked as cut only after a yes, and then keeps its ticket and has no Release" {
   set_time_limit(2m)
   tab = open_page()
@@ -62,7 +79,8 @@ test "a job is marked as cut only after a yes, and then keeps its ticket and has
   mark_as_cut(tab, "Ada")
   expect saved_text(tab).contains(adas_cut)
   for _ in 0..2 {
-    expect read_ticket(tab, "Ada") == ticket and tab.texts(css("[role=tab] .badge")) == ["3"]
+    expect read_ticket(tab, "Ada") == once_cut(ticket)
+    expect tab.texts(css("[role=tab] .badge")) == ["3"]
     expect tab.texts(css(".cut-jobs h2")) == ["Cut", "Ada"] and tab.count(css(".hold")) == 4
     expect tab.texts(css(".cut-jobs button")) == ["Cut ticket", "Not cut after all"]
     expect in_yard(tab, 322, 3)[..2] == ["322-3R1", "3097 × 1046 mm"]
@@ -100,7 +118,8 @@ test "a remnant is reserved, released and cut until it's used up, and each ticke
   expect in_yard(tab, 322, 3) == ["322-3", "Used up"]
 
   tab.reload()
-  expect ["Ada", "Ben", "Cy"].map(name => read_ticket(tab, name)) == [adas, bens, cys]
+  expect ["Ada", "Ben", "Cy"].map(name => read_ticket(tab, name))
+    == [adas, once_cut(bens), once_cut(cys)]
   expect bens.0[0].bounds() == adas.0[0].remnant and cys.0[0].bounds() == bens.0[0].remnant
 }
 
