@@ -10,13 +10,15 @@ pub data Box { x: F64, y: F64, width: F64, height: F64 }
 
 data Spot { x: F64, y: F64, radius: F64 = 0.0 }
 
-// Everything is as it's seen, after the slab has been turned over if it is.
+// Everything is as it's seen, after the slab has been turned over if it is. `trace` is the dashed
+// outline around a remnant.
 pub data DrawnSlab {
   label: Text,
   width: F64,
   cuts: Map<Text, Box>,
   remnant: Box?,
   outline: List<Spot>,
+  trace: List<Spot>,
   flaws: List<Spot>,
 }
 
@@ -33,6 +35,10 @@ pub fn numbers_at(tab: BrowserTab, selector: Str, name: Str) -> List<F64> {
 pub fn box_at(tab: BrowserTab, selector: Str) -> Box {
   sides = ["x", "y", "width", "height"].map(name => numbers_at(tab, selector, name)[0])
   Box { x: sides[0], y: sides[1], width: sides[2], height: sides[3] }
+}
+
+fn corners_at(tab: BrowserTab, selector: Str) -> List<Spot> {
+  numbers_at(tab, selector, "points").chunks(2).map(it => Spot { x: it[0], y: it[1] })
 }
 
 fn spots_along(from: Spot, to: Spot) -> List<Spot> {
@@ -89,11 +95,12 @@ fn expect_true_to_stock(drawn: DrawnSlab) {
   }
 
   if count is none {
-    expect drawn == whole
+    expect drawn == whole and drawn.trace.is_empty()
     return
   }
 
-  // A remnant is a rectangle of its slab that has no flaw in it.
+  // A remnant is a rectangle of its slab that has no flaw in it, and lies in that slab's outline.
+  expect drawn.trace == whole.outline
   edges = drawn.bounds()
   expect drawn.outline.size == 4 and (drawn.area() * 1e6 - edges.width * edges.height).abs() < 0.5
   expect drawn.flaws.is_empty() and whole.holds(edges, 1.0)
@@ -119,7 +126,7 @@ pub fn read_slab(tab: BrowserTab, figure: Str) -> DrawnSlab {
   turn = numbers_at(tab, "{figure} .face", "transform")
   (scale, shift) = (turn[0], turn.get(4) else 0.0)
   expect (scale < 0.0) == (tab.count(css("{figure} .stone.turned")) == 1)
-  corners = numbers_at(tab, "{figure} .edge", "points").chunks(2)
+  has_trace = tab.is_visible(css("{figure} .trace"))
   drawn = DrawnSlab {
     label: text_at(tab, "{figure} .slab-picture", "data-slab"),
     width: numbers_at(tab, "{figure} .marks", "viewBox")[2],
@@ -132,7 +139,8 @@ pub fn read_slab(tab: BrowserTab, figure: Str) -> DrawnSlab {
     } else {
       box_at(tab, "{figure} .remnant rect")
     },
-    outline: turned(corners.map(it => Spot { x: it[0], y: it[1] }), scale, shift),
+    outline: turned(corners_at(tab, "{figure} .edge"), scale, shift),
+    trace: if has_trace { turned(corners_at(tab, "{figure} .face .trace"), scale, shift) } else { [] },
     flaws: turned(read_flaws(tab, figure), scale, shift),
   }
 

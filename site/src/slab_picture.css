@@ -5,7 +5,7 @@
 
 .shade { fill: rgb(30 28 26 / 0.3); fill-rule: evenodd }
 .edge { fill: none; stroke: rgb(190 182 170 / 0.6); stroke-width: 1px; vector-effect: non-scaling-stroke }
-.gap polygon { fill: none; stroke: rgb(190 182 170 / 0.4); stroke-dasharray: 4 4; vector-effect: non-scaling-stroke }
+.trace { fill: none; stroke: rgb(190 182 170 / 0.4); stroke-dasharray: 4 4; vector-effect: non-scaling-stroke }
 
 /* A mark is as wide as its flaw, so no cut is ever drawn over one. */
 .crayon { fill: none; stroke: var(--flaw); stroke-linecap: round }

@@ -2,6 +2,7 @@
 import ./geometry { Rect }
 import ./marble { Marble, corner_list }
 import ./slab { Flaw, Slab }
+import ./yard
 
 // The stone is slow to paint, so it has a layer to itself, and everything that's marked on it goes
 // on a sheet above. If there are `cuts`, the stone around them is shaded.
@@ -20,6 +21,9 @@ pub view SlabPicture(slab: Slab, cuts: [Rect] = [], children: view(), ...svg) {
     </svg>
     <svg class="marks" viewBox={@frame} role="group" aria-label="Slab {slab.id.label()}" ...>
       <g class="face" transform={@turn}>
+        if not slab.id.is_whole() and yard.find_slab(slab.id.whole()) is some(whole) {
+          <Trace slab={whole}/>
+        }
         if not cuts.is_empty() {
           <path class="shade" d="M{@corners}Z{cuts.map(rect_path).join("")}"/>
         }
@@ -41,8 +45,13 @@ pub view Gap(slab: Slab) {
     viewBox="0 0 {slab.extent.width} {slab.extent.height}"
     aria-hidden="true"
   >
-    <polygon points={corner_list(slab.outline)}/>
+    <Trace slab={slab}/>
   </svg>
+}
+
+// The faint outline of a slab that has been cut.
+view Trace(slab: Slab) {
+  <polygon class="trace" points={corner_list(slab.outline)}/>
 }
 
 fn rect_path(rect: Rect) -> Text {

@@ -1,6 +1,6 @@
 import test_tabs { css }
-import ./drawings { read_slab }
-import ./pages { open_page }
+import ./drawings { read_slab, read_slabs }
+import ./pages { enter_job, open_after_adas_cut, open_page }
 import ./slab { FlawKind }
 import ./stock
 
@@ -33,4 +33,29 @@ test "every slab in the yard is drawn with its own edge, and every crack, pit an
   }
 
   expect FlawKind.all.all(kind => tab.count(css(".flaw.{kind.name}")) > 10)
+}
+
+test "a remnant lies in the dashed outline of its slab, but is still measured from its own edges" {
+  set_time_limit(2m)
+  tab = open_after_adas_cut()
+  enter_job(tab, [(900, 500)], is_mirrored: true)
+  tab.click("Open Calacatta Oro")
+  for within in [".offer:first-child", "dialog"] {
+    // Reading a picture also compares that outline with the stock.
+    expect read_slabs(tab, within).map(slab => slab.label) == ["322-3R1", "322-4R1"]
+    expect tab.count(css("{within} .trace")) == 2
+  }
+
+  expect tab.texts(css("dialog td[data-label='From left']"))[..2] == ["2192", "64"]
+  expect tab.texts(css("dialog td[data-label='From top']"))[..2] == ["20", "5"]
+  tab.click("Close")
+
+  tab.click("The yard")
+  expect tab.count(css(".trace")) == 2
+  rack = ".rack[data-block='322'] li:nth-child(4)"
+  (whole, part) = (tab.bounding_box(css("{rack} .trace")), tab.bounding_box(css("{rack} .edge")))
+  expect whole.x < part.x and part.x + part.width < whole.x + whole.width / 2.0
+  expect whole.y < part.y and part.y + part.height < whole.y + whole.height / 2.0
+  tab.click("Inspect slab 322-4R1")
+  expect read_slab(tab, "dialog") == read_slab(tab, rack)
 }
