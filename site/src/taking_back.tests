@@ -108,7 +108,7 @@ test "a cut isn't taken back while other jobs have its remnants, and the page na
   saved = saved_text(tab)
   expect ask_to_take_back(tab, "Ada") == "" and saved_text(tab) == saved
   expect tab.is_visible(
-    "That cut can't be taken back, since 322-3R1 has been cut for Ben and 322-4R1 is reserved for Cy."
+    "That cut can't be taken back, since 322-3R1 is already cut for Ben and 322-4R1 is reserved for Cy."
   )
 
   tab.click("Release for Cy")

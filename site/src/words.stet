@@ -88,9 +88,10 @@ pub fn after_taking_back(racked: [Frozen<Slab>], damaged: [SlabId]) -> Text {
 
 // `others` has the jobs on this job's remnants.
 pub fn cannot_take_back(job: Hold, others: [Hold]) -> Text {
-  uses = others.flat_map(other => {
-    verb = if other.is_cut() { "has been cut" } else { "is reserved" }
-    other.slab_ids().filter(id => job.led_to(id)).map(id => "{id.label()} {verb} for {other.customer}")
+  uses = others.map(other => {
+    names = other.slab_ids().filter(id => job.led_to(id)).map(id => id.label())
+    verb = if names.size > 1 { "are" } else { "is" }
+    "{series(names)} {verb} {if other.is_cut() { "already cut" } else { "reserved" }} for {other.customer}"
   })
 
   "That cut can't be taken back, since {series(uses)}."
@@ -99,6 +100,11 @@ pub fn cannot_take_back(job: Hold, others: [Hold]) -> Text {
 pub fn damage_to(ids: [SlabId]) -> Text {
   "The record of what's left of {series(ids.map(id => id.label()))} is damaged, so that isn't offered."
 }
+
+expect cannot_take_back(
+  Hold { ..Hold("Ada", [1, 2].map(number => SlabId { block: 1, number })), cut: true },
+  [Hold("Ben", [1, 2, 3].map(number => SlabId { block: 1, number, remnant: 1 }))],
+) == "That cut can't be taken back, since 1-1R1 and 1-2R1 are reserved for Ben."
 
 expect square_meters(2_045_000) == "2.05 m²"
 expect square_meters(999_999) == "1.00 m²"
