@@ -140,7 +140,11 @@ pub fn read_slab(tab: BrowserTab, figure: Str) -> DrawnSlab {
       box_at(tab, "{figure} .remnant rect")
     },
     outline: turned(corners_at(tab, "{figure} .edge"), scale, shift),
-    trace: if has_trace { turned(corners_at(tab, "{figure} .face .trace"), scale, shift) } else { [] },
+    trace: if has_trace {
+      turned(corners_at(tab, "{figure} .face .trace"), scale, shift)
+    } else {
+      []
+    },
     flaws: turned(read_flaws(tab, figure), scale, shift),
   }
 
