@@ -17,7 +17,7 @@ claim before reservations.replace_ledger(_, _) { dialog.confirm returned true }
 
 // Nor is a job marked as cut without one, or a cut taken back.
 claim before reservations.save_cut(_, _, _) { dialog.confirm returned true }
-claim before reservations.save_take_back(_) { dialog.confirm returned true }
+claim before Ledger.take_back(_, _) { dialog.confirm returned true }
 
 // No handler goes around the two functions that save reservations.
 claim never uses Storage.set except [

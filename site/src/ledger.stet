@@ -78,7 +78,15 @@ fn Hold.as_cut(self, remnants: [Rect?]) -> Hold {
 
 // Both marks go, whatever has become of them.
 fn Hold.as_reserved(self) -> Hold {
+  claim not result.is_cut() and result.slab_ids() == @slab_ids()
+
   Hold { ..self, slabs: @slabs.map(slab => HeldSlab { ..slab, leaves: none }), cut: none }
+}
+
+// A job that's marked as cut and taken back is just as it was, with any fields of a later version.
+pub proof fn taking_back_undoes_a_cut(hold: Hold, remnants: [Rect?]) {
+  require remnants.size == hold.slabs.size and not hold.is_cut()
+  claim if hold.as_cut(remnants) returns job and job.as_reserved() returns back { back == hold }
 }
 
 // Whether this hold stands in the way of reserving that slab or remnant. A cut leaves only the
@@ -246,9 +254,40 @@ pub fn Ledger.mark_as_cut(edit self, hold: Hold, remnants: [Rect?]) -> Bool {
   true
 }
 
+// Some job has a later remnant of one of this job's slabs.
+spec fn Ledger.has_job_after(self, job: Hold) -> Bool {
+  any other in @holds {
+    any id in other.slab_ids() {
+      (any taken in job.slab_ids() { taken.block == id.block and taken.number == id.number })
+        and not job.rules_out(id)
+    }
+  }
+}
+
 // Turns a cut job back into a reservation, unless another job has some of what it left. As for a
 // release, the whole hold has to match.
 pub fn Ledger.take_back(edit self, job: Hold) -> Bool {
+  claim result == ((old @holds).has(job) and job.is_cut() and not (old self).has_job_after(job))
+  claim result or @holds == old @holds
+  claim @holds.size == old @holds.size
+
+  // It keeps its customer, its slabs and its ticket, and no other job changes.
+  claim if result {
+    any at, hold in @holds {
+      (old @holds)[at] == job
+        and not hold.is_cut()
+        and hold.customer == job.customer
+        and hold.slab_ids() == job.slab_ids()
+        and hold.layout == job.layout
+        and every other in 0..@holds.size { other == at or @holds[other] == (old @holds)[other] }
+    }
+  }
+
+  // Taking back puts nothing on sale.
+  claim every id: SlabId {
+    if @is_free(id) { (old self).is_free(id) }
+  }
+
   if not job.is_cut() or not @jobs_on_remnants_of(job).is_empty() { return false }
   @holds[@holds.find(job) else return false] = job.as_reserved()
   true

@@ -114,6 +114,22 @@ pub fn reserve(edit ledger: Ledger, plan: Plan, customer: Str, stock: [Frozen<Sl
 // been taken back since, so unless its slabs' cuts are as they were, its stone has to be on the
 // rack.
 pub fn restore(edit ledger: Ledger, hold: Hold, seen: Ledger, stock: [Frozen<Slab>]) -> Bool {
+  spec has_same_cuts = every id in hold.slab_ids() {
+    (old ledger).last_cut_of(id) == seen.last_cut_of(id)
+  }
+
+  claim ledger.holds == if result { old ledger.holds + [hold] } else { old ledger.holds }
+  claim if has_same_cuts {
+    result == every id in hold.slab_ids() { (old ledger).is_free(id) }
+  }
+
+  // Once a slab's last cut has changed, the hold only comes back on what's now left of it.
+  claim if result and not has_same_cuts {
+    ticket_of(hold, old ledger, stock) is some(ticket) and every slab in ticket.plan.slabs {
+      any whole in stock { left_of(whole, old ledger, stock) == :stone(slab) }
+    }
+  }
+
   is_there = hold.slab_ids().all(id => ledger.last_cut_of(id) == seen.last_cut_of(id))
     or (ticket_of(hold, ledger, stock) is some(ticket)
       and ticket.plan.slabs.all(slab => is_on_rack(slab, ledger, stock)))
