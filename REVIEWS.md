@@ -42,3 +42,49 @@ These could hurt someone, but are known limits or aren't ruled out. "Ada's cut" 
 6. **Should damage that makes sense be noticed?** With Hotel Miramare's slab 7 saved as 5, 203-7 is free, and nothing says so.
 7. **Is one person at a time still enough?** Two tabs that reserved 322-3 and 322-4 in the same millisecond both said so, in 4 of 4 runs, and one reservation was kept.
 8. **Should a click on a piece count as a move?** Click one without dragging it, close the layout, and set the saw to 3 mm. The card says "Moved by hand", and keeps the layout for 4 mm.
+
+## 2027-01-09, a second look, of 64c763a
+
+Three more bugs. All need a job that's slow to search, since the page then stops answering for up to 5 seconds at a time. The code is the same as above, so those two bugs are still there.
+
+### What was tried
+
+This review used real mouse, touch and key events in Chromium. None of the following found a fault.
+
+- Typing faster than the page answers, Japanese input, 18 odd spellings of a size, a held Enter, true double clicks, and ten Undo toasts at once.
+- A yard's whole life, of 181 cuts until nothing was left. A cut took about half a second at the end.
+- The Back button, a frozen tab, blocked storage, and closing the tab just after reserving. A second crash, a reload just after a crash, and a clock set back an hour before one.
+- Printing in dark mode, and a sorted and scrolled cut list of 55 rows on A4, both ways round.
+- 195 jobs of up to 14 pieces, on each of the nine blocks. Taking 100 mm off every piece, or letting its vein run either way, never cost a fit or a slab.
+
+### Bugs
+
+"The slow job" is the 26 pairs of the review above.
+
+**1. A second click on a Release that hasn't answered releases another customer.**
+
+- Input: in a fresh browser, 1440 × 900, enter the slow job and open **Reserved**. Release Hotel Miramare, which starts a search. A second later, click **Release** on Okafor Kitchens. Nothing happens, so click there again after another second.
+- Right answer: Studio Bianchi keeps 218-2. Both clicks were on Okafor's button, as the screen showed it, and SPEC.md says that reserved slabs are never offered.
+- What it did: after about 4 seconds, it released both Okafor Kitchens and Studio Bianchi. The extra toast has an Undo, but names only the slab, and goes by itself.
+- This happened in 5 of 5 runs. It also happened in 4 of 5, before the screen had changed, with a staircase: 26 single pieces of 1100 × 320, and clicks 0.4 and 1.1 seconds after the first release.
+
+**2. Typing just after a crash erases the changes made to the job before it.**
+
+- Input: with the slow job already saved, change the second row's length from 317 to 950. Crash ten seconds later, and open the page again. Two seconds after that, click the third row's name and type a letter.
+- Right answer: the length is 950. README.md says that the job outlasts a crash.
+- What it did: the length was 317 for good, even after a reload, and nothing said so. A change to a name, made more than half a minute before the crash, was gone too. The shortlist was for the old sizes.
+- This happened in 4 of 4 runs. It's like the first bug of the review above, but takes no Release, and loses the job. That bug's wait isn't confined to 26 pairs either: Ada came back after 3.4 seconds with the staircase, and 1.4 with twelve pieces of 1200 × 550.
+
+**3. A cut can be taken back without its question ever being shown.**
+
+- Input: in a window of 1920 × 950, start from **Dining table**. Reserve the first card and mark it as cut, for each of Ada, Ben, Cy, Di and Ed. Enter the slow job, open **Reserved**, and scroll to the bottom. Type a letter in a piece's name, which starts a search. Then click the middle of Di's **Not cut after all**, and again a second later, since nothing has happened.
+- Right answer: the question is shown, and Di stays under "Cut" until someone answers it. The ticket and README.md say that it asks first, and that a cut is only taken back after a yes.
+- What it did: the second click counted as the yes, whose button comes up in that same place. The question wasn't drawn in any frame. Di's job became a reservation, with a Release, and 114-5R1 came off the rack.
+- This happened in 5 of 5 runs. It takes a window in which the two buttons line up. The claim about a yes still holds, since it doesn't say that the question was seen.
+
+### For the owner to decide
+
+1. **Should a swipe on a slab scroll a layout on a phone?** At 390 × 800, four pieces of 1800 × 1000 fill the screen, with **Reserve** below them. A swipe that starts on a slab doesn't scroll, and if it starts on a piece it moves that. One such swipe shrank 114-6R1 from 1435 × 1217 mm to 1521 × 789.
+2. **Should the search try harder for a remnant?** README.md says that it can miss a larger one, and it does for the examples. In the opening job, moving just the island on 218-3 and 218-4 leaves 2.97 m² in place of 2.74, which would put that card ahead of Nero Marquina's 2.80. One move bettered five of the examples' cards, and none of those was a first card.
+3. **Should "too big for every slab, whatever the flaws" be exact?** It's said of 3150 × 1800, which fits inside the outline of 322-5 with the saw and 11 mm to spare. That slab's flaws would rule it out anyway.
+4. **Should very small pieces be legible on a drawing?** With eight pairs from 60 × 50 to 130 × 50 in a job of five slabs, their letters cover each other and the pieces. The cut list is right.
