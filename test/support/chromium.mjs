@@ -61,6 +61,7 @@ async function openPage(sendToBrowser, address) {
   }
 
   return {
+    send,
     evaluate,
     open: () => send("Page.navigate", { url: address }),
     // Opens the page afresh, with just these items in its storage.
@@ -74,6 +75,21 @@ async function openPage(sendToBrowser, address) {
     resize: (width, height) =>
       send("Emulation.setDeviceMetricsOverride", { width, height, deviceScaleFactor: 1, mobile: false }),
     click: async (selector) => evaluate(`${await find(selector)}[0].click()`),
+    middleOf: async (selector) =>
+      evaluate(`{
+        const box = ${await find(selector)}[0].getBoundingClientRect();
+        ({ x: box.x + box.width / 2, y: box.y + box.height / 2 })
+      }`),
+    // These two are a real mouse's and keyboard's. They're sent at once, whether or not the page
+    // has answered what came before, and give a promise of its answer.
+    clickAt: (point, clickCount = 1) =>
+      Promise.all(
+        ["mousePressed", "mouseReleased"].map((type) =>
+          send("Input.dispatchMouseEvent", { type, ...point, button: "left", clickCount }),
+        ),
+      ),
+    press: (key, more = { text: key }) =>
+      Promise.all(["keyDown", "keyUp"].map((type) => send("Input.dispatchKeyEvent", { type, key, ...more }))),
     texts: async (selector) => evaluate(`${await find(selector)}.map((it) => it.innerText)`),
     async type(selector, text) {
       await evaluate(`${await find(selector)}[0].focus()`);

@@ -15,3 +15,21 @@ export async function openTicket(page) {
   await page.click("[aria-label='Cut ticket for Ada']");
   await page.texts("dialog td");
 }
+
+export const reservedTab = "[role=tab]:nth-of-type(3)";
+
+// Waits for the search to end, and reserves its first card. It gives that card's slabs.
+export async function reserveFirstCard(page, customer) {
+  await page.click(".offer:first-child button:enabled");
+  const slabs = await page.texts("dialog figcaption");
+  await page.type("#customer", customer);
+  await page.click("dialog form button");
+  return slabs;
+}
+
+export async function markAsCut(page, customer) {
+  await page.click(reservedTab);
+  await page.click(`[aria-label='Mark as cut for ${customer}']`);
+  await page.click("dialog button:last-of-type");
+  await page.texts(`[aria-label='Not cut after all for ${customer}']`);
+}
