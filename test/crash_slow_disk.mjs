@@ -54,7 +54,7 @@ await withPage(async (before, crash) => {
   const putBack = sleep(delay + 2000);
   await after.type("[aria-label='Name of piece 3']", "3");
   const offered = await after.texts(".offer figcaption");
-  await movePiece(after, 127);
+  await movePiece(after, 322);
   await after.click(reservedTab);
   await after.click("[aria-label='Release for Hotel Miramare']");
   await putBack;
@@ -71,7 +71,7 @@ await withPage(async (before, crash) => {
   found.offeredAgain = offered.filter((slab) => taken.includes(slab));
   assert.deepEqual(found, {
     typed: ["1", "2", "3"],
-    moved: ["127", "218"],
+    moved: ["218", "322"],
     customers: ["Ben", "Okafor Kitchens", "Studio Bianchi", "Ada"],
     offeredAgain: [],
   });

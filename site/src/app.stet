@@ -6,6 +6,7 @@ import ./desk
 import ./job_form { JobForm }
 import ./ledger { Ledger }
 import ./marble { MarbleDefinitions }
+import ./opening
 import ./reservations
 import ./reserved_view { Reserved, Unreadable }
 import ./shortlist_view { Shortlist }
@@ -42,10 +43,16 @@ view Page() {
         <h1>"Slabs for the Job"</h1>
         <p>"Enter the pieces. See which marble they can really be cut from."</p>
       </hgroup>
-      <JobForm/>
+      if opening.is_done { <JobForm/> }
     </aside>
     <main>
-      if reservations.ledger is some(ledger) { <Screens ledger={ledger}/> } else { <Unreadable/> }
+      if not opening.is_done {
+        <p class="empty" role="status">"Reading what was saved…"</p>
+      } else if reservations.ledger is some(ledger) {
+        <Screens ledger={ledger}/>
+      } else {
+        <Unreadable/>
+      }
     </main>
     <dialog.ConfirmDialog/>
     <toasts.ToastList/>

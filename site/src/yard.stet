@@ -2,6 +2,7 @@
 import ./desk
 import ./job { Job, Piece }
 import ./ledger { Ledger }
+import ./opening
 import ./rack { Left }
 import ./reservations
 import ./search { Finding, Survey, Verdict, search_block, too_big_for }
@@ -82,6 +83,7 @@ fn survey_of(slab: Frozen<Slab>) -> Survey {
 
 // The search pauses before each block, so that typing stays smooth and can start it over.
 task search {
+  run while opening.is_done
   restart on desk.job, @ledger
 
   job = copy (desk.job else return)
