@@ -4,6 +4,7 @@
 import assert from "node:assert/strict";
 import { setTimeout as sleep } from "node:timers/promises";
 import { withPage } from "./support/chromium.mjs";
+import { sayYes } from "./support/steps.mjs";
 
 await withPage(async (before, crash) => {
   await before.open();
@@ -15,7 +16,7 @@ await withPage(async (before, crash) => {
   // As in crash_moves.mjs, the cut has to miss Chromium's first write of local storage to disk.
   await sleep(7000);
   await before.click("[aria-label='Mark as cut for Ada']");
-  await before.click("dialog button:last-of-type");
+  await sayYes(before);
   assert.deepEqual(await before.texts(".cut-jobs .hold h2"), ["Ada"]);
   await sleep(3000);
 
@@ -31,7 +32,7 @@ await withPage(async (before, crash) => {
   await after.click("[role=tab]:nth-of-type(3)");
   await sleep(7000);
   await after.click("[aria-label='Not cut after all for Ada']");
-  await after.click("dialog button:last-of-type");
+  await sayYes(after);
   await after.texts("[aria-label='Release for Ada']");
   await sleep(3000);
 

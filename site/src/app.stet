@@ -7,6 +7,7 @@ import ./job_form { JobForm }
 import ./ledger { Ledger }
 import ./marble { MarbleDefinitions }
 import ./opening
+import ./question { Questions }
 import ./reservations
 import ./reserved_view { Reserved, Unreadable }
 import ./shortlist_view { Shortlist }
@@ -14,11 +15,14 @@ import ./yard
 import ./yard_view { Racks }
 
 // Reservations that can't be read are only given up by someone who has said yes to that.
-claim before reservations.replace_ledger(_, _) { dialog.confirm returned true }
+claim before reservations.replace_ledger(_, _) { question.ask returned true }
 
 // Nor is a job marked as cut without one, or a cut taken back.
-claim before reservations.save_cut(_, _, _) { dialog.confirm returned true }
-claim before Ledger.take_back(_, _) { dialog.confirm returned true }
+claim before reservations.save_cut(_, _, _) { question.ask returned true }
+claim before Ledger.take_back(_, _) { question.ask returned true }
+
+// No question is asked in a way that takes an answer from before it was on screen.
+claim never uses dialog.confirm except [question.ask]
 
 // No handler goes around the two functions that save reservations.
 claim never uses Storage.set except [
@@ -54,7 +58,7 @@ view Page() {
         <Unreadable/>
       }
     </main>
-    <dialog.ConfirmDialog/>
+    <Questions/>
     <toasts.ToastList/>
   </div>
 }

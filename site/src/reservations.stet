@@ -1,12 +1,12 @@
 // The yard's reservations and cut jobs, which are saved in the browser and shared by its tabs.
 import json
 import storage
-import widgets/dialog
 import widgets/toasts
 import ./desk
 import ./geometry { Rect }
 import ./ledger { Hold, Ledger }
 import ./plan { Plan }
+import ./question
 import ./rack
 import ./salvage_words
 import ./saved_ledger { read_ledger, salvage }
@@ -117,11 +117,10 @@ pub action ask_to_cut(hold: Hold, slabs: List<Frozen<Slab>>) {
   skip if running
 
   remnants = rack.remnants_from(hold, @ledger else return, slabs)
-  is_agreed = await dialog.confirm(
+  is_agreed = await question.ask(
     "Mark the job for {hold.customer} as cut?",
-    detail: words.after_cutting(hold.slab_ids(), remnants),
-    accept: "Mark as cut",
-    is_destructive: true,
+    words.after_cutting(hold.slab_ids(), remnants),
+    "Mark as cut",
   )
 
   if not is_agreed { return }
@@ -152,11 +151,10 @@ pub action ask_to_take_back(job: Hold, slabs: List<Frozen<Slab>>) {
   cut = slabs.filter(slab => job.has_part_of(slab.id))
   racked = cut.filter_map(slab => rack.left_of(slab, seen, slabs).slab())
   damaged = cut.filter(slab => rack.left_of(slab, seen, slabs) == :damaged).map(slab => slab.id)
-  is_agreed = await dialog.confirm(
+  is_agreed = await question.ask(
     "Take back the cut for {job.customer}?",
-    detail: "This is for a job that was never sawn.\n{words.after_taking_back(racked, damaged)}",
-    accept: "Not cut after all",
-    is_destructive: true,
+    "This is for a job that was never sawn.\n{words.after_taking_back(racked, damaged)}",
+    "Not cut after all",
   )
 
   if not is_agreed { return }
@@ -192,11 +190,10 @@ pub action recover() {
 
   damaged = or_earlier(Storage.get(:unsent, key)) else return
   found = salvage(damaged)
-  is_agreed = await dialog.confirm(
+  is_agreed = await question.ask(
     "Put all the other slabs back on sale?",
-    detail: salvage_words.describe(found),
-    accept: "Put them on sale",
-    is_destructive: true,
+    salvage_words.describe(found),
+    "Put them on sale",
   )
 
   if is_agreed and not replace_ledger(damaged, found.kept) { toasts.show(not_saved, kind: :error) }

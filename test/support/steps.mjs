@@ -27,9 +27,16 @@ export async function reserveFirstCard(page, customer) {
   return slabs;
 }
 
+// A question takes no answer until it's on screen.
+export async function sayYes(page) {
+  await page.texts("dialog button");
+  await page.evaluate(`(async () => { for (let n = 0; n < 5; n++) await new Promise(requestAnimationFrame) })()`);
+  await page.click("dialog button:last-of-type");
+}
+
 export async function markAsCut(page, customer) {
   await page.click(reservedTab);
   await page.click(`[aria-label='Mark as cut for ${customer}']`);
-  await page.click("dialog button:last-of-type");
+  await sayYes(page);
   await page.texts(`[aria-label='Not cut after all for ${customer}']`);
 }
