@@ -5,7 +5,7 @@ import assert from "node:assert/strict";
 import { test } from "node:test";
 import { setTimeout as sleep } from "node:timers/promises";
 import { withPage } from "../test/support/chromium.mjs";
-import { slowJob } from "../test/support/jobs.mjs";
+import { slowJob, staircase } from "../test/support/jobs.mjs";
 import { markAsCut, reserveFirstCard, reservedTab } from "../test/support/steps.mjs";
 
 // Fills in the form, as fast as the page allows.
@@ -21,6 +21,40 @@ async function typeIn(page, job) {
     await page.type(field("Length"), length);
     await page.type(field("Width"), width);
   }
+}
+
+// Whether the page can have drawn a frame in which this holds, within half a second.
+function isSoon(page, condition) {
+  const drawn = page.evaluate(`(async () => {
+    while (!(${condition})) await new Promise(requestAnimationFrame);
+    for (let n = 0; n < 2; n++) await new Promise(requestAnimationFrame);
+    return true;
+  })()`);
+  return Promise.race([drawn.catch(() => false), sleep(500, false)]);
+}
+
+for (const [name, job] of Object.entries({ "the slow job": slowJob, "the staircase": staircase })) {
+  test(`a double click on Release releases one customer at once, with ${name}`, () =>
+    withPage(async (page) => {
+      await page.resize(1440, 900);
+      await page.open();
+      await typeIn(page, job);
+      await page.texts(".offer button:enabled");
+      await page.click(reservedTab);
+      const okafor = await page.middleOf("[aria-label='Release for Okafor Kitchens']");
+      const clicks = [page.clickAt(await page.middleOf("[aria-label='Release for Hotel Miramare']"))];
+      await sleep(1000);
+
+      clicks.push(page.clickAt(okafor), sleep(150).then(() => page.clickAt(okafor, 2)));
+      const isAnswered = `document.querySelectorAll(".hold").length === 1
+        && [...document.querySelectorAll(".toast")].some((it) => /Okafor Kitchens.*Undo/s.test(it.innerText))`;
+      const [isAnsweredSoon] = await Promise.all([isSoon(page, isAnswered), ...clicks]);
+      assert.ok(isAnsweredSoon, "the card should go, and a toast should name it");
+      await page.click("[role=tab]");
+      await page.texts(".offer button:enabled");
+      await page.click(reservedTab);
+      assert.deepEqual(await page.texts(".hold hgroup :is(h2, p:last-child)"), ["Studio Bianchi", "Block 218, slab 2"]);
+    }));
 }
 
 test("a second click on Not cut after all doesn't answer a question that wasn't seen", () =>
@@ -50,10 +84,11 @@ test("a second click on Not cut after all doesn't answer a question that wasn't 
 
     await page.type("[aria-label='Name of piece 26']", "x");
     await sleep(500);
-    const first = page.clickAt(button);
-    const isAsked = await Promise.race([first.then(() => true), sleep(1000, false)]);
-    if (!isAsked) await page.clickAt(button);
+    page.clickAt(button);
+    const isAskedSoon = await isSoon(page, `document.querySelector("dialog[open]")`);
+    if (!isAskedSoon) await sleep(500).then(() => page.clickAt(button));
     await cancel();
+    assert.ok(isAskedSoon, "the question should be on screen within half a second");
 
     await Promise.all([page.clickAt(button), sleep(150).then(() => page.clickAt(button, 2))]);
     await cancel();

@@ -74,3 +74,19 @@ test("typing after a crash keeps the length that was typed before it", () =>
     const valueOf = (selector) => after.evaluate(`document.querySelector("${selector}").value`);
     assert.deepEqual([await valueOf(length), await valueOf(name)], ["950", "x"]);
   }));
+
+test("on a slow processor, a reservation outlasts a crash three seconds later", () =>
+  withPage(async (before, crash) => {
+    await enter(before, slowJob);
+    await before.click(".offer:first-child button:enabled");
+    await before.type("#customer", "Ada");
+    await before.send("Emulation.setCPUThrottlingRate", { rate: 4 });
+    await before.evaluate(`document.querySelector("dialog form button").scrollIntoView()`);
+    await sleep(1000);
+    before.clickAt(await before.middleOf("dialog form button")).catch(() => {});
+    await sleep(3000);
+
+    const after = await crash();
+    await after.open();
+    assert.deepEqual(await after.texts(".badge"), ["4"]);
+  }));
