@@ -1,4 +1,5 @@
 // The yard's state: its stock, and what the latest search found in it.
+import worker
 import ./desk
 import ./job { Job, Piece }
 import ./ledger { Ledger }
@@ -34,6 +35,8 @@ pub fn on_rack_in(block: Block) -> List<Frozen<Slab>> {
 data Results { job: Job, ledger: Ledger, findings: Map<Int, Finding>, too_big: List<Piece> }
 
 var results: Results? = none
+
+// A whole slab is slow to survey, and never changes.
 var surveys = Map<SlabId, Survey>()
 
 pub var order = Order.remnant
@@ -74,14 +77,7 @@ pub fn find_slab(id: SlabId) -> Frozen<Slab>? {
 
 pub fn sort_by(order: Order) { @order = order }
 
-// A whole slab is slow to survey, and never changes.
-fn survey_of(slab: Frozen<Slab>) -> Survey {
-  if not slab.id.is_whole() { return Survey.of(slab) }
-  if not @surveys.has(slab.id) { @surveys[slab.id] = Survey.of(slab) }
-  @surveys[slab.id]
-}
-
-// The search pauses before each block, so that typing stays smooth and can start it over.
+// A block can take seconds, so it's searched off the page's thread. Any change starts it over.
 task search {
   run while opening.is_done
   restart on desk.job, @ledger
@@ -91,11 +87,29 @@ task search {
   if @has_searched { await sleep(150ms) }
   var findings = Map<Int, Finding>(), in_yard = List<Survey>()
   for block in copy @blocks {
-    await sleep(1ms)
-    surveyed = on_rack_in(block).map(slab => survey_of(slab))
-    findings[block.number] = search_block(job, surveyed, holds)
+    slabs = on_rack_in(block)
+    known = slabs.filter_map(slab => @surveys.get(slab.id))
+
+    // If the worker's script can't be loaded, a slow page is better than no search.
+    (surveyed, finding) = await worker.run(() => survey_and_search(job, slabs, known, holds))
+      else survey_and_search(job, slabs, known, holds)
+    for survey in surveyed {
+      if survey.slab.id.is_whole() { @surveys[survey.slab.id] = survey }
+    }
+
+    findings[block.number] = finding
     in_yard += surveyed
   }
 
   @results = Results { job, ledger: holds, findings, too_big: too_big_for(in_yard, job) }
+}
+
+fn survey_and_search(
+  job: Job,
+  slabs: [Frozen<Slab>],
+  known: [Survey],
+  ledger: Ledger,
+) -> (List<Survey>, Finding) {
+  surveyed = slabs.map(slab => known.first_where(it => it.slab.id == slab.id) else Survey.of(slab))
+  (surveyed, search_block(job, surveyed, ledger))
 }
