@@ -92,7 +92,7 @@ pub action release(hold: Hold, slabs: List<Frozen<Slab>>) {
 
   // This is the last copy of the hold, so the Undo is offered again if it couldn't be saved.
   while await toasts.show_with_button(
-    "{words.whereabouts(hold.slab_ids())}: back on sale.",
+    "Released {hold.customer}. {words.whereabouts(hold.slab_ids())}: back on sale.",
     "Undo",
   ) {
     match save(it => rack.restore(edit it, hold, seen, slabs)) {

@@ -255,8 +255,8 @@ test "a tab that hasn't heard of a new customer can't release their slabs" {
   tab.store(:unsent, "reservations", with_ben, is_heard: false)
   tab.click("Release for Studio Bianchi")
   expect saved_text(tab) == with_ben and tab.texts(css(".hold h2")) == ["Okafor Kitchens", "Ben"]
-  expect tab.is_visible("Block 203, slabs 6 and 7: back on sale.")
-  expect not tab.is_visible("Block 218, slab 2: back on sale.")
+  expect tab.is_visible("Released Hotel Miramare. Block 203, slabs 6 and 7: back on sale.")
+  expect not tab.is_visible("Released Studio Bianchi. Block 218, slab 2: back on sale.")
 }
 
 test "a reservation that can't be saved isn't made, and its tab still hears the others" {

@@ -18,8 +18,13 @@ test "a printed ticket has its whole layout, and nothing of the page or its othe
   tab.click("Cut ticket for Ada")
   (slabs, cut_list) = (read_slabs(tab, "dialog"), tab.texts(css("dialog td")))
   not_for_paper = [
-    "Hotel Miramare", "Okafor Kitchens", "Slabs for the Job", "Block 218, slab 2: back on sale.",
-    "Release for Ada", "Print", "Close",
+    "Hotel Miramare",
+    "Okafor Kitchens",
+    "Slabs for the Job",
+    "Released Studio Bianchi. Block 218, slab 2: back on sale.",
+    "Release for Ada",
+    "Print",
+    "Close",
   ]
   for text in not_for_paper { expect tab.is_visible(text) }
 
@@ -100,7 +105,7 @@ test "a remnant is reserved, released and cut until it's used up, and each ticke
   expect in_yard(tab, 322, 3) == ["322-3R1", "3097 × 1046 mm", "Reserved for Ben"]
   show_reserved(tab)
   tab.click("Release for Ben")
-  expect tab.is_visible("Block 322, remnant 322-3R1: back on sale.")
+  expect tab.is_visible("Released Ben. Block 322, remnant 322-3R1: back on sale.")
   show_shortlist(tab)
   expect card(tab, 1) == "322-3R1 at €1,361"
 
