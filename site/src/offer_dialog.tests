@@ -262,6 +262,37 @@ test "the cut list alone is enough to mark out every piece and remnant as it's d
 }
 
 const outgrown = "The job has a piece that this layout leaves out. Close it to see the shortlist."
+const shrunk = "This layout has a piece that the job no longer has. Close it to see the shortlist."
+
+fn other_saw(now: Int) -> Text {
+  "The saw has changed to {now} mm, and this layout is for 4 mm. Close it to see the shortlist."
+}
+
+test "an open layout can't be reserved for another saw, or with a piece that was removed" {
+  set_time_limit(2m)
+  (tab, other) = (open_page(), open_page())
+  tab.click("Open Calacatta Oro")
+  for saw in [12, 3] {
+    other.type("Saw width", "{saw}")
+    settle()
+    expect not tab.is_visible("Reserve") and tab.is_visible(other_saw(saw))
+  }
+
+  other.type("Saw width", "4")
+  settle()
+  expect tab.is_visible("Reserve")
+  other.click("Remove piece 2")
+  settle()
+  expect not tab.is_visible("Reserve") and tab.is_visible(shrunk)
+
+  other.click("Undo")
+  reserve_for(tab, "Ada")
+  expect tab.is_visible("Block 322, slabs 3 and 4: reserved for Ada.")
+  other.type("Saw width", "12")
+  show_reserved(tab)
+  tab.click("Cut ticket for Ada")
+  expect tab.has_text(css("dialog .details small"), "for a saw of 4 mm")
+}
 
 test "an open layout can't be reserved once another tab has named a piece that it leaves out" {
   set_time_limit(2m)
