@@ -80,6 +80,13 @@ pub fn reserve(plan: Plan, customer: Str, slabs: [Frozen<Slab>]) -> Bool {
   claim if result { Storage.set_if_unchanged returned true }
   claim if result { (old desk.draft).is_covered_by(plan.job) }
 
+  // What's reserved has just the pieces and the saw that are on the form.
+  claim if result {
+    plan.job.kerf == (old desk.draft).kerf
+      and (old desk.draft).job() is some(typed)
+      and is_permutation(plan.job.pieces, typed.pieces)
+  }
+
   if not desk.draft.is_covered_by(plan.job) { return false }
   save(it => rack.reserve(edit it, plan, customer, slabs)) == :saved
 }
