@@ -92,18 +92,31 @@ pub fn Draft.job(self) -> Job? {
   Job { pieces, kerf: @kerf }
 }
 
-// Whether slabs for this job would leave out none of the rows, as they're typed now.
-pub fn Draft.is_covered_by(self, job: Job) -> Bool {
-  claim if result {
+// How a layout's job differs from what's typed.
+pub type Mismatch = piece_left_out | piece_removed | other_saw
+
+// This is none if the job has just the rows and the saw that are typed now, in any order.
+pub fn Draft.mismatch_with(self, job: Job) -> Mismatch? {
+  claim if result is none {
     every row in @rows {
       row.is_blank() or job.pieces.any(piece => row.describes(piece))
     }
   }
 
-  typed = @job() else return false
-  typed.pieces.all(
-    piece => typed.pieces.count(it => it == piece) <= job.pieces.count(it => it == piece)
-  )
+  claim (result is none)
+    == (job.kerf == @kerf and @job() is some(typed) and is_permutation(job.pieces, typed.pieces))
+
+  typed = @job() else return :piece_left_out
+
+  // This goes by the count, since removing a row renames any nameless pieces below it.
+  if typed.pieces.size < job.pieces.size { return :piece_removed }
+  for piece in typed.pieces + job.pieces {
+    if typed.pieces.count(it => it == piece) != job.pieces.count(it => it == piece) {
+      return :piece_left_out
+    }
+  }
+
+  if job.kerf != @kerf { :other_saw } else { none }
 }
 
 // The letter that a row's piece has in the drawings. A blank row has no piece.

@@ -34,3 +34,9 @@ test "whatever ids were saved, every row is kept, and no two share an id" (
   expect draft.rows[..rows.size].map(row => row.length) == rows.map(row => row.length)
   expect Set.of(draft.rows.map(row => row.id)).size == rows.size + 1
 }
+
+test "removing a nameless row counts as a removal, though it renames the next" {
+  job = draft_of([("900", "600"), ("1200", "50")]).job() else panic("both rows have their sizes")
+  expect draft_of([("1200", "50")]).mismatch_with(job) == :piece_removed
+  expect draft_of([]).mismatch_with(job) == :piece_removed
+}

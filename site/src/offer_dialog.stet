@@ -53,9 +53,14 @@ pub view OfferDialog(first: Offer, on.close) {
       }
       view actions() {
         // Another tab, or a toast's Undo, can change the job while this is open.
-        if not desk.draft.is_covered_by(@offer.plan.job) {
+        if desk.draft.mismatch_with(@offer.plan.job) is some(mismatch) {
           <p class="problem" role="alert">
-            "The job has a piece that this layout leaves out. Close it to see the shortlist."
+            match mismatch {
+              :piece_left_out => "The job has a piece that this layout leaves out."
+              :piece_removed => "This layout has a piece that the job no longer has."
+              :other_saw => "The saw has changed to {desk.draft.kerf} mm, and this layout is for {@offer.plan.job.kerf} mm."
+            }
+            " Close it to see the shortlist."
           </p>
           return
         }

@@ -309,7 +309,7 @@ test "an open layout can't be reserved once another tab has named a piece that i
   expect tab.is_visible("Block 322, slabs 3 and 4: reserved for Ada.")
 }
 
-test "an open layout can be reserved just when it has every piece that's now on the form" {
+test "an open layout can be reserved just when it has the pieces and the saw that are now on the form" {
   set_time_limit(2m)
   tab = open_page()
   tab.click("Open Calacatta Oro")
@@ -324,19 +324,29 @@ test "an open layout can be reserved just when it has every piece that's now on 
     top,  // The layout has only one of these.
   ]
 
-  var rng = random.new(3), times_open = 0
-  for _ in 0..30 {
-    var rows = in_layout.filter(row => row == top or rng.chance(0.7))
-    is_whole = rng.chance(0.3)
-    if not is_whole { rows.push(left_out[rng.below(left_out.size)]) }
-    var draft = Draft {}
+  var rng = random.new(3), seen = Set<List<Text>>()
+  for _ in 0..60 {
+    var rows = in_layout.filter(row => row == top or rng.chance(0.8))
+    kept = rows.count(row => not row.is_blank())
+    added: Row? = if rng.chance(0.5) { left_out[rng.below(left_out.size)] } else { none }
+    if added is some(row) { rows.push(row) }
+    rng.shuffle(edit rows)
+    var draft = Draft { kerf: if rng.chance(0.6) { 4 } else if rng.chance(0.5) { 3 } else { 5 } }
     draft.replace_rows(rows)
     tab.store(:unsent, "job", json.encode(draft))
-    expect tab.is_visible("Reserve") == is_whole and tab.is_visible(outgrown) != is_whole
-    times_open += Int(is_whole)
+
+    // Where several are true, it gives one.
+    var reasons = List<Text>()
+    if added is not none { reasons.push(outgrown) }
+    if kept < 3 { reasons.push(shrunk) }
+    if draft.kerf != 4 { reasons.push(other_saw(draft.kerf)) }
+    given = tab.texts(css("dialog .problem"))
+    expect given.size == min(1, reasons.size) and given.all(it => reasons.has(it))
+    expect tab.is_visible("Reserve") == reasons.is_empty()
+    seen.add(given)
   }
 
-  expect 5 <= times_open <= 25
+  expect seen.size == 5
 }
 
 test "a single piece is shown with its length across, however it lies" {

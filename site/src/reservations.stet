@@ -74,11 +74,11 @@ fn save(change: pure fn(edit Ledger) -> Bool) -> Outcome {
   outcome
 }
 
-// Returns false, and reserves nothing, unless the plan has every piece that's on the desk, all of
+// Returns false, and reserves nothing, unless the plan is for the job that's on the desk, all of
 // its stone is free, and that was saved. `slabs` is the yard's stock.
 pub fn reserve(plan: Plan, customer: Str, slabs: [Frozen<Slab>]) -> Bool {
   claim if result { Storage.set_if_unchanged returned true }
-  claim if result { (old desk.draft).is_covered_by(plan.job) }
+  claim if result { (old desk.draft).mismatch_with(plan.job) is none }
 
   // What's reserved has just the pieces and the saw that are on the form.
   claim if result {
@@ -87,7 +87,7 @@ pub fn reserve(plan: Plan, customer: Str, slabs: [Frozen<Slab>]) -> Bool {
       and is_permutation(plan.job.pieces, typed.pieces)
   }
 
-  if not desk.draft.is_covered_by(plan.job) { return false }
+  if desk.draft.mismatch_with(plan.job) is not none { return false }
   save(it => rack.reserve(edit it, plan, customer, slabs)) == :saved
 }
 
