@@ -1,7 +1,7 @@
 import random
 import test_tabs { BrowserTab, css }
 import ./drawings { Box, box_at, expect_lawful, read_slabs }
-import ./pages { enter_piece, open_page, start_from }
+import ./pages { enter_job, enter_piece, open_page, start_from }
 
 with test_tabs
 
@@ -80,6 +80,50 @@ test "a touch that's interrupted puts the piece back" {
   expect cut(tab, "A").x < before.x - 290.0
   tab.cancel_touch()
   expect cut(tab, "A") == before
+}
+
+// Swipes up from the middle of a box on a slab.
+fn swipe_up(tab: BrowserTab, slab: Str, from: Box) {
+  (marks, x, y) = (
+    css("dialog [data-slab='{slab}'] .marks"),
+    from.x + from.width / 2.0,
+    from.y + from.height / 2.0,
+  )
+  tab.finger_down(marks, x, y)
+  tab.finger_move(marks, x, y - 1500.0)
+  tab.finger_up()
+}
+
+test "on a phone, a swipe on bare stone scrolls to Reserve, and one on a piece drags it" {
+  set_time_limit(2m)
+  tab = open_page()
+  tab.resize(390, 800)
+  enter_job(tab, List.filled(4, (1800, 1000)))
+  tab.click(css(".offer:first-child button"))
+  slabs = read_slabs(tab, "dialog")
+  expect slabs.map(slab => slab.label) == ["114-3", "114-4", "114-5", "114-6"]
+  var bottom = bottom_of_reserve(tab)
+  expect bottom > 800.0
+  for slab in slabs[1..] {
+    if bottom <= 800.0 { break }
+    swipe_up(tab, slab.label, slab.remnant else panic("{slab.label} has no remnant"))
+    expect bottom_of_reserve(tab) < bottom
+    bottom = bottom_of_reserve(tab)
+  }
+
+  expect bottom <= 800.0 and read_slabs(tab, "dialog") == slabs
+  expect tab.has_text(css("dialog .leftover"), "Leaves 6.74 m² in 4 remnants")
+  expect not tab.is_visible("Put the pieces back")
+
+  before = cut(tab, "C")
+  with_c = slabs.first_where(slab => slab.cuts.has("C")) else panic("C isn't drawn")
+  swipe_up(tab, with_c.label, before)
+  expect cut(tab, "C").y < before.y and tab.is_visible("Put the pieces back")
+}
+
+fn bottom_of_reserve(tab: BrowserTab) -> F64 {
+  box = tab.bounding_box("Reserve")
+  box.y + box.height
 }
 
 test "closing in the middle of a drag leaves the shortlist as it was" {
