@@ -7,6 +7,9 @@ import { withPage } from "./support/chromium.mjs";
 import { jobOf } from "./support/jobs.mjs";
 import { openLayout } from "./support/steps.mjs";
 
+// This brings all of the slab into view.
+const scrolled = 100;
+
 // This runs in the page.
 function findStarts() {
   const piece = document.querySelector("dialog [data-mark=C] rect");
@@ -32,6 +35,7 @@ await withPage(async (page) => {
   await page.send("Emulation.setTouchEmulationEnabled", { enabled: true });
   await openLayout(page, jobOf(4, () => ({ length: 1800, width: 1000 })));
   await sleep(500);
+  await page.evaluate(`document.querySelector("dialog").scrollTop = ${scrolled}`);
   const touch = (type, ...touchPoints) => page.send("Input.dispatchTouchEvent", { type, touchPoints });
 
   const wrong = [];
@@ -47,9 +51,9 @@ await withPage(async (page) => {
       await sleep(100);
       const { hasScrolled, hasMoved } = await page.evaluate(`{
         const [dialog, putBack] = ["dialog", "dialog .link"].map((it) => document.querySelector(it));
-        const found = { hasScrolled: dialog.scrollTop > 0, hasMoved: putBack !== null };
+        const found = { hasScrolled: dialog.scrollTop > ${scrolled}, hasMoved: putBack !== null };
         putBack?.click();
-        dialog.scrollTop = 0;
+        dialog.scrollTop = ${scrolled};
         found
       }`);
       if (hasMoved !== isOnPiece || hasScrolled === isOnPiece) {
@@ -60,4 +64,12 @@ await withPage(async (page) => {
   }
 
   assert.deepEqual(wrong, []);
+
+  const { x, y } = await page.middleOf("dialog [data-mark=C] rect");
+  const fingers = (gap) => [-1, 1].map((side) => ({ id: side + 1, x: x + side * gap, y }));
+  await touch("touchStart", ...fingers(20));
+  for (let gap = 30; gap <= 80; gap += 10) await touch("touchMove", ...fingers(gap));
+  await touch("touchEnd");
+  await sleep(300);
+  assert.ok((await page.evaluate("visualViewport.scale")) > 1, "a pinch on a piece should zoom");
 });

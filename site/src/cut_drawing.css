@@ -23,7 +23,6 @@ text { font-size: var(--letter); font-weight: 600; text-anchor: middle; dominant
 
 /* The stone gets a layer of its own, so that a drag doesn't paint it again. */
 .movable :global(.stone) { will-change: transform }
-.movable :global(.marks) { touch-action: pinch-zoom }
 .movable .cut { cursor: grab; outline: none }
 .movable .cut:active { cursor: grabbing }
 .movable .cut:is(:hover, :focus-visible) rect { stroke-width: 4px }

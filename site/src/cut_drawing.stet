@@ -1,4 +1,5 @@
 // Draws an offer's slabs side by side, with each cut and remnant on the stone.
+import browser
 import ./geometry { Rect }
 import ./offer { Offer }
 import ./slab_picture { SlabPicture }
@@ -46,6 +47,10 @@ view SlabWithCuts(offer: Offer, index: Size, is_movable: Bool, on.move: Move, on
 
   fn grab(piece: Size, event: PointerEvent) {
     if event.button != 0 { return }
+
+    // A browser also gives a piece a touch that's only near it, which is left to scroll.
+    is_on_piece = 0.0 <= event.x <= event.width and 0.0 <= event.y <= event.height
+    if event.touch and not is_on_piece { return }
     @push = none
     @grip = Grip {
       piece,
@@ -63,6 +68,12 @@ view SlabWithCuts(offer: Offer, index: Size, is_movable: Bool, on.move: Move, on
     dx = ((event.client_x - held.client_x) * scale).round().to_int() else return
     dy = ((event.client_y - held.client_y) * scale).round().to_int() else return
     shift(held.piece, held.start, dx, dy)
+  }
+
+  // `touch-action` would also hold for a touch that's only near. Two fingers may still zoom.
+  fn stop_scrolling(handle: EventHandle) {
+    swipe = browser.event_of(handle)?.as<TouchEvent>() else return
+    if @grip is not none and swipe.touches.size == 1 { swipe.prevent_default() }
   }
 
   fn let_go(event: PointerEvent, puts_back: Bool) {
@@ -108,6 +119,7 @@ view SlabWithCuts(offer: Offer, index: Size, is_movable: Bool, on.move: Move, on
             aria-label="Move {mark}"
             on.pointerdown={grab(piece, event)}
             on.pointermove={}
+            on.touchmove={stop_scrolling(event.handle)}
             on.keydown={nudge(piece, event)}
             on.blur={@push = none}
           />
