@@ -29,9 +29,13 @@ pub view LayoutSheet(offer: Offer, drawing: view(), actions: view(), on.close) {
     <section>
       <h3>"Cut list"</h3>
       <CutList offer={offer}/>
-      <small>
-        "In millimeters, from the slab's outermost points, for a saw of {offer.plan.job.kerf} mm."
-      </small>
+      origin = if offer.plan.slabs.all(slab => slab.id.is_whole()) {
+        "the slab's outermost points"
+      } else {
+        "a remnant's own edges or a whole slab's outermost points"
+      }
+
+      <small>"In millimeters, from {origin}, for a saw of {offer.plan.job.kerf} mm."</small>
     </section>
   </div>
 }

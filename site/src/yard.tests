@@ -1,7 +1,7 @@
 // Selling the remnants that Ada's kitchen left.
 import test_tabs { BrowserTab, css }
 import ./drawings { box_at, expect_lawful, read_slabs }
-import ./pages { card, choices, enter_job, open_after_adas_cut, reserve_for, settle }
+import ./pages { card, choices, enter_job, open_after_adas_cut, reserve_for, settle, show_reserved }
 
 with test_tabs
 
@@ -72,6 +72,49 @@ test "a pair on two remnants keeps to one place in the block, wherever it's drag
   }
 
   expect corners.size == 4
+}
+
+const note = "dialog .details small"
+const from_slabs = "In millimeters, from the slab's outermost points"
+
+const from_remnants =
+  "In millimeters, from a remnant's own edges or a whole slab's outermost points"
+
+test "a cut list on remnants says that it measures from their edges, on screen and on paper" {
+  set_time_limit(2m)
+  tab = open_after_adas_cut()
+  enter_job(tab, [(900, 500)], is_mirrored: true)
+  expect card(tab, 1) == "322-3R1 + 322-4R1 at €1,597"
+  tab.click("Open Calacatta Oro")
+  expect (figures(tab, "From left")[1], figures(tab, "From top")[1]) == (64, 5)
+  expect tab.texts(css(note)) == ["{from_remnants}, for a saw of 4 mm."]
+  reserve_for(tab, "Ben")
+  show_reserved(tab)
+  for (customer, start) in [("Ada", from_slabs), ("Ben", from_remnants)] {
+    tab.click("Cut ticket for {customer}")
+    for is_printing in [true, false] {
+      tab.set_printing(is_printing)
+      expect tab.texts(css(note)) == ["{start}, for a saw of 4 mm."]
+    }
+
+    tab.click("Close")
+  }
+}
+
+test "a cut list speaks of remnants just when any of its stone is one, and gives its own saw" {
+  set_time_limit(2m)
+  tab = open_after_adas_cut()
+  enter_job(tab, [(1000, 500)], is_mirrored: true)
+  tab.type("Saw width", "2")
+  settle()
+  tab.click("Open Calacatta Oro")
+  for choice in ["322-2 + 322-3R1", "322-4R1 + 322-5"] {
+    tab.click(choice)
+    expect tab.texts(css(note)) == ["{from_remnants}, for a saw of 2 mm."]
+  }
+
+  tab.click("322-1 + 322-2")
+  expect tab.texts(css(note)) == ["{from_slabs}, for a saw of 2 mm."]
 }
 
 test "a pair that two remnants don't both reach takes one of them and a whole neighbor" {
