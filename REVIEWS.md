@@ -1,5 +1,7 @@
 # Reviews
 
+The bugs of both reviews have been fixed. Each of their questions is now a rule or a limit in README.md.
+
 ## 2027-01-09, of dfa314c
 
 Two bugs. Both lose a reservation in a crash, and both need a job that's slow to search.
