@@ -90,6 +90,12 @@ pub fn card(tab: BrowserTab, nth: Int) -> Text {
 
 pub fn choices(tab: BrowserTab) -> List<Text> { tab.texts(css("dialog .segmented button")) }
 
+// A question takes no answer until it's on screen.
+pub fn answer(tab: BrowserTab, button: Str) {
+  wait(200ms)
+  tab.click(button)
+}
+
 // Asks to mark a customer's job as cut, and gives the question's words.
 pub fn ask_to_cut(tab: BrowserTab, customer: Str) -> Text {
   show_reserved(tab)
@@ -99,7 +105,7 @@ pub fn ask_to_cut(tab: BrowserTab, customer: Str) -> Text {
 
 pub fn mark_as_cut(tab: BrowserTab, customer: Str) {
   _ = ask_to_cut(tab, customer)
-  tab.click("Mark as cut")
+  answer(tab, "Mark as cut")
   settle()
 }
 
@@ -112,7 +118,7 @@ pub fn ask_to_take_back(tab: BrowserTab, customer: Str) -> Text {
 
 pub fn take_back(tab: BrowserTab, customer: Str) {
   _ = ask_to_take_back(tab, customer)
-  tab.click("Not cut after all")
+  answer(tab, "Not cut after all")
   settle()
 }
 

@@ -16,13 +16,13 @@ pub fn ask(title: Str, detail: Str, accept: Str) -> Bool {
   await dialog.confirm(title, detail: detail, accept: accept, is_destructive: true)
 }
 
-// The first frame draws the question, and the browser may begin one more before it shows that.
+// The first frame draws the question, and Chromium may begin four more before that's on screen.
 action note_when_shown() {
   restart if running
 
   @shown_at = none
   await next_draw()
-  for _ in 0..3 { _ = await Window.next_frame() }
+  for _ in 0..6 { _ = await Window.next_frame() }
 
   // An event's time is on the same clock as a click's, which in a page test a frame's isn't.
   @shown_at = Event("shown").time_stamp

@@ -2,7 +2,7 @@ import random
 import test_tabs { BrowserTab, css, open_blank_tab }
 import ./drawings { read_slabs }
 import ./pages {
-  enter_piece, open_page, reserve_calacatta, reserve_for, settle, show_reserved, start_from,
+  answer, enter_piece, open_page, reserve_calacatta, reserve_for, settle, show_reserved, start_from,
 }
 
 with test_tabs
@@ -185,7 +185,7 @@ test "unreadable reservations are given up only after a yes, and the rest are ke
   expect tab.is_visible(unreadable) and saved_text(tab) == damaged
 
   tab.click("See which can be kept")
-  tab.click("Put them on sale")
+  answer(tab, "Put them on sale")
   tab.reload()
   settle()
   expect not is_offered(tab, "322-3") and is_offered(tab, "322-1")
@@ -198,7 +198,7 @@ test "if nothing at all can be read, the yard's opening reservations are the one
   tab = open_page()
   tab.store(:unsent, "reservations", `{"holds":[{"cust`)
   tab.click("See which can be kept")
-  tab.click("Put them on sale")
+  answer(tab, "Put them on sale")
   show_reserved(tab)
   expect tab.texts(css(".hold h2")) == ["Okafor Kitchens", "Studio Bianchi", "Hotel Miramare"]
 }
@@ -211,7 +211,7 @@ test "a yes doesn't replace reservations that another tab has changed meanwhile"
   tab.store(:unsent, "reservations", damaged)
   tab.click("See which can be kept")
   tab.store(:unsent, "reservations", sound, is_heard: false)
-  tab.click("Put them on sale")
+  answer(tab, "Put them on sale")
   expect saved_text(tab) == sound
   expect tab.is_visible(not_saved)
 }
@@ -351,7 +351,7 @@ test "an earlier version's reservations that can't be read are given up only aft
   tab = open_after_upgrade(earlier_text.replace(`]}]}`, `]},{}]}`))
   expect tab.is_visible(unreadable)
   tab.click("See which can be kept")
-  tab.click("Put them on sale")
+  answer(tab, "Put them on sale")
   show_reserved(tab)
   expect tab.texts(css(".hold h2")) == ["Eve"]
 }
@@ -373,7 +373,7 @@ test "recovery says who loses their reservation" {
     == "Still reserved: Ada (Block 322, slab 3). "
       + "Given up: Ben (Block 322, slabs 3 and 4); Cy (Block 32, slab 3); 1 more that can't be read."
       + " {warning}"
-  tab.click("Put them on sale")
+  answer(tab, "Put them on sale")
   show_reserved(tab)
   expect tab.texts(css(".hold hgroup")) == ["Ada Calacatta Oro Block 322, slab 3"]
 }
@@ -402,7 +402,7 @@ test "recovery keeps, lists and counts cut jobs too" {
       + "Given up: An unknown customer (Block 114, slab 2, already cut); "
       + "Dan (Block 114, slab 3 with remnant 114-4R?, already cut); Eve (Block 114, slab 1); "
       + "1 more that can't be read. {warning}"
-  tab.click("Put them on sale")
+  answer(tab, "Put them on sale")
   expect saved_text(tab) == `{"holds":[` + "{ada},{cy}" + `]}`
 }
 
@@ -438,7 +438,7 @@ test "however the holds are damaged, each one that a yes gives up was listed or 
       ((customer, slabs)) => `{"customer":` + json.encode(customer) + `,"slabs":` + slabs.0 + `}`
     )
     question = question_about(tab, `{"holds":[null,` + entries.join(",") + `]}`)
-    tab.click("Put them on sale")
+    answer(tab, "Put them on sale")
 
     var listed = List<Text>(), counted = 1
     for (customer, slabs) in holds {
@@ -478,7 +478,7 @@ test "what a later version saved outlasts reserving, releasing, Undo and recover
   expect has_later_fields(tab)
 
   _ = question_about(tab, saved_text(tab).replace(`"Ben"`, `7`))
-  tab.click("Put them on sale")
+  answer(tab, "Put them on sale")
   expect tab.texts(css("[role=tab] .badge")) == ["1"] and has_later_fields(tab)
 }
 
@@ -507,7 +507,7 @@ test "no save drops or changes an unknown field, whatever it holds and wherever 
     (kept_ada, top) = (ada.replace(`"layout"`, `"unread_layout"`), `],` + field + `}`)
 
     _ = question_about(tab, `{"holds":[` + [ada, "7", ben].join(",") + top)
-    tab.click("Put them on sale")
+    answer(tab, "Put them on sale")
     expect saved_text(tab) == `{"holds":[` + "{kept_ada},{ben}{top}"
     show_reserved(tab)
     tab.click("Release for Ada")
@@ -517,7 +517,7 @@ test "no save drops or changes an unknown field, whatever it holds and wherever 
 
     // The top is kept even if it has no list.
     _ = question_about(tab, `{"holds":null,` + field + `}`)
-    tab.click("Put them on sale")
+    answer(tab, "Put them on sale")
     expect saved_text(tab).contains("Hotel Miramare") and saved_text(tab).ends_with(top)
   }
 }

@@ -1,8 +1,9 @@
 import test_tabs { css }
 import ./drawings { DrawnSlab, expect_lawful, read_slabs }
 import ./pages {
-  adas_cut, ask_to_cut, card, enter_job, in_yard, mark_as_cut, open_after_adas_cut, open_page,
-  read_ticket, reserve_calacatta, reserve_for, saved_text, settle, show_reserved, show_shortlist,
+  adas_cut, answer, ask_to_cut, card, enter_job, in_yard, mark_as_cut, open_after_adas_cut,
+  open_page, read_ticket, reserve_calacatta, reserve_for, saved_text, settle, show_reserved,
+  show_shortlist,
 }
 
 with test_tabs
@@ -77,7 +78,7 @@ test "a job is marked as cut only after a yes, and then keeps its ticket and has
   (ticket, reserved) = (read_ticket(tab, "Ada"), saved_text(tab))
   expect ask_to_cut(tab, "Ada")
     == "322-3R1 (3097 × 1046 mm) and 322-4R1 (1058 × 532 mm) go on the rack."
-  tab.click("Cancel")
+  answer(tab, "Cancel")
   expect saved_text(tab) == reserved and tab.texts(css("[role=tab] .badge")) == ["4"]
   expect tab.count(css(".cut-jobs")) == 0
 
@@ -92,6 +93,17 @@ test "a job is marked as cut only after a yes, and then keeps its ticket and has
     tab.reload()
     settle()
   }
+}
+
+// test/early_answers.mjs tries each question, with input that a busy page hears late.
+test "a yes that comes before its question is on screen does nothing" {
+  set_time_limit(2m)
+  tab = open_page()
+  _ = ask_to_cut(tab, "Studio Bianchi")
+  tab.click("Mark as cut")
+  expect tab.count(css(".cut-jobs")) == 0
+  answer(tab, "Mark as cut")
+  expect tab.texts(css(".cut-jobs h2")) == ["Cut", "Studio Bianchi"]
 }
 
 test "a remnant is reserved, released and cut until it's used up, and each ticket stays as it was" {
@@ -132,7 +144,7 @@ test "a reservation that has no ticket uses its slab up" {
   set_time_limit(2m)
   tab = open_page()
   expect ask_to_cut(tab, "Studio Bianchi") == "No remnant goes on the rack. 218-2 is used up."
-  tab.click("Mark as cut")
+  answer(tab, "Mark as cut")
   expect tab.count(css(".problem")) == 0 and in_yard(tab, 218, 2) == ["218-2", "Used up"]
 }
 
@@ -203,7 +215,7 @@ test "a yes does nothing if another tab has released or cut the job while it was
   }
 
   before = saved_text(other)
-  tab.click("Mark as cut")
+  answer(tab, "Mark as cut")
   expect tab.is_visible("That reservation has changed in another tab, so nothing was done.")
   expect saved_text(tab) == before
 }

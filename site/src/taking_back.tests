@@ -1,9 +1,9 @@
 // Taking back a cut that was marked by mistake.
 import test_tabs { BrowserTab, css }
 import ./pages {
-  ask_to_take_back, card, choices, enter_job, in_yard, mark_as_cut, open_after_adas_cut, open_page,
-  read_ticket, reserve_calacatta, reserve_for, saved_text, settle, show_reserved, show_shortlist,
-  take_back,
+  answer, ask_to_take_back, card, choices, enter_job, in_yard, mark_as_cut, open_after_adas_cut,
+  open_page, read_ticket, reserve_calacatta, reserve_for, saved_text, settle, show_reserved,
+  show_shortlist, take_back,
 }
 
 with test_tabs
@@ -27,7 +27,7 @@ test "a cut is taken back only after a yes, and is then the reservation that it 
   cut = saved_text(tab)
   expect ask_to_take_back(tab, "Ada")
     == "{never_sawn} 322-3R1 (3097 × 1046 mm) and 322-4R1 (1058 × 532 mm) come off the rack."
-  tab.click("Cancel")
+  answer(tab, "Cancel")
   expect saved_text(tab) == cut and count_on_tab(tab) == "3"
   expect tab.texts(css(".cut-jobs h2")) == ["Cut", "Ada"]
 
@@ -73,7 +73,7 @@ test "a job that has no ticket gets its used-up slabs back" {
   expect in_yard(tab, 203, 5) == ["203-6", "Used up"]
     and in_yard(tab, 203, 6) == ["203-7", "Used up"]
   expect ask_to_take_back(tab, "Hotel Miramare") == "{never_sawn} No remnant comes off the rack."
-  tab.click("Not cut after all")
+  answer(tab, "Not cut after all")
   expect count_on_tab(tab) == "3" and tab.count(css(".problem")) == 0
   for nth in [5, 6] {
     expect in_yard(tab, 203, nth) == ["203-{nth + 1}", "Reserved for Hotel Miramare"]
@@ -92,7 +92,7 @@ test "taking back a cut of a remnant leaves the cut before it alone" {
   ticket = read_ticket(tab, "Ben")
   mark_as_cut(tab, "Ben")
   expect ask_to_take_back(tab, "Ben") == "{never_sawn} 322-3R2 (1583 × 1036 mm) comes off the rack."
-  tab.click("Not cut after all")
+  answer(tab, "Not cut after all")
   expect read_ticket(tab, "Ben") == ticket and tab.texts(css(".cut-jobs h2")) == ["Cut", "Ada"]
   expect in_yard(tab, 322, 3) == ["322-3R1", "3097 × 1046 mm", "Reserved for Ben"]
   expect first_card_for(tab, 900, 500) == "322-4R1 at €236"
@@ -167,7 +167,7 @@ test "taking a cut back and marking it again clears damage to a remnant's edges"
   expect ask_to_take_back(tab, "Ada")
     == "{never_sawn} 322-4R1 (1058 × 532 mm) comes off the rack. "
       + "The damaged record of what's left of 322-3 is cleared."
-  tab.click("Not cut after all")
+  answer(tab, "Not cut after all")
   expect screens_with_damage(tab) == 0
   mark_as_cut(tab, "Ada")
   expect in_yard(tab, 322, 3)[..2] == ["322-3R1", "3097 × 1046 mm"] and saved_text(tab) == sound
@@ -197,7 +197,7 @@ test "a yes does nothing if another tab has taken the cut back, or its remnant, 
   if is_reserved { reserve_remnant_for_ben(other) } else { take_back(other, "Ada") }
 
   before = saved_text(other)
-  tab.click("Not cut after all")
+  answer(tab, "Not cut after all")
   expect saved_text(tab) == before
   expect tab.is_visible(
     if is_reserved {

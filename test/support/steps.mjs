@@ -30,7 +30,7 @@ export async function reserveFirstCard(page, customer) {
 // A question takes no answer until it's on screen.
 export async function sayYes(page) {
   await page.texts("dialog button");
-  await page.evaluate(`(async () => { for (let n = 0; n < 5; n++) await new Promise(requestAnimationFrame) })()`);
+  await page.evaluate(`(async () => { for (let n = 0; n < 8; n++) await new Promise(requestAnimationFrame) })()`);
   await page.click("dialog button:last-of-type");
 }
 
