@@ -2,7 +2,7 @@ import json
 import test_tabs { BrowserTab, css }
 import ./draft { Draft, Row, most_rows }
 import ./drawings { expect_lawful, read_slabs }
-import ./pages { open_page, reserve_for, settle }
+import ./pages { first_card, open_page, reserve_for, settle, show }
 
 with test_tabs
 
@@ -21,7 +21,7 @@ test "the longest job that the form takes is laid out by the rules" {
   tab.store(:unsent, "job", json.encode(longest))
   settle()
   expect tab.is_disabled("Add a piece")
-  slabs = read_slabs(tab, ".offer:first-child")
+  slabs = read_slabs(tab, first_card)
   expect slabs.sum(slab => slab.cuts.size) == 26 + 7
   expect_lawful(slabs, 4.0)
 }
@@ -29,8 +29,8 @@ test "the longest job that the form takes is laid out by the rules" {
 test "each screen fits a phone" {
   tab = open_page()
   tab.resize(360, 740)
-  for screen in [3, 2, 1] {
-    tab.click(css("[role=tab]:nth-of-type({screen})"))
+  for screen in ["Reserved", "The yard", "Shortlist"] {
+    show(tab, screen)
     expect not tab.overflows_horizontally(css("html"))
   }
 

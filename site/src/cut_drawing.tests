@@ -1,7 +1,7 @@
 import random
 import test_tabs { BrowserTab, css }
 import ./drawings { Box, box_at, expect_lawful, read_slabs }
-import ./pages { enter_job, enter_piece, open_page, start_from }
+import ./pages { enter_job, enter_piece, first_card, open_page, start_from }
 
 with test_tabs
 
@@ -99,7 +99,7 @@ test "on a phone, a swipe on bare stone scrolls to Reserve, and one on a piece d
   tab = open_page()
   tab.resize(390, 800)
   enter_job(tab, List.filled(4, (1800, 1000)))
-  tab.click(css(".offer:first-child button"))
+  tab.click(css("{first_card} button"))
   slabs = read_slabs(tab, "dialog")
   expect slabs.map(slab => slab.label) == ["114-3", "114-4", "114-5", "114-6"]
   var bottom = bottom_of_reserve(tab)

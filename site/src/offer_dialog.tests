@@ -4,7 +4,9 @@ import test_tabs { BrowserTab, css }
 import ./draft { Draft, Row }
 import ./drawings { DrawnSlab, cut_marked, expect_lawful, numbers_at, read_slabs }
 import ./examples { Example }
-import ./pages { enter_piece, open_page, reserve_for, settle, show_reserved, start_from }
+import ./pages {
+  enter_piece, first_card, open_page, reserve_for, settle, show_reserved, start_from,
+}
 
 with test_tabs
 
@@ -12,7 +14,7 @@ test "the cut list gives each piece where it's drawn" {
   tab = open_page()
   tab.click("Open Calacatta Oro")
   slabs = read_slabs(tab, "dialog")
-  expect slabs == read_slabs(tab, ".offer:first-child")
+  expect slabs == read_slabs(tab, first_card)
   pieces = [
     ("A", "Island top", "2100 × 950"),
     ("B", "Counter", "1800 × 620"),
@@ -106,7 +108,7 @@ test "the remnant in the heading follows a moved piece" {
   tab = open_page()
   tab.click("Open Calacatta Oro")
   before = tab.texts(css("dialog .leftover"))
-  expect before == tab.texts(css(".offer:first-child .leftover"))
+  expect before == tab.texts(css("{first_card} .leftover"))
   tab.press_in("Move A", "shift+left")
   leftover = read_slabs(tab, "dialog").sum(slab => slab.remnant_area()).to_fixed(2)
   after = tab.texts(css("dialog .leftover"))

@@ -5,6 +5,11 @@ import ./draft { Draft, Row }
 import ./drawings { DrawnSlab, read_slabs }
 import ./stock
 
+pub const first_card = ".offer:first-child"
+
+pub const unreadable = "The saved reservations can't be read"
+pub const save_failed = "That couldn't be saved, so the reservations haven't changed."
+
 // Waits for the search to catch up.
 pub fn settle() { wait(1s) }
 
@@ -27,9 +32,7 @@ pub fn enter_piece(tab: BrowserTab, number: Int, length: Str, width: Str) {
 }
 
 // The marks on the pieces of the first offer, in alphabetical order.
-pub fn first_marks(tab: BrowserTab) -> List<Text> {
-  tab.texts(css(".offer:first-child .tag")).sorted()
-}
+pub fn first_marks(tab: BrowserTab) -> List<Text> { tab.texts(css("{first_card} .tag")).sorted() }
 
 // Reserves the layout that's open.
 pub fn reserve_for(tab: BrowserTab, customer: Str) {
@@ -42,7 +45,15 @@ pub fn reserve_calacatta(tab: BrowserTab, customer: Str) {
   reserve_for(tab, customer)
 }
 
-pub fn show_reserved(tab: BrowserTab) { tab.click(css("[role=tab]:nth-of-type(3)")) }
+// The Reserved tab's label ends with a count, so this goes by a part of the label.
+pub fn show(tab: BrowserTab, screen: Str) { tab.click(css("[role=tab]", showing: screen)) }
+
+pub fn show_reserved(tab: BrowserTab) { show(tab, "Reserved") }
+
+pub fn reserved_count(tab: BrowserTab) -> Text {
+  [count] = tab.texts(css("[role=tab] .badge")) else panic("just one tab has a count")
+  count
+}
 
 // Replaces the job with pieces of these lengths and widths.
 pub fn enter_job(tab: BrowserTab, sizes: [(Int, Int)], is_mirrored: Bool = false) {
@@ -73,11 +84,7 @@ pub const adas_cut = `{"customer":"Ada","slabs":[`
 
 pub fn open_after_adas_cut() -> BrowserTab {
   tab = open_tab("/")
-  tab.store(
-    :unsent,
-    "reservations",
-    json.encode(stock.opening_ledger()).replace(`]}]}`, `]},` + adas_cut + `]}`),
-  )
+  store_ledger(tab, json.encode(stock.opening_ledger()).replace(`]}]}`, `]},` + adas_cut + `]}`))
   settle()
   tab
 }
@@ -136,7 +143,21 @@ pub fn read_ticket(tab: BrowserTab, customer: Str) -> (List<DrawnSlab>, List<Tex
   ticket
 }
 
-pub fn saved_text(tab: BrowserTab) -> Text { tab.stored(:unsent, "reservations") else "" }
+pub fn saved_text(tab: BrowserTab) -> Text {
+  tab.stored(:unsent, "reservations") else panic("no ledger was saved")
+}
+
+// Saves a ledger's text as another tab would, or removes it.
+pub fn store_ledger(tab: BrowserTab, text: Str?, is_heard: Bool = true) {
+  tab.store(:unsent, "reservations", text, is_heard: is_heard)
+}
+
+// Changes a part of the saved ledger's text, wherever that part is found.
+pub fn damage(tab: BrowserTab, sound: Str, damaged: Str) {
+  expect saved_text(tab).contains(sound)
+  store_ledger(tab, saved_text(tab).replace(sound, damaged))
+  settle()
+}
 
 // What the yard says under one of a block's slabs.
 pub fn in_yard(tab: BrowserTab, block: Int, nth: Int) -> List<Text> {

@@ -1,8 +1,10 @@
+import json
 import random
 import test_tabs { BrowserTab, css, open_blank_tab }
 import ./drawings { read_slabs }
 import ./pages {
-  answer, enter_piece, open_page, reserve_calacatta, reserve_for, settle, show_reserved, start_from,
+  answer, damage, enter_piece, open_page, reserve_calacatta, reserve_for, reserved_count,
+  save_failed, saved_text, settle, show_reserved, start_from, store_ledger, unreadable,
 }
 
 with test_tabs
@@ -45,7 +47,7 @@ test "a reservation needs a name" {
   tab = open_page()
   reserve_calacatta(tab, "  ")
   expect tab.is_visible("Say who the slabs are for.") and tab.is_focused("Customer")
-  expect tab.texts(css("[role=tab] .badge")) == ["3"]
+  expect reserved_count(tab) == "3"
 }
 
 test "the cut ticket keeps the layout as it was adjusted, though the job has changed" {
@@ -99,10 +101,6 @@ test "a release puts slabs back on offer, and can't be undone once they're taken
   expect tab.texts(css(".hold h2"))[..2] == ["Ben", "Okafor Kitchens"]
 }
 
-fn saved_text(tab: BrowserTab) -> Text {
-  tab.stored(:unsent, "reservations") else panic("nothing was saved")
-}
-
 test "a saved layout that breaks a rule or can't be read isn't drawn, but its slabs stay reserved" {
   set_time_limit(2m)
   (sound, damaged) = each(
@@ -112,7 +110,7 @@ test "a saved layout that breaks a rule or can't be read isn't drawn, but its sl
   )
   tab = open_page()
   reserve_calacatta(tab, "Ada")
-  tab.store(:unsent, "reservations", saved_text(tab).replace(sound, damaged))
+  damage(tab, sound, damaged)
   tab.reload()
   settle()
   expect not is_offered(tab, "322-3") and is_offered(tab, "322-1")
@@ -131,7 +129,6 @@ test "a saved layout that breaks a rule or can't be read isn't drawn, but its sl
   expect tab.texts(css(".hold h2")) == ["Okafor Kitchens", "Hotel Miramare"]
 }
 
-const unreadable = "The saved reservations can't be read"
 const warning = "Giving up a cut job may put sawn stone on sale."
 
 // Reserves for Ada, and gives the saved text with one of Okafor's slabs made unreadable.
@@ -145,7 +142,7 @@ test "nothing is offered while it isn't clear which slabs are reserved" {
   tab = open_page()
   damaged = damaged_text(tab)
   sound = saved_text(tab)
-  tab.store(:unsent, "reservations", damaged)
+  store_ledger(tab, damaged)
   always(
     () => tab.count(css(".offer, .verdict")) == 0,
     () => {
@@ -155,7 +152,7 @@ test "nothing is offered while it isn't clear which slabs are reserved" {
   )
   expect tab.is_visible(unreadable) and saved_text(tab) == damaged
 
-  tab.store(:unsent, "reservations", sound)
+  store_ledger(tab, sound)
   settle()
   expect not tab.is_visible(unreadable) and tab.count(css(".offer")) > 0
 }
@@ -164,9 +161,7 @@ test "a reserved slab doesn't go back on sale when a digit of its block is lost"
   set_time_limit(2m)
   tab = open_page()
   reserve_calacatta(tab, "Ada")
-  damaged = saved_text(tab).replace(`{"block":322,"number":3}`, `{"block":32,"number":3}`)
-  tab.store(:unsent, "reservations", damaged)
-  settle()
+  damage(tab, `{"block":322,"number":3}`, `{"block":32,"number":3}`)
   expect tab.is_visible(unreadable) and tab.count(css(".offer")) == 0
 }
 
@@ -174,7 +169,7 @@ test "unreadable reservations are given up only after a yes, and the rest are ke
   set_time_limit(2m)
   tab = open_page()
   damaged = damaged_text(tab)
-  tab.store(:unsent, "reservations", damaged)
+  store_ledger(tab, damaged)
   tab.click("See which can be kept")
   expect tab.is_visible(
     "Still reserved: Hotel Miramare (Block 203, slabs 6 and 7); Studio Bianchi (Block 218, slab 2);"
@@ -196,7 +191,7 @@ test "unreadable reservations are given up only after a yes, and the rest are ke
 
 test "if nothing at all can be read, the yard's opening reservations are the ones kept" {
   tab = open_page()
-  tab.store(:unsent, "reservations", `{"holds":[{"cust`)
+  store_ledger(tab, `{"holds":[{"cust`)
   tab.click("See which can be kept")
   answer(tab, "Put them on sale")
   show_reserved(tab)
@@ -208,12 +203,12 @@ test "a yes doesn't replace reservations that another tab has changed meanwhile"
   tab = open_page()
   damaged = damaged_text(tab)
   sound = saved_text(tab)
-  tab.store(:unsent, "reservations", damaged)
+  store_ledger(tab, damaged)
   tab.click("See which can be kept")
-  tab.store(:unsent, "reservations", sound, is_heard: false)
+  store_ledger(tab, sound, is_heard: false)
   answer(tab, "Put them on sale")
   expect saved_text(tab) == sound
-  expect tab.is_visible(not_saved)
+  expect tab.is_visible(save_failed)
 }
 
 test "a tab that hasn't heard of the damage doesn't save over it" {
@@ -224,7 +219,7 @@ test "a tab that hasn't heard of the damage doesn't save over it" {
   step = each("reserve", "release", "undo")
   if step == "reserve" { tab.click("Open Nero Marquina") } else { show_reserved(tab) }
   if step == "undo" { tab.click("Release for Ada") }
-  tab.store(:unsent, "reservations", damaged, is_heard: false)
+  store_ledger(tab, damaged, is_heard: false)
   match step {
     "reserve" => reserve_for(tab, "Ben")
     "release" => tab.click("Release for Ada")
@@ -239,10 +234,10 @@ test "a tab that hasn't heard of a reservation can't reserve the same slab" {
   tab = open_page()
   reserve_calacatta(tab, "Ada")
   with_ada = saved_text(tab)
-  tab.store(:unsent, "reservations", none)
+  store_ledger(tab, none)
   settle()
   tab.click("Open Calacatta Oro")
-  tab.store(:unsent, "reservations", with_ada, is_heard: false)
+  store_ledger(tab, with_ada, is_heard: false)
   reserve_for(tab, "Ben")
   expect tab.is_visible("No longer on offer") and saved_text(tab) == with_ada
 }
@@ -252,7 +247,7 @@ test "a tab that hasn't heard of a new customer can't release their slabs" {
   show_reserved(tab)
   tab.click("Release for Hotel Miramare")
   with_ben = saved_text(tab).replace("Studio Bianchi", "Ben")
-  tab.store(:unsent, "reservations", with_ben, is_heard: false)
+  store_ledger(tab, with_ben, is_heard: false)
   tab.click("Release for Studio Bianchi")
   expect saved_text(tab) == with_ben and tab.texts(css(".hold h2")) == ["Okafor Kitchens", "Ben"]
   expect tab.is_visible("Released Hotel Miramare. Block 203, slabs 6 and 7: back on sale.")
@@ -264,8 +259,8 @@ test "a reservation that can't be saved isn't made, and its tab still hears the 
   (full, other) = (open_page(), open_page())
   full.set_storage_full(true)
   reserve_calacatta(full, "Ada")
-  expect full.texts(css(".toast")).size == 1 and full.is_visible(not_saved)
-  expect full.value("Customer") == "Ada" and full.texts(css("[role=tab] .badge")) == ["3"]
+  expect full.texts(css(".toast")).size == 1 and full.is_visible(save_failed)
+  expect full.value("Customer") == "Ada" and reserved_count(full) == "3"
 
   full.set_storage_full(false)
   reserve_calacatta(other, "Ben")
@@ -278,7 +273,7 @@ test "a release that can't be saved leaves the slabs reserved" {
   show_reserved(tab)
   tab.set_storage_full(true)
   tab.click("Release for Studio Bianchi")
-  expect tab.texts(css(".toast")).size == 1 and tab.is_visible(not_saved)
+  expect tab.texts(css(".toast")).size == 1 and tab.is_visible(save_failed)
   expect tab.texts(css(".hold h2")) == ["Okafor Kitchens", "Studio Bianchi", "Hotel Miramare"]
 }
 
@@ -289,7 +284,7 @@ test "a release whose Undo can't be saved can still be undone" {
   tab.click("Release for Studio Bianchi")
   tab.set_storage_full(true)
   tab.click("Undo")
-  expect tab.is_visible(not_saved) and tab.count(css(".hold")) == 2
+  expect tab.is_visible(save_failed) and tab.count(css(".hold")) == 2
   tab.set_storage_full(false)
   tab.click("Undo")
   expect tab.texts(css(".hold h2")) == ["Studio Bianchi", "Okafor Kitchens", "Hotel Miramare"]
@@ -331,7 +326,7 @@ const earlier_text = `{"holds":[{"customer":"Eve","slabs":[{"block":114,"number"
 test "the reservations and the job that an earlier version saved are carried over" {
   set_time_limit(2m)
   tab = open_after_upgrade(earlier_text)
-  expect tab.texts(css("[role=tab] .badge")) == ["1"]
+  expect reserved_count(tab) == "1"
   reserve_calacatta(tab, "Ada")
   tab.type("Width of piece 1", "650")
   tab.reload()
@@ -343,7 +338,7 @@ test "the reservations and the job that an earlier version saved are carried ove
   tab.click("Release for Eve")
   tab.click("Release for Ada")
   tab.reload()
-  expect tab.texts(css("[role=tab] .badge")) == ["0"]
+  expect reserved_count(tab) == "0"
 }
 
 test "an earlier version's reservations that can't be read are given up only after a yes" {
@@ -358,7 +353,7 @@ test "an earlier version's reservations that can't be read are given up only aft
 
 // Saves text that can't be read, and gives the question that recovering it asks.
 fn question_about(tab: BrowserTab, damaged: Str) -> Text {
-  tab.store(:unsent, "reservations", damaged)
+  store_ledger(tab, damaged)
   tab.click("See which can be kept")
   tab.texts(css("dialog p")).join(" ")
 }
@@ -467,7 +462,7 @@ fn has_later_fields(tab: BrowserTab) -> Bool {
 test "what a later version saved outlasts reserving, releasing, Undo and recovery" {
   set_time_limit(2m)
   tab = open_page()
-  tab.store(:unsent, "reservations", `{"holds":[` + with_deposit + `],"yard":"North"}`)
+  store_ledger(tab, `{"holds":[` + with_deposit + `],"yard":"North"}`)
   settle()
   reserve_calacatta(tab, "Ben")
   expect saved_text(tab).contains("Ben") and has_later_fields(tab)
@@ -479,7 +474,7 @@ test "what a later version saved outlasts reserving, releasing, Undo and recover
 
   _ = question_about(tab, saved_text(tab).replace(`"Ben"`, `7`))
   answer(tab, "Put them on sale")
-  expect tab.texts(css("[role=tab] .badge")) == ["1"] and has_later_fields(tab)
+  expect reserved_count(tab) == "1" and has_later_fields(tab)
 }
 
 // Names and values that a reader could mistake for its own, drop or round.

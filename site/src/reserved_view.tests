@@ -1,9 +1,9 @@
 import test_tabs { css }
 import ./drawings { DrawnSlab, expect_lawful, read_slabs }
 import ./pages {
-  adas_cut, answer, ask_to_cut, card, enter_job, in_yard, mark_as_cut, open_after_adas_cut,
-  open_page, read_ticket, reserve_calacatta, reserve_for, saved_text, settle, show_reserved,
-  show_shortlist,
+  adas_cut, answer, ask_to_cut, card, damage, enter_job, first_card, in_yard, mark_as_cut,
+  open_after_adas_cut, open_page, read_ticket, reserve_calacatta, reserve_for, reserved_count,
+  save_failed, saved_text, settle, show_reserved, show_shortlist, store_ledger,
 }
 
 with test_tabs
@@ -72,21 +72,21 @@ test "a cut job's ticket says that it's cut, on screen and on paper" {
 test "a job is marked as cut only after a yes, and then keeps its ticket and has no Release" {
   set_time_limit(2m)
   tab = open_page()
-  expect tab.texts(css(".offer:first-child .leftover"))
+  expect tab.texts(css("{first_card} .leftover"))
     == ["Leaves 3.80 m² in 2 remnants, one enough for an island"]
   reserve_calacatta(tab, "Ada")
   (ticket, reserved) = (read_ticket(tab, "Ada"), saved_text(tab))
   expect ask_to_cut(tab, "Ada")
     == "322-3R1 (3097 × 1046 mm) and 322-4R1 (1058 × 532 mm) go on the rack."
   answer(tab, "Cancel")
-  expect saved_text(tab) == reserved and tab.texts(css("[role=tab] .badge")) == ["4"]
+  expect saved_text(tab) == reserved and reserved_count(tab) == "4"
   expect tab.count(css(".cut-jobs")) == 0
 
   mark_as_cut(tab, "Ada")
   expect saved_text(tab).contains(adas_cut)
   for _ in 0..2 {
     expect read_ticket(tab, "Ada") == once_cut(ticket)
-    expect tab.texts(css("[role=tab] .badge")) == ["3"]
+    expect reserved_count(tab) == "3"
     expect tab.texts(css(".cut-jobs h2")) == ["Cut", "Ada"] and tab.count(css(".hold")) == 4
     expect tab.texts(css(".cut-jobs button")) == ["Cut ticket", "Not cut after all"]
     expect in_yard(tab, 322, 3)[..2] == ["322-3R1", "3097 × 1046 mm"]
@@ -172,7 +172,7 @@ test "a cut that can't be saved doesn't happen, and one that is saved refuses an
   reserve_calacatta(bens, "Ben")
   bens.set_storage_full(true)
   mark_as_cut(bens, "Ben")
-  expect bens.is_visible("That couldn't be saved, so the reservations haven't changed.")
+  expect bens.is_visible(save_failed)
   expect bens.is_visible("Release for Ben") and bens.count(css(".cut-jobs")) == 0
 
   bens.set_storage_full(false)
@@ -186,7 +186,7 @@ test "a cut that can't be saved doesn't happen, and one that is saved refuses an
 test "nothing of a cut job's slabs is offered once no position on them can be read" {
   set_time_limit(2m)
   tab = open_after_adas_cut()
-  tab.store(:unsent, "reservations", saved_text(tab).replace(`"left":`, `"left":"x","was":`))
+  damage(tab, `"left":`, `"left":"x","was":`)
   enter_job(tab, [(900, 500)])
   notice = "The record of what's left of 322-3 and 322-4 is damaged, so that isn't offered."
   expect tab.is_visible(notice)
@@ -224,7 +224,7 @@ test "a tab that hasn't heard of a cut can neither release nor reserve its slabs
   set_time_limit(2m)
   tab = open_after_adas_cut()
   cut = saved_text(tab)
-  tab.store(:unsent, "reservations", none)
+  store_ledger(tab, none)
   settle()
   tab.click("Open Calacatta Oro")
   is_release = each(true, false)
@@ -233,17 +233,16 @@ test "a tab that hasn't heard of a cut can neither release nor reserve its slabs
     show_reserved(tab)
   }
 
-  tab.store(:unsent, "reservations", cut, is_heard: false)
+  store_ledger(tab, cut, is_heard: false)
   if is_release { tab.click("Release for Ada") } else { reserve_for(tab, "Ben") }
-  expect saved_text(tab) == cut and tab.texts(css("[role=tab] .badge")) == ["3"]
+  expect saved_text(tab) == cut and reserved_count(tab) == "3"
 }
 
 test "a cut keeps the fields that a later version saved" {
   set_time_limit(2m)
   tab = open_page()
-  tab.store(
-    :unsent,
-    "reservations",
+  store_ledger(
+    tab,
     `{"holds":[{"customer":"Ada","slabs":[{"block":114,"number":1,"bay":2}],"paid":5}],"yard":"N"}`,
   )
   mark_as_cut(tab, "Ada")

@@ -4,7 +4,7 @@ import ./drawings { DrawnSlab, cut_marked, expect_lawful, read_slabs }
 import ./examples { Example }
 import ./job { Job }
 import ./offer { Offer }
-import ./pages { enter_piece, open_page, settle, start_from }
+import ./pages { enter_piece, first_card, open_page, settle, start_from }
 import ./samples { job_of, pair, single }
 import ./search { Survey, search_block }
 import ./stock
@@ -55,17 +55,17 @@ test "a piece is drawn at its size, and turns with the vein" {
 
 test "the first card's words agree with its drawing" {
   tab = open_page()
-  slabs = read_slabs(tab, ".offer:first-child")
+  slabs = read_slabs(tab, first_card)
   expect slabs.map(slab => slab.label) == ["322-3", "322-4"]
   price = slabs.sum(slab => (slab.area() * 420.0).round().to_int() else 0)
   leftover = slabs.sum(slab => slab.remnant_area()).to_fixed(2)
-  expect tab.texts(css(".offer:first-child .summary > :not(button)")) == [
+  expect tab.texts(css("{first_card} .summary > :not(button)")) == [
     "Calacatta Oro",
     "€{price.with_commas()}",
     "Block 322, slabs 3 and 4",
     "Leaves {leftover} m² in 2 remnants, one enough for an island",
   ]
-  expect tab.texts(css(".offer:first-child .remnant"))
+  expect tab.texts(css("{first_card} .remnant"))
     == slabs.map(slab => "{slab.remnant_area().to_fixed(2)} m²")
   expect tab.is_visible("{tab.count(css(".offer"))} of 9 blocks can take this job")
 }
@@ -121,11 +121,9 @@ test "each block is shown by its best remnant, or under Lowest price by its chea
   expect tab.texts(css(".price")) == by_price.map(offer => "€{offer.price().with_commas()}")
 
   // A card opens the offer that it shows.
-  tab.click(css(".offer:first-child button"))
+  tab.click(css("{first_card} button"))
   expect tab.texts(css("dialog figcaption")) == captions_of(by_price[..1])
 }
-
-const first_card = ".offer:first-child"
 
 fn words_on(tab: BrowserTab, card: Str) -> List<Text> {
   tab.texts(css("{card} :is(.slabs, .leftover, .moved)"))

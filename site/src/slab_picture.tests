@@ -1,6 +1,6 @@
 import test_tabs { css }
 import ./drawings { read_slab, read_slabs }
-import ./pages { enter_job, open_after_adas_cut, open_page }
+import ./pages { enter_job, first_card, open_after_adas_cut, open_page }
 import ./slab { FlawKind }
 import ./stock
 
@@ -40,7 +40,7 @@ test "a remnant lies in the dashed outline of its slab, but is still measured fr
   tab = open_after_adas_cut()
   enter_job(tab, [(900, 500)], is_mirrored: true)
   tab.click("Open Calacatta Oro")
-  for within in [".offer:first-child", "dialog"] {
+  for within in [first_card, "dialog"] {
     // Reading a picture also compares that outline with the stock.
     expect read_slabs(tab, within).map(slab => slab.label) == ["322-3R1", "322-4R1"]
     expect tab.count(css("{within} .trace")) == 2

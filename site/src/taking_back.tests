@@ -1,16 +1,15 @@
 // Taking back a cut that was marked by mistake.
 import test_tabs { BrowserTab, css }
 import ./pages {
-  answer, ask_to_take_back, card, choices, enter_job, in_yard, mark_as_cut, open_after_adas_cut,
-  open_page, read_ticket, reserve_calacatta, reserve_for, saved_text, settle, show_reserved,
-  show_shortlist, take_back,
+  answer, ask_to_take_back, card, choices, damage, enter_job, in_yard, mark_as_cut,
+  open_after_adas_cut, open_page, read_ticket, reserve_calacatta, reserve_for, reserved_count,
+  save_failed, saved_text, settle, show, show_reserved, show_shortlist, store_ledger, take_back,
+  unreadable,
 }
 
 with test_tabs
 
 const never_sawn = "This is for a job that was never sawn."
-
-fn count_on_tab(tab: BrowserTab) -> Text { tab.texts(css("[role=tab] .badge"))[0] }
 
 fn first_card_for(tab: BrowserTab, length: Int, width: Int) -> Text {
   show_shortlist(tab)
@@ -28,7 +27,7 @@ test "a cut is taken back only after a yes, and is then the reservation that it 
   expect ask_to_take_back(tab, "Ada")
     == "{never_sawn} 322-3R1 (3097 × 1046 mm) and 322-4R1 (1058 × 532 mm) come off the rack."
   answer(tab, "Cancel")
-  expect saved_text(tab) == cut and count_on_tab(tab) == "3"
+  expect saved_text(tab) == cut and reserved_count(tab) == "3"
   expect tab.texts(css(".cut-jobs h2")) == ["Cut", "Ada"]
 
   take_back(tab, "Ada")
@@ -36,7 +35,7 @@ test "a cut is taken back only after a yes, and is then the reservation that it 
   expect saved_text(tab) == reserved
   for _ in 0..2 {
     expect read_ticket(tab, "Ada") == ticket and ticket.1.has("Reserved for Ada")
-    expect count_on_tab(tab) == "4" and tab.count(css(".cut-jobs")) == 0
+    expect reserved_count(tab) == "4" and tab.count(css(".cut-jobs")) == 0
     for nth in [3, 4] {
       expect in_yard(tab, 322, nth) == ["322-{nth}", "Reserved for Ada"]
     }
@@ -74,7 +73,7 @@ test "a job that has no ticket gets its used-up slabs back" {
     and in_yard(tab, 203, 6) == ["203-7", "Used up"]
   expect ask_to_take_back(tab, "Hotel Miramare") == "{never_sawn} No remnant comes off the rack."
   answer(tab, "Not cut after all")
-  expect count_on_tab(tab) == "3" and tab.count(css(".problem")) == 0
+  expect reserved_count(tab) == "3" and tab.count(css(".problem")) == 0
   for nth in [5, 6] {
     expect in_yard(tab, 203, nth) == ["203-{nth + 1}", "Reserved for Hotel Miramare"]
   }
@@ -117,7 +116,7 @@ test "a cut isn't taken back while other jobs have its remnants, and the page na
   expect tab.is_visible("That cut can't be taken back, since 322-3R1 is reserved for Ben.")
   tab.click("Release for Ben")
   take_back(tab, "Ada")
-  expect count_on_tab(tab) == "4" and tab.count(css(".cut-jobs")) == 0
+  expect reserved_count(tab) == "4" and tab.count(css(".cut-jobs")) == 0
 }
 
 test "taking back happens only if it's saved, reaches other tabs and keeps unknown fields" {
@@ -126,31 +125,25 @@ test "taking back happens only if it's saved, reaches other tabs and keeps unkno
   cut = saved_text(tab)
     .replace(`"cut":true`, `"cut":true,"paid":5`)
     .replace(`"bottom":623}`, `"bottom":623},"bay":2`)
-  tab.store(:unsent, "reservations", cut)
+  store_ledger(tab, cut)
   tab.set_storage_full(true)
   take_back(tab, "Ada")
-  expect tab.is_visible("That couldn't be saved, so the reservations haven't changed.")
+  expect tab.is_visible(save_failed)
   expect tab.texts(css(".cut-jobs h2")) == ["Cut", "Ada"] and saved_text(tab) == cut
-  expect count_on_tab(other) == "3"
+  expect reserved_count(other) == "3"
 
   tab.set_storage_full(false)
   take_back(tab, "Ada")
-  expect count_on_tab(other) == "4"
+  expect reserved_count(other) == "4"
   expect saved_text(tab).contains(`[{"block":322,"number":3},{"block":322,"number":4,"bay":2}]`)
   expect saved_text(tab).ends_with(`}}]},"paid":5}]}`)
-}
-
-fn damage(tab: BrowserTab, sound: Str, damaged: Str) {
-  expect saved_text(tab).contains(sound)
-  tab.store(:unsent, "reservations", saved_text(tab).replace(sound, damaged))
-  settle()
 }
 
 // How many of the three screens speak of damage.
 fn screens_with_damage(tab: BrowserTab) -> Int {
   var count = 0
-  for nth in 1..=3 {
-    tab.click(css("[role=tab]:nth-of-type({nth})"))
+  for screen in ["Shortlist", "The yard", "Reserved"] {
+    show(tab, screen)
     count += Int(tab.screen().contains("damaged"))
   }
 
@@ -211,13 +204,11 @@ test "a yes does nothing if another tab has taken the cut back, or its remnant, 
 test "a tab that hasn't heard of a job on the remnant, or of damage, doesn't save over it" {
   set_time_limit(2m)
   tab = open_after_adas_cut()
-  (number, why) = each(
-    (3, "That cut can't be taken back, since 322-3R1 is reserved for Ben."),
-    (9, "The saved reservations can't be read"),
-  )
+  (number, why) =
+    each((3, "That cut can't be taken back, since 322-3R1 is reserved for Ben."), (9, unreadable))
   ben = `{"customer":"Ben","slabs":[{"block":322,"number":?,"remnant":1}]}`.replace("?", "{number}")
   unheard = saved_text(tab).replace(`"cut":true}`, `"cut":true},` + ben)
-  tab.store(:unsent, "reservations", unheard, is_heard: false)
+  store_ledger(tab, unheard, is_heard: false)
   take_back(tab, "Ada")
   expect tab.is_visible(why) and saved_text(tab) == unheard
 }
@@ -229,10 +220,10 @@ test "a tab that hasn't heard of a taking back can't reserve the remnant" {
   take_back(tab, "Ada")
   if each(true, false) { tab.click("Release for Ada") }
   unheard = saved_text(tab)
-  tab.store(:unsent, "reservations", cut)
+  store_ledger(tab, cut)
   expect first_card_for(tab, 1500, 600) == "322-3R1 at €1,361"
   tab.click("Open Calacatta Oro")
-  tab.store(:unsent, "reservations", unheard, is_heard: false)
+  store_ledger(tab, unheard, is_heard: false)
   reserve_for(tab, "Ben")
   expect tab.is_visible("No longer on offer") and saved_text(tab) == unheard
 }

@@ -1,11 +1,12 @@
 // Selling the remnants that Ada's kitchen left.
 import test_tabs { BrowserTab, css }
 import ./drawings { box_at, expect_lawful, read_slabs }
-import ./pages { card, choices, enter_job, open_after_adas_cut, reserve_for, settle, show_reserved }
+import ./pages {
+  card, choices, enter_job, first_card, open_after_adas_cut, reserve_for, saved_text, settle,
+  show_reserved, store_ledger,
+}
 
 with test_tabs
-
-const first_card = ".offer:first-child"
 
 test "the slabs that were cut aren't offered again" {
   set_time_limit(2m)
@@ -163,11 +164,11 @@ test "a remnant whose record is damaged can't be reserved, even by a tab that ha
   tab = open_after_adas_cut()
   enter_job(tab, [(900, 500)])
   tab.click("Open Calacatta Oro")
-  edited = (tab.stored(:unsent, "reservations") else "").replace(`"left":2175`, `"left":175`)
-  tab.store(:unsent, "reservations", edited, is_heard: false)
+  edited = saved_text(tab).replace(`"left":2175`, `"left":175`)
+  store_ledger(tab, edited, is_heard: false)
   reserve_for(tab, "Ben")
   expect tab.is_visible("The saved record of a slab in this layout is damaged.")
-  expect tab.stored(:unsent, "reservations") == edited
+  expect saved_text(tab) == edited
 
   // The other remnant's record is still sound.
   tab.click("Back to the shortlist")

@@ -2,7 +2,9 @@ import json
 import test_tabs { css }
 import ./drawings { read_slab }
 import ./ledger { Hold, Ledger }
-import ./pages { enter_job, enter_piece, open_after_adas_cut, open_page, settle, start_from }
+import ./pages {
+  enter_job, enter_piece, open_after_adas_cut, open_page, settle, start_from, store_ledger,
+}
 import ./slab { SlabId }
 
 with test_tabs
@@ -73,7 +75,7 @@ test "a block that reservations rule out says so" {
     expect taken.reserve(Hold("Ada", numbers.map(number => SlabId { block, number })))
   }
 
-  tab.store(:unsent, "reservations", json.encode(taken))
+  store_ledger(tab, json.encode(taken))
   settle()
   expect tab.texts(css("[data-block='322'] .reason")) == ["Every slab is reserved."]
   expect tab.texts(css("[data-block='114'] .reason"))
@@ -144,11 +146,7 @@ test "a block that's ruled out doesn't call a slab reserved, free or a neighbor 
     if is_cut { expect taken.mark_as_cut(hold, numbers.map(_ => none)) }
   }
 
-  tab.store(
-    :unsent,
-    "reservations",
-    json.encode(taken).replace(`409,"number":1,"leaves":null`, `409,"number":1`),
-  )
+  store_ledger(tab, json.encode(taken).replace(`409,"number":1,"leaves":null`, `409,"number":1`))
   settle()
   expect [322, 114, 218, 409].flat_map(block => tab.texts(css("[data-block='{block}'] .reason")))
     == [
