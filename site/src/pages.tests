@@ -95,6 +95,10 @@ pub fn card(tab: BrowserTab, nth: Int) -> Text {
   "{tab.texts(css("{within} figcaption")).join(" + ")} at {tab.texts(css("{within} .price"))[0]}"
 }
 
+pub fn is_offered(tab: BrowserTab, slab: Str) -> Bool {
+  tab.count(css(".offer [data-slab='{slab}']")) > 0
+}
+
 pub fn choices(tab: BrowserTab) -> List<Text> { tab.texts(css("dialog .segmented button")) }
 
 // A question takes no answer until it's on screen.
@@ -127,6 +131,13 @@ pub fn take_back(tab: BrowserTab, customer: Str) {
   _ = ask_to_take_back(tab, customer)
   answer(tab, "Not cut after all")
   settle()
+}
+
+// Saves text that can't be read, and gives the question that recovering it asks.
+pub fn ask_to_recover(tab: BrowserTab, damaged: Str) -> Text {
+  store_ledger(tab, damaged)
+  tab.click("See which can be kept")
+  tab.texts(css("dialog p")).join(" ")
 }
 
 pub fn show_shortlist(tab: BrowserTab) {

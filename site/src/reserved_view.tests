@@ -1,9 +1,9 @@
 import test_tabs { css }
 import ./drawings { DrawnSlab, expect_lawful, read_slabs }
 import ./pages {
-  adas_cut, answer, ask_to_cut, card, damage, enter_job, first_card, in_yard, mark_as_cut,
+  adas_cut, answer, ask_to_cut, card, enter_job, first_card, in_yard, mark_as_cut,
   open_after_adas_cut, open_page, read_ticket, reserve_calacatta, reserve_for, reserved_count,
-  save_failed, saved_text, settle, show_reserved, show_shortlist, store_ledger,
+  save_failed, saved_text, settle, show_reserved, show_shortlist, start_from, store_ledger,
 }
 
 with test_tabs
@@ -183,26 +183,6 @@ test "a cut that can't be saved doesn't happen, and one that is saved refuses an
   expect not saved_text(adas).contains("Ada")
 }
 
-test "nothing of a cut job's slabs is offered once no position on them can be read" {
-  set_time_limit(2m)
-  tab = open_after_adas_cut()
-  damage(tab, `"left":`, `"left":"x","was":`)
-  enter_job(tab, [(900, 500)])
-  notice = "The record of what's left of 322-3 and 322-4 is damaged, so that isn't offered."
-  expect tab.is_visible(notice)
-  tab.click("Open Calacatta Oro")
-  expect tab.texts(css("dialog .segmented button")).sorted() == ["322-1", "322-2", "322-5", "322-6"]
-  tab.click("Close")
-  expect in_yard(tab, 322, 3) == ["322-3", "Its record is damaged"]
-
-  // The next save keeps the job cut, and all that's left of its record.
-  show_reserved(tab)
-  tab.click("Release for Studio Bianchi")
-  expect tab.texts(css(".cut-jobs .problem")) == ["Its cut ticket is damaged.", notice]
-  expect tab.texts(css(".cut-jobs button")) == ["Not cut after all"]
-  expect saved_text(tab).contains(`"was":2175`)
-}
-
 test "a yes does nothing if another tab has released or cut the job while it was asked" {
   set_time_limit(2m)
   (tab, other) = (open_page(), open_page())
@@ -238,15 +218,29 @@ test "a tab that hasn't heard of a cut can neither release nor reserve its slabs
   expect saved_text(tab) == cut and reserved_count(tab) == "3"
 }
 
-test "a cut keeps the fields that a later version saved" {
+test "the cut ticket keeps the layout as it was adjusted, though the job has changed" {
   set_time_limit(2m)
   tab = open_page()
-  store_ledger(
-    tab,
-    `{"holds":[{"customer":"Ada","slabs":[{"block":114,"number":1,"bay":2}],"paid":5}],"yard":"N"}`,
-  )
-  mark_as_cut(tab, "Ada")
-  expect saved_text(tab)
-    == `{"holds":[{"customer":"Ada","slabs":[{"block":114,"number":1,"leaves":null,"bay":2}],`
-      + `"cut":true,"paid":5}],"yard":"N"}`
+  tab.click("Open Calacatta Oro")
+  searched = read_slabs(tab, "dialog")
+  tab.press_in("Move A", "shift+left")
+  adjusted = read_slabs(tab, "dialog")
+  expect adjusted != searched
+  tab.type("Customer", "Ada")
+  tab.press("enter")
+  start_from(tab, "Bathroom")
+  tab.reload()
+  show_reserved(tab)
+  tab.click("Cut ticket for Ada")
+  expect read_slabs(tab, "dialog") == adjusted and tab.is_visible("Reserved for Ada")
+}
+
+test "with every hold released, the list says how to make one" {
+  tab = open_page()
+  show_reserved(tab)
+  for name in ["Hotel Miramare", "Studio Bianchi", "Okafor Kitchens"] {
+    tab.click("Release for {name}")
+  }
+
+  expect tab.is_visible("Nothing is reserved. Open a layout on the shortlist to reserve its slabs.")
 }

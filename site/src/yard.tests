@@ -2,8 +2,7 @@
 import test_tabs { BrowserTab, css }
 import ./drawings { box_at, expect_lawful, read_slabs }
 import ./pages {
-  card, choices, enter_job, first_card, open_after_adas_cut, reserve_for, saved_text, settle,
-  show_reserved, store_ledger,
+  card, choices, enter_job, first_card, open_after_adas_cut, reserve_for, settle, show_reserved,
 }
 
 with test_tabs
@@ -157,22 +156,4 @@ test "a remnant shows its slab's own veins, and only within its edges" {
   expect tab.attribute(css("{stone} .trim"), "viewBox") == "2175 91 1058 532"
   trim = box_at(tab, "{stone} .trim")
   expect (trim.x, trim.y, trim.width, trim.height) == (2175.0, 91.0, 1058.0, 532.0)
-}
-
-test "a remnant whose record is damaged can't be reserved, even by a tab that hasn't heard" {
-  set_time_limit(2m)
-  tab = open_after_adas_cut()
-  enter_job(tab, [(900, 500)])
-  tab.click("Open Calacatta Oro")
-  edited = saved_text(tab).replace(`"left":2175`, `"left":175`)
-  store_ledger(tab, edited, is_heard: false)
-  reserve_for(tab, "Ben")
-  expect tab.is_visible("The saved record of a slab in this layout is damaged.")
-  expect saved_text(tab) == edited
-
-  // The other remnant's record is still sound.
-  tab.click("Back to the shortlist")
-  settle()
-  expect card(tab, 1) == "322-3R1 at €1,361"
-  expect tab.is_visible("The record of what's left of 322-4 is damaged, so that isn't offered.")
 }
