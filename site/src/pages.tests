@@ -101,6 +101,10 @@ pub fn is_offered(tab: BrowserTab, slab: Str) -> Bool {
 
 pub fn choices(tab: BrowserTab) -> List<Text> { tab.texts(css("dialog .segmented button")) }
 
+pub fn cut_list_column(tab: BrowserTab, heading: Str) -> List<Int> {
+  tab.texts(css("dialog td[data-label='{heading}']")).filter_map(text => text.to_int())
+}
+
 // A question takes no answer until it's on screen.
 pub fn answer(tab: BrowserTab, button: Str) {
   wait(200ms)

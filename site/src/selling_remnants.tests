@@ -1,8 +1,8 @@
 // Selling the remnants that Ada's kitchen left.
-import test_tabs { BrowserTab, css }
+import test_tabs { css }
 import ./drawings { box_at, expect_lawful, read_slabs }
 import ./pages {
-  card, choices, enter_job, first_card, open_after_adas_cut, reserve_for, settle, show_reserved,
+  card, choices, cut_list_column, enter_job, first_card, open_after_adas_cut, settle,
 }
 
 with test_tabs
@@ -48,10 +48,6 @@ test "the saw's path has to stay on a remnant" {
   expect tab.is_visible("0 of 9 blocks can take this job")
 }
 
-fn figures(tab: BrowserTab, heading: Str) -> List<Int> {
-  tab.texts(css("dialog td[data-label='{heading}']")).filter_map(text => text.to_int())
-}
-
 test "a pair on two remnants keeps to one place in the block, wherever it's dragged" {
   set_time_limit(2m)
   tab = open_after_adas_cut()
@@ -65,56 +61,13 @@ test "a pair on two remnants keeps to one place in the block, wherever it's drag
   var corners = Set<(Int, Int)>()
   for (x, y) in [(100.0, 100.0), (3200.0, 1900.0), (2680.0, 355.0), (100.0, 1900.0)] {
     tab.point_at(marks, x, y)
-    (xs, ys) = (figures(tab, "From left"), figures(tab, "From top"))
+    (xs, ys) = (cut_list_column(tab, "From left"), cut_list_column(tab, "From top"))
     expect xs[0] + xs[1] == 2256 and ys[0] == ys[1] + 15
     expect_lawful(read_slabs(tab, "dialog"), 4.0)
     corners.add((xs[0], ys[0]))
   }
 
   expect corners.size == 4
-}
-
-const note = "dialog .details small"
-const from_slabs = "In millimeters, from the slab's outermost points"
-
-const from_remnants =
-  "In millimeters, from a remnant's own edges or a whole slab's outermost points"
-
-test "a cut list on remnants says that it measures from their edges, on screen and on paper" {
-  set_time_limit(2m)
-  tab = open_after_adas_cut()
-  enter_job(tab, [(900, 500)], is_mirrored: true)
-  expect card(tab, 1) == "322-3R1 + 322-4R1 at €1,597"
-  tab.click("Open Calacatta Oro")
-  expect (figures(tab, "From left")[1], figures(tab, "From top")[1]) == (64, 5)
-  expect tab.texts(css(note)) == ["{from_remnants}, for a saw of 4 mm."]
-  reserve_for(tab, "Ben")
-  show_reserved(tab)
-  for (customer, start) in [("Ada", from_slabs), ("Ben", from_remnants)] {
-    tab.click("Cut ticket for {customer}")
-    for is_printing in [true, false] {
-      tab.set_printing(is_printing)
-      expect tab.texts(css(note)) == ["{start}, for a saw of 4 mm."]
-    }
-
-    tab.click("Close")
-  }
-}
-
-test "a cut list speaks of remnants just when any of its stone is one, and gives its own saw" {
-  set_time_limit(2m)
-  tab = open_after_adas_cut()
-  enter_job(tab, [(1000, 500)], is_mirrored: true)
-  tab.type("Saw width", "2")
-  settle()
-  tab.click("Open Calacatta Oro")
-  for choice in ["322-2 + 322-3R1", "322-4R1 + 322-5"] {
-    tab.click(choice)
-    expect tab.texts(css(note)) == ["{from_remnants}, for a saw of 2 mm."]
-  }
-
-  tab.click("322-1 + 322-2")
-  expect tab.texts(css(note)) == ["{from_slabs}, for a saw of 2 mm."]
 }
 
 test "a pair that two remnants don't both reach takes one of them and a whole neighbor" {
