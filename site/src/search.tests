@@ -138,7 +138,8 @@ fn partly_cut(edit rng: Rng, slabs: [Frozen<Slab>]) -> List<Frozen<Slab>> {
   })
 }
 
-// As the ticket words it: the least of these is the best.
+// The order of "Best remnant", short of the price: whole slabs, then remnants taken, then the area
+// that the rack loses. The least of these is the best.
 fn demerit_of(offer: Offer) -> (Int, Int, Int) {
   taken = offer.plan.slabs.filter(slab => slab.id.label().has('R'))
   lost = taken.sum(slab => slab.outline.bounds().area()) - offer.remnant_area()
