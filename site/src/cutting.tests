@@ -2,9 +2,9 @@
 import test_tabs { css }
 import ./drawings { DrawnSlab }
 import ./pages {
-  adas_cut, answer, ask_to_cut, card, enter_job, first_card, in_yard, mark_as_cut,
-  open_after_adas_cut, open_page, read_ticket, reserve_calacatta, reserve_for, reserved_count,
-  save_failed, saved_text, settle, show_reserved, show_shortlist, store_ledger,
+  adas_cut, answer, ask_to_cut, ask_to_take_back, card, enter_job, first_card, in_yard, mark_as_cut,
+  open_after_adas_cut, open_page, read_ticket, reserve_calacatta, reserve_first_card, reserve_for,
+  reserved_count, save_failed, saved_text, settle, show_reserved, show_shortlist, store_ledger,
 }
 
 with test_tabs
@@ -92,6 +92,21 @@ test "a reservation that has no ticket uses its slab up" {
   expect ask_to_cut(tab, "Studio Bianchi") == "No remnant goes on the rack. 218-2 is used up."
   answer(tab, "Mark as cut")
   expect tab.count(css(".problem")) == 0 and in_yard(tab, 218, 2) == ["218-2", "Used up"]
+}
+
+test "a question or a refusal speaks of one stone in the singular, and of two in the plural" {
+  set_time_limit(3m)
+  tab = open_after_adas_cut()
+  enter_job(tab, [(900, 500)], is_mirrored: true)
+  reserve_first_card(tab, "Ben")
+  expect ask_to_cut(tab, "Ben") == "322-3R2 (2183 × 1036 mm) goes on the rack. 322-4R1 is used up."
+  answer(tab, "Mark as cut")
+  expect ask_to_take_back(tab, "Ada") == ""
+  expect tab.is_visible(
+    "That cut can't be taken back, since 322-3R1 and 322-4R1 are already cut for Ben."
+  )
+  expect ask_to_cut(tab, "Hotel Miramare")
+    == "No remnant goes on the rack. 203-6 and 203-7 are used up."
 }
 
 test "the remnant is the one that was left once a piece was moved, and doesn't inherit the move" {

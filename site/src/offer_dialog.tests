@@ -172,6 +172,19 @@ test "an open layout can't be reserved once another tab has named a piece that i
   expect tab.is_visible("Block 322, slabs 3 and 4: reserved for Ada.")
 }
 
+test "a layout gives one reason, and a piece that has changed or gone comes before the saw" {
+  set_time_limit(2m)
+  (tab, other) = (open_page(), open_page())
+  tab.click("Open Calacatta Oro")
+  other.type("Saw width", "12")
+  other.type("Length of piece 2", "1900")
+  settle()
+  expect tab.texts(css("dialog .problem")) == [outgrown]
+  other.click("Remove piece 2")
+  settle()
+  expect tab.texts(css("dialog .problem")) == [shrunk]
+}
+
 test "an open layout can be reserved just when it has the pieces and the saw that are now on the form" {
   set_time_limit(2m)
   tab = open_page()

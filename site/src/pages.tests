@@ -10,6 +10,9 @@ pub const first_card = ".offer:first-child"
 pub const unreadable = "The saved reservations can't be read"
 pub const save_failed = "That couldn't be saved, so the reservations haven't changed."
 
+// Saved reservations in which no list can be found.
+pub const cut_short_ledger = `{"holds":[{"cust`
+
 // Waits for the search to catch up.
 pub fn settle() { wait(1s) }
 
@@ -38,6 +41,11 @@ pub fn first_marks(tab: BrowserTab) -> List<Text> { tab.texts(css("{first_card} 
 pub fn reserve_for(tab: BrowserTab, customer: Str) {
   tab.type("Customer", customer)
   tab.click("Reserve")
+}
+
+pub fn reserve_first_card(tab: BrowserTab, customer: Str) {
+  tab.click(css("{first_card} button"))
+  reserve_for(tab, customer)
 }
 
 pub fn reserve_calacatta(tab: BrowserTab, customer: Str) {

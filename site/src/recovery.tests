@@ -3,8 +3,8 @@ import json
 import random
 import test_tabs { BrowserTab, css }
 import ./pages {
-  answer, ask_to_recover, damage, is_offered, open_page, reserve_calacatta, reserve_for,
-  save_failed, saved_text, settle, show_reserved, start_from, store_ledger, unreadable,
+  answer, ask_to_recover, cut_short_ledger, damage, is_offered, open_page, reserve_calacatta,
+  reserve_for, save_failed, saved_text, settle, show_reserved, start_from, store_ledger, unreadable,
 }
 
 with test_tabs
@@ -71,11 +71,30 @@ test "unreadable reservations are given up only after a yes, and the rest are ke
 
 test "if nothing at all can be read, the yard's opening reservations are the ones kept" {
   tab = open_page()
-  store_ledger(tab, `{"holds":[{"cust`)
+  store_ledger(tab, cut_short_ledger)
   tab.click("See which can be kept")
   answer(tab, "Put them on sale")
   show_reserved(tab)
   expect tab.texts(css(".hold h2")) == ["Okafor Kitchens", "Studio Bianchi", "Hotel Miramare"]
+}
+
+test "a recovery that can't be saved says so once, changes nothing, and can be tried again" {
+  set_time_limit(2m)
+  tab = open_page()
+  store_ledger(tab, cut_short_ledger)
+  tab.set_storage_full(true)
+  tab.click("See which can be kept")
+  expect tab.is_visible("Put all the other slabs back on sale?")
+  answer(tab, "Put them on sale")
+  expect tab.count(css(".toast")) == 1 and tab.is_visible(save_failed)
+  expect tab.is_visible(unreadable) and saved_text(tab) == cut_short_ledger
+
+  tab.set_storage_full(false)
+  tab.click("See which can be kept")
+  answer(tab, "Put them on sale")
+  show_reserved(tab)
+  expect tab.texts(css(".hold h2")) == ["Okafor Kitchens", "Studio Bianchi", "Hotel Miramare"]
+  expect tab.stored(:unsent, "reservations.unread") == cut_short_ledger
 }
 
 test "a yes doesn't replace reservations that another tab has changed meanwhile" {
@@ -126,7 +145,7 @@ test "recovery says who loses their reservation" {
 
 test "recovery says that every reservation is given up, if no list can be found" {
   set_time_limit(2m)
-  expect ask_to_recover(open_page(), each(`{"holds":[{"cust`, `{"holds":7}`, "[]"))
+  expect ask_to_recover(open_page(), each(cut_short_ledger, `{"holds":7}`, "[]"))
     == "No list of reservations was found. Every reservation made in this browser is given up. "
       + "So is every cut job. The opening three are kept: Hotel Miramare (Block 203, slabs 6 and 7); "
       + "Studio Bianchi (Block 218, slab 2); Okafor Kitchens (Block 351, slabs 4 and 5). {warning}"

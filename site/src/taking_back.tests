@@ -1,10 +1,10 @@
 // Taking back a cut that was marked by mistake.
 import test_tabs { BrowserTab, css }
 import ./pages {
-  answer, ask_to_take_back, card, choices, damage, enter_job, in_yard, mark_as_cut,
-  open_after_adas_cut, open_page, read_ticket, reserve_calacatta, reserve_for, reserved_count,
-  save_failed, saved_text, settle, show, show_reserved, show_shortlist, store_ledger, take_back,
-  unreadable,
+  answer, ask_to_cut, ask_to_take_back, card, choices, damage, enter_job, in_yard, mark_as_cut,
+  open_after_adas_cut, open_page, read_ticket, reserve_calacatta, reserve_first_card, reserve_for,
+  reserved_count, save_failed, saved_text, settle, show, show_reserved, show_shortlist,
+  store_ledger, take_back, unreadable,
 }
 
 with test_tabs
@@ -95,6 +95,25 @@ test "taking back a cut of a remnant leaves the cut before it alone" {
   expect read_ticket(tab, "Ben") == ticket and tab.texts(css(".cut-jobs h2")) == ["Cut", "Ada"]
   expect in_yard(tab, 322, 3) == ["322-3R1", "3097 × 1046 mm", "Reserved for Ben"]
   expect first_card_for(tab, 900, 500) == "322-4R1 at €236"
+}
+
+test "each step names both stones of a job on a slab and a remnant" {
+  set_time_limit(3m)
+  tab = open_after_adas_cut()
+  stones = "Block 322, slab 2 with remnant 322-3R1"
+  remnants = "322-2R1 (1994 × 700 mm) and 322-3R2 (1083 × 1036 mm)"
+  enter_job(tab, [(2000, 1000), (2000, 1000)])
+  reserve_first_card(tab, "Ben")
+  expect tab.is_visible("{stones}: reserved for Ben.")
+  expect ask_to_cut(tab, "Ben") == "{remnants} go on the rack."
+  expect tab.is_visible("Mark the job for Ben as cut?")
+  answer(tab, "Mark as cut")
+  expect tab.is_visible("{stones}: marked as cut.")
+  expect ask_to_take_back(tab, "Ben") == "{never_sawn} {remnants} come off the rack."
+  expect tab.is_visible("Take back the cut for Ben?")
+  answer(tab, "Not cut after all")
+  tab.click("Release for Ben")
+  expect tab.is_visible("Released Ben. {stones}: back on sale.")
 }
 
 test "a cut isn't taken back while other jobs have its remnants, and the page names them" {

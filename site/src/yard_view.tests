@@ -129,6 +129,16 @@ test "a remnant stands in its slab's place, with its name, size, verdict and pri
   }
 }
 
+test "a whole slab's flaws are still blamed when a remnant of its block fits the job" {
+  set_time_limit(2m)
+  tab = open_after_adas_cut()
+  enter_job(tab, [(3000, 900)])
+  tab.click("The yard")
+  flawed = "Flaws in the way"
+  expect tab.texts(css(".rack[data-block='322'] .verdict"))
+    == [flawed, flawed, "Fits the job", "No fit found", flawed, flawed]
+}
+
 test "a block that's ruled out doesn't call a slab reserved, free or a neighbor once it's gone" {
   set_time_limit(2m)
   tab = open_page()
