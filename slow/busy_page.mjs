@@ -6,13 +6,12 @@ import { test } from "node:test";
 import { setTimeout as sleep } from "node:timers/promises";
 import { withPage } from "../test/support/chromium.mjs";
 import { slowJob, staircase } from "../test/support/jobs.mjs";
-import { markAsCut, reserveFirstCard, reservedTab } from "../test/support/steps.mjs";
+import { markAsCut, reserveFirstCard, show, startFrom, waitForSearch } from "../test/support/steps.mjs";
 
 // Fills in the form, as fast as the page allows.
 async function typeIn(page, job) {
-  await page.click("aside header button");
-  await page.click("[role=menuitem]");
-  await page.texts("aside li:only-child");
+  await startFrom(page, "An empty job");
+  await page.waitFor("aside li:only-child");
   for (const { id, length, width, vein, is_mirrored } of job.rows) {
     if (id > 0) await page.click("aside section > button");
     const field = (name) => `[aria-label='${name} of piece ${id + 1}']`;
@@ -39,8 +38,8 @@ for (const [name, job] of Object.entries({ "the slow job": slowJob, "the stairca
       await page.resize(1440, 900);
       await page.open();
       await typeIn(page, job);
-      await page.texts(".offer button:enabled");
-      await page.click(reservedTab);
+      await waitForSearch(page);
+      await show(page, "Reserved");
       const okafor = await page.middleOf("[aria-label='Release for Okafor Kitchens']");
       const clicks = [page.clickAt(await page.middleOf("[aria-label='Release for Hotel Miramare']"))];
       await sleep(1000);
@@ -50,9 +49,9 @@ for (const [name, job] of Object.entries({ "the slow job": slowJob, "the stairca
         && [...document.querySelectorAll(".toast")].some((it) => /Okafor Kitchens.*Undo/s.test(it.innerText))`;
       const [isAnsweredSoon] = await Promise.all([isSoon(page, isAnswered), ...clicks]);
       assert.ok(isAnsweredSoon, "the card should go, and a toast should name it");
-      await page.click("[role=tab]");
-      await page.texts(".offer button:enabled");
-      await page.click(reservedTab);
+      await show(page, "Shortlist");
+      await waitForSearch(page);
+      await show(page, "Reserved");
       assert.deepEqual(await page.texts(".hold hgroup :is(h2, p:last-child)"), ["Studio Bianchi", "Block 218, slab 2"]);
     }));
 }
@@ -61,17 +60,16 @@ test("a second click on Not cut after all doesn't answer a question that wasn't 
   withPage(async (page) => {
     await page.resize(1920, 950);
     await page.open();
-    await page.click("aside header button");
-    await page.click("[role=menuitem]:last-of-type");
+    await startFrom(page, "Dining table");
     for (const customer of ["Ada", "Ben", "Cy", "Di", "Ed"]) {
       await reserveFirstCard(page, customer);
       await markAsCut(page, customer);
-      await page.click("[role=tab]");
+      await show(page, "Shortlist");
     }
 
     await typeIn(page, slowJob);
-    await page.texts(".offer button:enabled");
-    await page.click(reservedTab);
+    await waitForSearch(page);
+    await show(page, "Reserved");
     await page.evaluate("scrollTo(0, document.body.scrollHeight)");
     const button = await page.middleOf("[aria-label='Not cut after all for Di']");
     const cancel = async () => {
@@ -92,6 +90,6 @@ test("a second click on Not cut after all doesn't answer a question that wasn't 
 
     await Promise.all([page.clickAt(button), sleep(150).then(() => page.clickAt(button, 2))]);
     await cancel();
-    await page.click("[role=tab]:nth-of-type(2)");
+    await show(page, "The yard");
     assert.ok((await page.texts(".rack .name")).includes("114-5R1"));
   }));

@@ -6,13 +6,15 @@ import { test } from "node:test";
 import { setTimeout as sleep } from "node:timers/promises";
 import { withPage } from "../test/support/chromium.mjs";
 import { slowJob, staircase } from "../test/support/jobs.mjs";
-import { markAsCut, reserveFirstCard, reservedTab } from "../test/support/steps.mjs";
+import {
+  markAsCut, openFirstCard, openTicket, reserveFirstCard, show, tabFor, visitWithJob, waitForSearch,
+} from "../test/support/steps.mjs";
 
 const releaseOkafor = "[aria-label='Release for Okafor Kitchens']";
 
 async function enter(page, job) {
   await page.resize(1440, 900);
-  await page.visit({ job: JSON.stringify(job) });
+  await visitWithJob(page, job);
 }
 
 // Opens the page, takes each step that many milliseconds later, and then reloads it.
@@ -21,7 +23,7 @@ async function reopen(page, steps) {
   await Promise.all([page.open(), ...steps.map(([time, step]) => sleep(time).then(step))]);
   await sleep(1000);
   await page.open();
-  await page.texts(".offer button:enabled");
+  await waitForSearch(page);
 }
 
 test("a release after a crash keeps the reservation that was made before it", () =>
@@ -29,16 +31,16 @@ test("a release after a crash keeps the reservation that was made before it", ()
     await enter(before, staircase);
     const slabs = await reserveFirstCard(before, "Ada");
     assert.deepEqual(slabs, ["322-4", "322-5", "322-6"]);
-    await before.click(reservedTab);
-    const [tab, release] = [await before.middleOf(reservedTab), await before.middleOf(releaseOkafor)];
+    await show(before, "Reserved");
+    const [tab, release] = [await before.middleOf(tabFor("Reserved")), await before.middleOf(releaseOkafor)];
     await sleep(10_000);
 
     const after = await crash();
     await reopen(after, [[1000, () => after.clickAt(tab)], [2000, () => after.clickAt(release)]]);
     assert.deepEqual((await after.texts(".offer figcaption")).filter((it) => slabs.includes(it)), []);
-    await after.click(reservedTab);
+    await show(after, "Reserved");
     assert.deepEqual(await after.texts(".hold h2"), ["Ada", "Studio Bianchi", "Hotel Miramare"]);
-    await after.click("[aria-label='Cut ticket for Ada']");
+    await openTicket(after, "Ada");
     assert.deepEqual(await after.texts("dialog figcaption"), slabs);
   }));
 
@@ -48,13 +50,13 @@ test("a release after a crash keeps the cut that was made before it", () =>
     const slabs = await reserveFirstCard(before, "Ada");
     assert.deepEqual(slabs, ["322-2", "322-3"]);
     await markAsCut(before, "Ada");
-    const [tab, release] = [await before.middleOf(reservedTab), await before.middleOf(releaseOkafor)];
+    const [tab, release] = [await before.middleOf(tabFor("Reserved")), await before.middleOf(releaseOkafor)];
     await sleep(10_000);
 
     const after = await crash();
     await reopen(after, [[1500, () => after.clickAt(tab)], [3500, () => after.clickAt(release)]]);
     assert.deepEqual((await after.texts(".offer figcaption")).filter((it) => slabs.includes(it)), []);
-    await after.click(reservedTab);
+    await show(after, "Reserved");
     assert.deepEqual(await after.texts(".hold h2"), ["Studio Bianchi", "Hotel Miramare", "Ada"]);
     assert.deepEqual(await after.texts(".cut-jobs .hold h2"), ["Ada"]);
   }));
@@ -63,7 +65,7 @@ test("typing after a crash keeps the length that was typed before it", () =>
   withPage(async (before, crash) => {
     const [length, name] = ["[aria-label='Length of piece 2']", "[aria-label='Name of piece 3']"];
     await enter(before, slowJob);
-    await before.texts(".offer button:enabled");
+    await waitForSearch(before);
     await before.evaluate(`document.querySelector("${length}").select()`);
     await before.type(length, "950");
     const field = await before.middleOf(name);
@@ -78,7 +80,7 @@ test("typing after a crash keeps the length that was typed before it", () =>
 test("on a slow processor, a reservation outlasts a crash three seconds later", () =>
   withPage(async (before, crash) => {
     await enter(before, slowJob);
-    await before.click(".offer:first-child button:enabled");
+    await openFirstCard(before);
     await before.type("#customer", "Ada");
     await before.send("Emulation.setCPUThrottlingRate", { rate: 4 });
     await before.evaluate(`document.querySelector("dialog form button").scrollIntoView()`);

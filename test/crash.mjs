@@ -4,18 +4,17 @@
 import assert from "node:assert/strict";
 import { setTimeout as sleep } from "node:timers/promises";
 import { withPage } from "./support/chromium.mjs";
+import { reserveFirstCard, waitForSearch } from "./support/steps.mjs";
 
 await withPage(async (before, crash) => {
   await before.open();
-  await before.click(".offer button:enabled");
-  await before.type("#customer", "Ada");
-  await before.click("dialog form button");
+  await reserveFirstCard(before, "Ada");
   await before.type("[aria-label='Name of piece 1']", "Ada's ");
   await sleep(3000);
 
   const after = await crash();
   await after.open();
-  await after.texts(".offer button:enabled");
+  await waitForSearch(after);
   await sleep(3000);
   assert.deepEqual(await after.texts(".badge"), ["4"], "Ada's reservation should be there");
   assert.ok(!(await after.texts(".offer figcaption")).includes("322-3"), "her slab is on offer");

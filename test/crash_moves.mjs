@@ -3,22 +3,20 @@
 import assert from "node:assert/strict";
 import { setTimeout as sleep } from "node:timers/promises";
 import { withPage } from "./support/chromium.mjs";
+import { missFirstDiskWrite, startFrom } from "./support/steps.mjs";
 
 const fromLeft = "dialog tbody tr:first-of-type td[data-label='From left']";
 const openLayout = (page) => page.click(".offer[data-block='305']:first-child button:enabled");
 
 await withPage(async (before, crash) => {
   await before.open();
-  await before.click("aside header button");
-  await before.click("[role=menuitem]");
+  await startFrom(before, "An empty job");
   await before.type("aside li:only-child [aria-label^=Length]", "900");
   await before.type("aside li:only-child [aria-label^=Width]", "600");
   await openLayout(before);
   assert.deepEqual(await before.texts(fromLeft), ["35"]);
 
-  // Chromium writes local storage to disk five seconds after it's first changed, and then seldom.
-  // A move that was in time for that write would last wherever it was saved.
-  await sleep(7000);
+  await missFirstDiskWrite();
   for (let press = 0; press < 10; press++) await before.pressWithShift("[aria-label='Move A']", "ArrowRight");
   await sleep(3000);
   assert.deepEqual(await before.texts(fromLeft), ["1035"]);

@@ -4,7 +4,7 @@
 import assert from "node:assert/strict";
 import { setTimeout as sleep } from "node:timers/promises";
 import { withPage } from "./support/chromium.mjs";
-import { markAsCut, reserveFirstCard, reservedTab } from "./support/steps.mjs";
+import { markAsCut, missFirstDiskWrite, reserveFirstCard, show, waitForSearch } from "./support/steps.mjs";
 
 const delay = 8000;
 
@@ -30,15 +30,13 @@ async function movePiece(page, block) {
     if (await page.evaluate(`document.querySelector("dialog .link") !== null`)) break;
   }
   await page.click("dialog [aria-label=Close]");
-  await page.texts(`.offer[data-block='${block}'] .moved`);
+  await page.waitFor(`.offer[data-block='${block}'] .moved`);
 }
 
 await withPage(async (before, crash) => {
   await before.open();
   await before.type("[aria-label='Name of piece 1']", "1");
-
-  // As in crash_moves.mjs, the rest has to miss Chromium's first write of local storage to disk.
-  await sleep(7000);
+  await missFirstDiskWrite();
   await before.type("[aria-label='Name of piece 2']", "2");
   const taken = [...(await reserveFirstCard(before, "Ada")), ...(await reserveFirstCard(before, "Ben"))];
   await movePiece(before, 218);
@@ -55,18 +53,18 @@ await withPage(async (before, crash) => {
   await after.type("[aria-label='Name of piece 3']", "3");
   const offered = await after.texts(".offer figcaption");
   await movePiece(after, 322);
-  await after.click(reservedTab);
+  await show(after, "Reserved");
   await after.click("[aria-label='Release for Hotel Miramare']");
   await putBack;
 
   await after.send("Page.removeScriptToEvaluateOnNewDocument", { identifier });
   await after.open();
-  await after.texts(".offer button:enabled");
+  await waitForSearch(after);
   const found = await after.evaluate(`({
     typed: [...document.querySelectorAll("[aria-label^=Name]")].map((it) => it.value.replace(/\\D/g, "")),
     moved: [...document.querySelectorAll(".offer:has(.moved)")].map((it) => it.dataset.block).sort(),
   })`);
-  await after.click(reservedTab);
+  await show(after, "Reserved");
   found.customers = await after.texts(".hold h2");
   found.offeredAgain = offered.filter((slab) => taken.includes(slab));
   assert.deepEqual(found, {

@@ -4,7 +4,7 @@
 import assert from "node:assert/strict";
 import { setTimeout as sleep } from "node:timers/promises";
 import { withPage } from "./support/chromium.mjs";
-import { reservedTab } from "./support/steps.mjs";
+import { show } from "./support/steps.mjs";
 
 const ledgerOf = (hold) => JSON.stringify({ holds: [{ customer: "Ada", ...hold }] });
 const questions = [
@@ -36,7 +36,7 @@ await withPage(async (page) => {
   for (const [asker, reservations] of questions) {
     for (const [way, answer] of Object.entries(ways)) {
       await page.visit({ reservations, job: "{}" });
-      if (asker.includes("aria-label")) await page.click(reservedTab);
+      if (asker.includes("aria-label")) await show(page, "Reserved");
       const opener = await page.middleOf(asker);
       await page.click(asker);
       const buttons = { cancel: await page.middleOf("dialog button"), yes: await page.middleOf("dialog button + button") };

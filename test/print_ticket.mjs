@@ -5,8 +5,9 @@
 import assert from "node:assert/strict";
 import { writeFileSync } from "node:fs";
 import { withPage } from "./support/chromium.mjs";
+import { jobOf } from "./support/jobs.mjs";
 import { textOfSheets } from "./support/pdf.mjs";
-import { openLayout, openTicket } from "./support/steps.mjs";
+import { openTicket, reserveFirstCard, visitWithJob } from "./support/steps.mjs";
 
 const others = ["Hotel Miramare", "Studio Bianchi", "Okafor Kitchens"];
 const papers = { A4: [8.27, 11.69], Letter: [8.5, 11] };
@@ -17,18 +18,14 @@ const printouts = Object.entries(papers).flatMap((paper) => [1440, 820, 390].map
 // A PDF places its words one by one, so the spaces between them can't be relied on.
 const squeezed = (text) => text.replace(/\s/g, "");
 
-const longestJob = {
-  kerf: 7,
-  next_id: 26,
-  rows: Array.from({ length: 26 }, (_, id) => ({
-    id,
-    name: `Panel ${id + 1} of the hall`,
-    length: `${400 + id * 37}`,
-    width: `${200 + ((id * 113) % 450)}`,
-    vein: "either",
-    is_mirrored: id % 4 === 0,
-  })),
-};
+const panelAt = (id) => ({
+  name: `Panel ${id + 1} of the hall`,
+  length: 400 + id * 37,
+  width: 200 + ((id * 113) % 450),
+  vein: "either",
+  is_mirrored: id % 4 === 0,
+});
+const longestJob = jobOf(26, panelAt, 7);
 
 await withPage(async (page) => {
   for (const [name, job, pieceCount, mostSheets] of [
@@ -36,8 +33,9 @@ await withPage(async (page) => {
     ["longest", longestJob, 33, 4],
   ]) {
     await page.resize(1440, 900);
-    await openLayout(page, job);
-    await openTicket(page);
+    await (job ? visitWithJob(page, job) : page.visit({}));
+    await reserveFirstCard(page, "Ada");
+    await openTicket(page, "Ada");
     const rows = await page.texts("dialog tbody tr");
     const remnants = await page.evaluate(`document.querySelectorAll("dialog .remnant").length`);
     assert.equal(rows.length, pieceCount + remnants);

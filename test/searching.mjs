@@ -5,7 +5,7 @@ import assert from "node:assert/strict";
 import { setTimeout as sleep } from "node:timers/promises";
 import { withPage } from "./support/chromium.mjs";
 import { jobOf, slowJob, staircase } from "./support/jobs.mjs";
-import { reservedTab } from "./support/steps.mjs";
+import { tabFor, visitWithJob } from "./support/steps.mjs";
 
 // The others take long to search, so they're only watched for a while.
 const isWatchedToEnd = (job) => !job.rows[0].is_mirrored;
@@ -40,16 +40,16 @@ await withPage(async (page) => {
   await page.send("Performance.enable");
   const stalled = [];
   for (const [name, job] of Object.entries(jobs)) {
-    await page.visit({ job: JSON.stringify(job) });
-    await page.texts("aside li");
+    await visitWithJob(page, job);
+    await page.waitFor("aside li");
     const seconds = await longestSilence(page, async () => {
-      for (const target of [reservedTab, "[aria-label='Release for Hotel Miramare']", "[role=tab]"]) {
+      for (const target of [tabFor("Reserved"), "[aria-label='Release for Hotel Miramare']", tabFor("Shortlist")]) {
         await sleep(500);
         await page.click(target);
       }
 
       await page.type("[aria-label='Name of piece 1']", "x");
-      await (isWatchedToEnd(job) ? page.texts(".results:not([aria-busy=true])") : sleep(3000));
+      await (isWatchedToEnd(job) ? page.waitFor(".results:not([aria-busy=true])") : sleep(3000));
     });
 
     console.log(`${name}: ${seconds.toFixed(2)} s`);

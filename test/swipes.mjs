@@ -5,7 +5,7 @@ import assert from "node:assert/strict";
 import { setTimeout as sleep } from "node:timers/promises";
 import { withPage } from "./support/chromium.mjs";
 import { jobOf } from "./support/jobs.mjs";
-import { openLayout } from "./support/steps.mjs";
+import { openFirstCard, visitWithJob } from "./support/steps.mjs";
 
 // This brings all of the slab into view.
 const scrolled = 100;
@@ -33,7 +33,8 @@ function findStarts() {
 await withPage(async (page) => {
   await page.send("Emulation.setDeviceMetricsOverride", { width: 390, height: 800, deviceScaleFactor: 1, mobile: true });
   await page.send("Emulation.setTouchEmulationEnabled", { enabled: true });
-  await openLayout(page, jobOf(4, () => ({ length: 1800, width: 1000 })));
+  await visitWithJob(page, jobOf(4, () => ({ length: 1800, width: 1000 })));
+  await openFirstCard(page);
   await sleep(500);
   await page.evaluate(`document.querySelector("dialog").scrollTop = ${scrolled}`);
   const touch = (type, ...touchPoints) => page.send("Input.dispatchTouchEvent", { type, touchPoints });

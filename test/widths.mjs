@@ -3,23 +3,20 @@
 // letters themselves, where a page test can only measure the boxes around them.
 import assert from "node:assert/strict";
 import { withPage } from "./support/chromium.mjs";
-import { openLayout, openTicket } from "./support/steps.mjs";
+import { jobOf } from "./support/jobs.mjs";
+import { openFirstCard, openTicket, reserveFor, visitWithJob } from "./support/steps.mjs";
 
 // A table is tightest just before its rows become cards, so the steps are smallest around there.
 const widths = [390, 520, 640, 720, 767, 768, 769, 790, 820, 900, 1024, 1180, 1440];
 
 const names = ["Upstand behind the hob", "Sill", "Left-hand windowsill in the utility room", "W".repeat(40)];
-const job = {
-  next_id: 26,
-  rows: Array.from({ length: 26 }, (_, id) => ({
-    id,
-    name: names[id % names.length],
-    length: `${id % 5 === 0 ? 1200 : 50 + id * 20}`,
-    width: `${id % 7 === 0 ? 1000 : 50 + id * 3}`,
-    vein: id % 3 === 0 ? "along" : "either",
-    is_mirrored: true,
-  })),
-};
+const job = jobOf(26, (id) => ({
+  name: names[id % names.length],
+  length: id % 5 === 0 ? 1200 : 50 + id * 20,
+  width: id % 7 === 0 ? 1000 : 50 + id * 3,
+  vein: id % 3 === 0 ? "along" : "either",
+  is_mirrored: true,
+}));
 
 // This runs in the page. It scrolls down the cut list, and says what's wrong with each line.
 async function readCutList() {
@@ -88,14 +85,15 @@ async function readAtEachWidth(page, what) {
 }
 
 await withPage(async (page) => {
-  await openLayout(page, job);
+  await visitWithJob(page, job);
+  await openFirstCard(page);
   await readAtEachWidth(page, "the layout");
-  await openTicket(page);
+  await reserveFor(page, "Ada");
+  await openTicket(page, "Ada");
   await readAtEachWidth(page, "the ticket");
 
   // A piece is shown with its length across, so this one is a narrow strip.
-  const upstand = { id: 0, name: "Upstand behind the hob", length: "100", width: "1200" };
-  await page.visit({ job: JSON.stringify({ rows: [upstand], next_id: 1 }) });
+  await visitWithJob(page, jobOf(1, () => ({ name: "Upstand behind the hob", length: 100, width: 1200 })));
   await page.click("[aria-label='Open Rosa Portogallo']:enabled");
   assert.deepEqual(await page.texts("dialog .details li"), ["A Upstand behind the hob"]);
   for (const width of [1440, 390]) {

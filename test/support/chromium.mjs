@@ -49,22 +49,26 @@ async function openPage(sendToBrowser, address) {
   const evaluate = async (expression) =>
     (await send("Runtime.evaluate", { expression, returnByValue: true, awaitPromise: true })).result.value;
 
-  // Waits for the selector to match, and gives the code that lists its matches.
-  async function find(selector) {
-    const matches = `[...document.querySelectorAll(${JSON.stringify(selector)})]`;
+  // Waits for a target to match, and gives the code that lists its matches. A target is a selector,
+  // or `{ selector, text }` for just the matches that have that text in them.
+  async function find(target) {
+    const { selector, text } = typeof target === "string" ? { selector: target, text: "" } : target;
+    const matches = `[...document.querySelectorAll(${JSON.stringify(selector)})]
+      .filter((it) => it.textContent.includes(${JSON.stringify(text)}))`;
     for (let tries = 0; tries < 1200; tries++) {
       // While a page is loading, there may be no document to ask.
       if (await evaluate(`${matches}.length`).catch(() => 0)) return matches;
       await new Promise((resolve) => setTimeout(resolve, 100));
     }
-    throw new Error(`nothing matches ${selector}`);
+    throw new Error(`nothing matches ${JSON.stringify(target)}`);
   }
 
   return {
     send,
     evaluate,
     open: () => send("Page.navigate", { url: address }),
-    // Opens the page afresh, with just these items in its storage.
+    // Opens the page afresh, with just these items in plain local storage. That's where an earlier
+    // version saved, so the page reads each through its fallback, until it first saves its own.
     async visit(stored) {
       await send("Page.navigate", { url: `${address}/icon.svg` });
       await find("svg:root");
@@ -74,10 +78,11 @@ async function openPage(sendToBrowser, address) {
     },
     resize: (width, height) =>
       send("Emulation.setDeviceMetricsOverride", { width, height, deviceScaleFactor: 1, mobile: false }),
-    click: async (selector) => evaluate(`${await find(selector)}[0].click()`),
-    middleOf: async (selector) =>
+    waitFor: async (target) => void (await find(target)),
+    click: async (target) => evaluate(`${await find(target)}[0].click()`),
+    middleOf: async (target) =>
       evaluate(`{
-        const box = ${await find(selector)}[0].getBoundingClientRect();
+        const box = ${await find(target)}[0].getBoundingClientRect();
         ({ x: box.x + box.width / 2, y: box.y + box.height / 2 })
       }`),
     // These two are a real mouse's and keyboard's. They're sent at once, whether or not the page
@@ -90,13 +95,13 @@ async function openPage(sendToBrowser, address) {
       ),
     press: (key, more = { text: key }) =>
       Promise.all(["keyDown", "keyUp"].map((type) => send("Input.dispatchKeyEvent", { type, key, ...more }))),
-    texts: async (selector) => evaluate(`${await find(selector)}.map((it) => it.innerText)`),
-    async type(selector, text) {
-      await evaluate(`${await find(selector)}[0].focus()`);
+    texts: async (target) => evaluate(`${await find(target)}.map((it) => it.innerText)`),
+    async type(target, text) {
+      await evaluate(`${await find(target)}[0].focus()`);
       await send("Input.insertText", { text });
     },
-    async pressWithShift(selector, key) {
-      await evaluate(`${await find(selector)}[0].focus()`);
+    async pressWithShift(target, key) {
+      await evaluate(`${await find(target)}[0].focus()`);
       for (const type of ["rawKeyDown", "keyUp"]) await send("Input.dispatchKeyEvent", { type, key, modifiers: 8 });
     },
     async print([paperWidth, paperHeight]) {

@@ -1,4 +1,4 @@
-// Jobs that are slow to search, as the page saves them.
+// Jobs as the page saves them.
 
 export const jobOf = (count, rowAt, kerf = 4) => ({
   kerf,
@@ -9,6 +9,7 @@ export const jobOf = (count, rowAt, kerf = 4) => ({
   }),
 });
 
+// These two are slow to search.
 export const staircase = jobOf(26, () => ({ length: 1100, width: 320 }));
 
 export const slowJob = jobOf(26, (id) => ({
