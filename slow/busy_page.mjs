@@ -6,7 +6,7 @@ import { test } from "node:test";
 import { setTimeout as sleep } from "node:timers/promises";
 import { withPage } from "../test/support/chromium.mjs";
 import { slowJob, staircase } from "../test/support/jobs.mjs";
-import { markAsCut, reserveFirstCard, show, startFrom, waitForSearch } from "../test/support/steps.mjs";
+import { markAsCut, reserveFirstCard, show, startFrom, visitWithJob, waitForSearch } from "../test/support/steps.mjs";
 
 // Fills in the form, as fast as the page allows.
 async function typeIn(page, job) {
@@ -92,4 +92,18 @@ test("a second click on Not cut after all doesn't answer a question that wasn't 
     await cancel();
     await show(page, "The yard");
     assert.ok((await page.texts(".rack .name")).includes("114-5R1"));
+  }));
+
+test("a new job's cards don't wait for the search before it, and aren't replaced by that one's", () =>
+  withPage(async (page) => {
+    const readCards = () => page.texts(".offer :is(h3, .price)");
+    const cards = ["Nero Marquina", "€1,028", "Statuario", "€2,609", "Bardiglio", "€850", "Verde Alpi", "€1,529"];
+    await page.resize(1440, 900);
+    await visitWithJob(page, slowJob);
+    await page.waitFor("aside li");
+    await sleep(2000);
+    await startFrom(page, "Dining table");
+    assert.deepEqual(await Promise.race([readCards(), sleep(1000, "no cards within a second")]), cards);
+    await sleep(25_000);
+    assert.deepEqual(await readCards(), cards);
   }));

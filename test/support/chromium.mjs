@@ -63,9 +63,13 @@ async function openPage(sendToBrowser, address) {
     throw new Error(`nothing matches ${JSON.stringify(target)}`);
   }
 
+  // A person wouldn't print or drag while a dialog was still fading in.
+  const finishAnimations = () => evaluate("document.getAnimations().forEach((it) => it.finish())");
+
   return {
     send,
     evaluate,
+    finishAnimations,
     open: () => send("Page.navigate", { url: address }),
     // Opens the page afresh, with just these items in plain local storage. That's where an earlier
     // version saved, so the page reads each through its fallback, until it first saves its own.
@@ -105,8 +109,7 @@ async function openPage(sendToBrowser, address) {
       for (const type of ["rawKeyDown", "keyUp"]) await send("Input.dispatchKeyEvent", { type, key, modifiers: 8 });
     },
     async print([paperWidth, paperHeight]) {
-      // A person wouldn't print while the dialog was still fading in.
-      await evaluate("document.getAnimations().forEach((it) => it.finish())");
+      await finishAnimations();
       return Buffer.from((await send("Page.printToPDF", { paperWidth, paperHeight })).data, "base64");
     },
   };
