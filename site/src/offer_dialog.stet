@@ -6,10 +6,10 @@ import ./cut_drawing { CutDrawing }
 import ./desk
 import ./layout_sheet { LayoutSheet }
 import ./offer { Offer }
+import ./reservation_words
 import ./reservations
 import ./shortlist { is_available }
 import ./slab { SlabId }
-import ./words
 import ./yard
 
 pub view OfferDialog(first: Offer, on.close) {
@@ -29,10 +29,7 @@ pub view OfferDialog(first: Offer, on.close) {
 
   fn reserve(customer: Str) {
     if not reservations.reserve(@offer.plan, customer, yard.stocked) { return }
-    toasts.show(
-      "{words.whereabouts(@offer.plan.slab_ids())}: reserved for {customer}.",
-      kind: :success,
-    )
+    toasts.show(reservation_words.reserved(@offer.plan.slab_ids(), customer), kind: :success)
     on.close()
   }
 

@@ -3,17 +3,25 @@
 import browser
 import widgets/dialog
 
+// `accept` is the label of the button that says yes.
+pub data Question { title: Text, detail: Text, accept: Text }
+
 // When the latest question came on screen, or none until it has.
 var shown_at: F64? = none
 
 // Whether the pointer went down before then. It may have been let go since.
 var is_press_early = false
 
-pub fn ask(title: Str, detail: Str, accept: Str) -> Bool {
+pub fn ask(question: Question) -> Bool {
   claim if result { dialog.confirm returned true }
 
   note_when_shown()
-  await dialog.confirm(title, detail: detail, accept: accept, is_destructive: true)
+  await dialog.confirm(
+    question.title,
+    detail: question.detail,
+    accept: question.accept,
+    is_destructive: true,
+  )
 }
 
 // The first frame draws the question, and Chromium may begin four more before that's on screen.

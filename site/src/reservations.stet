@@ -8,14 +8,12 @@ import ./ledger { Hold, Ledger }
 import ./plan { Plan }
 import ./question
 import ./rack
-import ./salvage_words
+import ./reservation_words
 import ./saved_ledger { read_ledger, salvage }
 import ./slab { Slab }
 import ./stock
-import ./words
 
 const key = "reservations"
-const not_saved = "That couldn't be saved, so the reservations haven't changed."
 
 // `:unsent` is the area that outlasts a crash. Earlier versions of the page saved in `:local`,
 // which is read until the first save.
@@ -70,7 +68,7 @@ fn save(change: pure fn(edit Ledger) -> Bool) -> Outcome {
   outcome = change_ledger(change)
   @saved.read_again()
   @earlier.read_again()
-  if outcome == :not_saved { toasts.show(not_saved, kind: :error) }
+  if outcome == :not_saved { toasts.show(reservation_words.save_failed, kind: :error) }
   outcome
 }
 
@@ -98,20 +96,17 @@ pub action release(hold: Hold, slabs: List<Frozen<Slab>>) {
   if save(it => it.release(hold)) != :saved { return }
 
   // This is the last copy of the hold, so the Undo is offered again if it couldn't be saved.
-  while await toasts.show_with_button(
-    "Released {hold.customer}. {words.whereabouts(hold.slab_ids())}: back on sale.",
-    "Undo",
-  ) {
+  while await toasts.show_with_button(reservation_words.released(hold), "Undo") {
     match save(it => rack.restore(edit it, hold, seen, slabs)) {
       :saved => return
       :refused => {
         why = if @ledger is some(now) and hold.slab_ids().all(id => now.is_free(id)) {
-          "its remnant is no longer on the rack"
+          reservation_words.cannot_undo_onto_lost_remnant
         } else {
-          "a slab has been reserved again"
+          reservation_words.cannot_undo_onto_taken_slab
         }
 
-        toasts.show("That can't be undone, since {why}.", kind: :error)
+        toasts.show(why, kind: :error)
         return
       }
       :unreadable | :not_saved => {}
@@ -124,17 +119,10 @@ pub action ask_to_cut(hold: Hold, slabs: List<Frozen<Slab>>) {
   skip if running
 
   remnants = rack.remnants_from(hold, @ledger else return, slabs)
-  is_agreed = await question.ask(
-    "Mark the job for {hold.customer} as cut?",
-    words.after_cutting(hold.slab_ids(), remnants),
-    "Mark as cut",
-  )
-
-  if not is_agreed { return }
+  if not await question.ask(reservation_words.cut_question(hold, remnants)) { return }
   match save_cut(hold, remnants, slabs) {
-    :saved => toasts.show("{words.whereabouts(hold.slab_ids())}: marked as cut.", kind: :success)
-    :refused =>
-      toasts.show("That reservation has changed in another tab, so nothing was done.", kind: :error)
+    :saved => toasts.show(reservation_words.marked_as_cut(hold), kind: :success)
+    :refused => toasts.show(reservation_words.reservation_has_changed, kind: :error)
     :unreadable | :not_saved => {}
   }
 }
@@ -158,18 +146,9 @@ pub action ask_to_take_back(job: Hold, slabs: List<Frozen<Slab>>) {
   cut = slabs.filter(slab => job.has_part_of(slab.id))
   racked = cut.filter_map(slab => rack.left_of(slab, seen, slabs).slab())
   damaged = cut.filter(slab => rack.left_of(slab, seen, slabs) == :damaged).map(slab => slab.id)
-  is_agreed = await question.ask(
-    "Take back the cut for {job.customer}?",
-    "This is for a job that was never sawn.\n{words.after_taking_back(racked, damaged)}",
-    "Not cut after all",
-  )
-
-  if not is_agreed { return }
+  if not await question.ask(reservation_words.take_back_question(job, racked, damaged)) { return }
   match save_take_back(job) {
-    :saved => toasts.show(
-      "{words.whereabouts(job.slab_ids())}: reserved for {job.customer} again.",
-      kind: :success,
-    )
+    :saved => toasts.show(reservation_words.taken_back(job), kind: :success)
     :refused => explain_refusal(job)
     :unreadable | :not_saved => {}
   }
@@ -185,9 +164,9 @@ fn explain_refusal(job: Hold) {
   now = @ledger else return
   others = now.jobs_on_remnants_of(job)
   if now.holds.has(job) and not others.is_empty() {
-    toasts.show(words.cannot_take_back(job, others), kind: :error)
+    toasts.show(reservation_words.cannot_take_back(job, others), kind: :error)
   } else {
-    toasts.show("That job has changed in another tab, so nothing was done.", kind: :error)
+    toasts.show(reservation_words.cut_has_changed, kind: :error)
   }
 }
 
@@ -197,13 +176,10 @@ pub action recover() {
 
   damaged = or_earlier(Storage.get(:unsent, key)) else return
   found = salvage(damaged)
-  is_agreed = await question.ask(
-    "Put all the other slabs back on sale?",
-    salvage_words.describe(found),
-    "Put them on sale",
-  )
-
-  if is_agreed and not replace_ledger(damaged, found.kept) { toasts.show(not_saved, kind: :error) }
+  if not await question.ask(reservation_words.recovery_question(found)) { return }
+  if not replace_ledger(damaged, found.kept) {
+    toasts.show(reservation_words.save_failed, kind: :error)
+  }
 }
 
 // Keeps a copy of the damaged text, and leaves alone any that another tab has saved since.

@@ -6,6 +6,7 @@ import ./layout_sheet { LayoutSheet }
 import ./ledger { Hold, Ledger }
 import ./offer { Offer }
 import ./rack
+import ./reservation_words
 import ./reservations
 import ./slab_picture { SlabPicture }
 import ./words
@@ -69,7 +70,9 @@ view HoldCard(hold: Hold, ledger: Ledger) {
             if not hold.is_cut() { " The slabs are still reserved." }
           </p>
         }
-        if not @damaged.is_empty() { <p class="problem">{words.damage_to(@damaged)}</p> }
+        if not @damaged.is_empty() {
+          <p class="problem">{reservation_words.damage_to(@damaged)}</p>
+        }
       </hgroup>
       if @booked is not none {
         <button

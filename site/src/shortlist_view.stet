@@ -4,6 +4,7 @@ import ./cut_drawing { CutDrawing }
 import ./desk
 import ./offer { Offer }
 import ./offer_dialog { OfferDialog }
+import ./reservation_words
 import ./ruled_out { RuledOut }
 import ./shortlist { Order }
 import ./words
@@ -49,7 +50,7 @@ view Results(on.open: Offer) {
       <p class="alert warning" role="alert">"The saved moves couldn't be read"</p>
     }
     if not yard.damaged.is_empty() {
-      <p class="alert warning" role="alert">{words.damage_to(yard.damaged)}</p>
+      <p class="alert warning" role="alert">{reservation_words.damage_to(yard.damaged)}</p>
     }
     if yard.best_offers.is_empty() {
       for index, piece in yard.too_big key index {

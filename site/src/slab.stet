@@ -33,8 +33,15 @@ pub fn SlabId.follows(self, other: SlabId) -> Bool {
 }
 
 pub fn SlabId.label(self) -> Text {
-  if @is_whole() { "{@block}-{@number}" } else { "{@block}-{@number}R{@remnant}" }
+  if @is_whole() {
+    "{@block}-{@number}"
+  } else {
+    remnant_label("{@block}", "{@number}", "{@remnant}")
+  }
 }
+
+// This takes text, since a figure that was saved may no longer be a number.
+pub fn remnant_label(block: Str, number: Str, remnant: Str) -> Text { "{block}-{number}R{remnant}" }
 
 pub type Axis = horizontal | vertical
 

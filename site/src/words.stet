@@ -1,10 +1,10 @@
-// How the page writes its figures.
+// How the page writes its figures and the names of its stone. reservation_words.stet builds its
+// sentences from these.
 import ./geometry { Rect }
-import ./ledger { Hold }
 import ./offer { Offer }
 import ./plan { Plan }
 import ./remnant { best_use }
-import ./slab { Slab, SlabId }
+import ./slab { SlabId }
 
 // The mark on a piece, from its position in the job.
 pub fn letter(piece: Int) -> Text { "{Char(u8(65 + piece % 26))}" }
@@ -34,15 +34,25 @@ pub fn series(items: [Text], joint: Str = "and") -> Text {
   "{items[..items.size - 1].join(", ")} {joint} {items[items.size - 1]}"
 }
 
-fn counted(noun: Str, names: [Text]) -> Text {
-  "{noun}{if names.size == 1 { "" } else { "s" }} {series(names)}"
+fn agreeing_with(names: [Text], singular: Str, plural: Str) -> Text {
+  if names.size == 1 { singular } else { plural }
+}
+
+// As in "slabs 3 and 4".
+fn with_noun(names: [Text], noun: Str) -> Text {
+  "{agreeing_with(names, noun, "{noun}s")} {series(names)}"
+}
+
+// As in "203-6 and 203-7 are".
+pub fn with_verb(names: [Text], singular: Str, plural: Str) -> Text {
+  "{series(names)} {agreeing_with(names, singular, plural)}"
 }
 
 // Whole slabs go by their numbers, and remnants by their full names.
 pub fn stones(numbers: [Text], remnants: [Text]) -> Text {
-  if remnants.is_empty() { return counted("slab", numbers) }
-  if numbers.is_empty() { return counted("remnant", remnants) }
-  "{counted("slab", numbers)} with {counted("remnant", remnants)}"
+  if remnants.is_empty() { return with_noun(numbers, "slab") }
+  if numbers.is_empty() { return with_noun(remnants, "remnant") }
+  "{with_noun(numbers, "slab")} with {with_noun(remnants, "remnant")}"
 }
 
 pub fn whereabouts(ids: [SlabId]) -> Text {
@@ -59,52 +69,6 @@ pub fn leftover(offer: Offer) -> Text {
   if uses.size == 1 { return "Leaves {area}, enough for {best.label}" }
   "Leaves {area} in {uses.size} remnants, one enough for {best.label}"
 }
-
-// `remnants` has what's left of each of the slabs.
-pub fn after_cutting(ids: [SlabId], remnants: [Rect?]) -> Text {
-  var racked = List<Text>(), used_up = List<Text>()
-  for at, id in ids {
-    if remnants[at] is some(rect) {
-      racked.push("{id.next_remnant().label()} ({size_of(rect)})")
-    } else {
-      used_up.push(id.label())
-    }
-  }
-
-  subject = if racked.is_empty() { "No remnant" } else { series(racked) }
-  rack = "{subject} {if racked.size > 1 { "go" } else { "goes" }} on the rack."
-  if used_up.is_empty() { return rack }
-  "{rack} {series(used_up)} {if used_up.size > 1 { "are" } else { "is" }} used up."
-}
-
-// `racked` has the remnants that the cut left, and `damaged` the slabs whose record is damaged.
-pub fn after_taking_back(racked: [Frozen<Slab>], damaged: [SlabId]) -> Text {
-  names = racked.map(slab => "{slab.id.label()} ({size_of(slab.outline.bounds())})")
-  subject = if names.is_empty() { "No remnant" } else { series(names) }
-  rack = "{subject} {if names.size > 1 { "come" } else { "comes" }} off the rack."
-  if damaged.is_empty() { return rack }
-  "{rack} The damaged record of what's left of {series(damaged.map(id => id.label()))} is cleared."
-}
-
-// `others` has the jobs on this job's remnants.
-pub fn cannot_take_back(job: Hold, others: [Hold]) -> Text {
-  uses = others.map(other => {
-    names = other.slab_ids().filter(id => job.led_to(id)).map(id => id.label())
-    verb = if names.size > 1 { "are" } else { "is" }
-    "{series(names)} {verb} {if other.is_cut() { "already cut" } else { "reserved" }} for {other.customer}"
-  })
-
-  "That cut can't be taken back, since {series(uses)}."
-}
-
-pub fn damage_to(ids: [SlabId]) -> Text {
-  "The record of what's left of {series(ids.map(id => id.label()))} is damaged, so that isn't offered."
-}
-
-expect cannot_take_back(
-  Hold { ..Hold("Ada", [1, 2].map(number => SlabId { block: 1, number })), cut: true },
-  [Hold("Ben", [1, 2, 3].map(number => SlabId { block: 1, number, remnant: 1 }))],
-) == "That cut can't be taken back, since 1-1R1 and 1-2R1 are reserved for Ben."
 
 expect square_meters(2_045_000) == "2.05 m²"
 expect square_meters(999_999) == "1.00 m²"
