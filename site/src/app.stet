@@ -15,19 +15,20 @@ import ./yard
 import ./yard_view { Racks }
 
 // Reservations that can't be read are only given up by someone who has said yes to that.
-claim before reservations.replace_ledger(_, _) { question.ask returned true }
+claim before reservations.replace_unreadable(_, _) { question.ask returned true }
 
 // Nor is a job marked as cut without one, or a cut taken back.
-claim before reservations.save_cut(_, _, _) { question.ask returned true }
+claim before reservations.mark_as_cut(_, _, _) { question.ask returned true }
 claim before Ledger.take_back(_, _) { question.ask returned true }
 
 // No question is asked in a way that takes an answer from before it was on screen.
 claim never uses dialog.confirm except [question.ask]
 
-// No handler goes around the two functions that save reservations.
+// No handler goes around the functions that save. The first two save the reservations, the next one
+// the job, and the last two the moves.
 claim never uses Storage.set except [
-  reservations.change_ledger,
-  reservations.replace_ledger,
+  reservations.write_change,
+  reservations.replace_unreadable,
   desk.save,
   arrangements.keep,
   arrangements.forget,

@@ -1,12 +1,11 @@
 // A block's offers, one at a time, to adjust and to reserve.
 import widgets/dialog
-import widgets/toasts
 import ./arrangements
 import ./cut_drawing { CutDrawing }
 import ./desk
 import ./layout_sheet { LayoutSheet }
 import ./offer { Offer }
-import ./reservation_words
+import ./reservation_actions
 import ./reservations
 import ./shortlist { is_available }
 import ./slab { SlabId }
@@ -28,9 +27,7 @@ pub view OfferDialog(first: Offer, on.close) {
   }
 
   fn reserve(customer: Str) {
-    if not reservations.reserve(@offer.plan, customer, yard.stocked) { return }
-    toasts.show(reservation_words.reserved(@offer.plan.slab_ids(), customer), kind: :success)
-    on.close()
+    if reservation_actions.reserve(@offer.plan, customer) { on.close() }
   }
 
   if not is_available(@offer, reservations.ledger, yard.on_rack) {

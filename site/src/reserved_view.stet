@@ -6,8 +6,8 @@ import ./layout_sheet { LayoutSheet }
 import ./ledger { Hold, Ledger }
 import ./offer { Offer }
 import ./rack
+import ./reservation_actions
 import ./reservation_words
-import ./reservations
 import ./slab_picture { SlabPicture }
 import ./words
 import ./yard
@@ -38,7 +38,7 @@ pub view Unreadable() {
   <section class="unreadable" role="alert">
     <h2>"The saved reservations can't be read"</h2>
     <p>"Any slab might be promised to someone, so none is on offer."</p>
-    <button on.click={reservations.recover()}>"See which can be kept"</button>
+    <button on.click={reservation_actions.ask_to_recover()}>"See which can be kept"</button>
   </section>
 }
 
@@ -87,7 +87,7 @@ view HoldCard(hold: Hold, ledger: Ledger) {
         <button
           class="small ghost"
           aria-label="Not cut after all for {hold.customer}"
-          on.click={reservations.ask_to_take_back(hold, yard.stocked)}
+          on.click={reservation_actions.ask_to_take_back(hold)}
         >
           "Not cut after all"
         </button>
@@ -95,14 +95,14 @@ view HoldCard(hold: Hold, ledger: Ledger) {
         <button
           class="small"
           aria-label="Mark as cut for {hold.customer}"
-          on.click={reservations.ask_to_cut(hold, yard.stocked)}
+          on.click={reservation_actions.ask_to_cut(hold)}
         >
           "Mark as cut"
         </button>
         <button
           class="small ghost"
           aria-label="Release for {hold.customer}"
-          on.click={reservations.release(hold, yard.stocked)}
+          on.click={reservation_actions.release(hold)}
         >
           "Release"
         </button>
