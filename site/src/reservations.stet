@@ -13,25 +13,30 @@ import ./stock
 
 const key = "reservations"
 
-// `:unsent` is the area that outlasts a crash. Earlier versions of the page saved in `:local`,
-// which is read until the first save.
+// `:unsent` is the area that outlasts a crash. Earlier versions of the page saved in `:local`.
 live saved = storage.slot(key, stock.opening_ledger(), from_text: read_ledger, area: :unsent)
-live earlier = storage.slot(key, stock.opening_ledger(), from_text: read_ledger)
+live saved_earlier = storage.slot(key, stock.opening_ledger(), from_text: read_ledger)
+
+// An earlier version's save counts until this version has one, whether or not that can be read.
+// The ledger that's shown and the text that's changed both go by this.
+fn or_earlier<T>(take newest: T?, take earlier: T?) -> T? { newest else earlier }
+
+type Reading = readable(Ledger) | unreadable
+
+// This is none if the slot's area has nothing saved.
+fn reading_of(slot: storage.slot<Ledger>) -> Reading? {
+  if slot.is_unreadable { :unreadable } else { :readable(try slot.found) }
+}
 
 // This is none while what's saved can't be read.
-pub live ledger: Ledger? = if @saved.is_unreadable {
-  none
-} else if @saved.found is some(found) {
-  found
-} else if @earlier.is_unreadable {
-  none
-} else {
-  @earlier.value
+pub live ledger: Ledger? = match or_earlier(reading_of(@saved), reading_of(@saved_earlier)) {
+  some(:readable(found)) => found
+  some(:unreadable) => none
+  none => stock.opening_ledger()
 }
 
-fn or_earlier(text: Text?) -> Text? {
-  if text is none { Storage.get(:local, key) } else { text }
-}
+// `newest` is the text in `:unsent`.
+fn text_that_counts(newest: Text?) -> Text? { or_earlier(newest, Storage.get(:local, key)) }
 
 // Unless a change is `saved`, it hasn't happened. One that's `refused` would have broken a rule.
 pub type Outcome = saved | refused | unreadable | not_saved
@@ -77,7 +82,7 @@ pub fn take_back(hold: Hold) -> Outcome {
 fn save(change: pure fn(edit Ledger) -> Bool) -> Outcome {
   outcome = write_change(change)
   @saved.read_again()
-  @earlier.read_again()
+  @saved_earlier.read_again()
   outcome
 }
 
@@ -93,7 +98,7 @@ fn write_change(change: pure fn(edit Ledger) -> Bool) -> Outcome {
 
   // Nor is an earlier version's text passed over.
   claim before Storage.set_if_unchanged(_, _, _, _) {
-    or_earlier returned none or read_ledger returned some(_)
+    text_that_counts returned none or read_ledger returned some(_)
   }
 
   // A change that's said to be saved outlasts a crash.
@@ -101,7 +106,7 @@ fn write_change(change: pure fn(edit Ledger) -> Bool) -> Outcome {
 
   newest = Storage.get(:unsent, key)
   var changed = stock.opening_ledger()
-  if or_earlier(newest) is some(text) { changed = read_ledger(text) else return :unreadable }
+  if text_that_counts(newest) is some(text) { changed = read_ledger(text) else return :unreadable }
   if not change(edit changed) { return :refused }
   if Storage.set_if_unchanged(:unsent, key, newest, json.encode(changed)) {
     :saved
@@ -112,14 +117,14 @@ fn write_change(change: pure fn(edit Ledger) -> Bool) -> Outcome {
 
 // Recovery, which is the one way to save over text that can't be read.
 
-pub fn saved_text() -> Text? { or_earlier(Storage.get(:unsent, key)) }
+pub fn saved_text() -> Text? { text_that_counts(Storage.get(:unsent, key)) }
 
 // Keeps a copy of the damaged text, and leaves alone any that another tab has saved since.
 pub fn replace_unreadable(damaged: Str, kept: Ledger) -> Bool {
   claim if result { Storage.set_if_unchanged(area: :unsent) returned true }
 
   newest = Storage.get(:unsent, key)
-  or_earlier(newest) == damaged
+  text_that_counts(newest) == damaged
     and Storage.set(:unsent, "{key}.unread", damaged)
     and Storage.set_if_unchanged(:unsent, key, newest, json.encode(kept))
 }
