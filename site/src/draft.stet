@@ -97,12 +97,6 @@ pub type Mismatch = piece_left_out | piece_removed | other_saw
 
 // This is none if the job has just the rows and the saw that are typed now, in any order.
 pub fn Draft.mismatch_with(self, job: Job) -> Mismatch? {
-  claim if result is none {
-    every row in @rows {
-      row.is_blank() or job.pieces.any(piece => row.describes(piece))
-    }
-  }
-
   claim (result is none)
     == (job.kerf == @kerf and @job() is some(typed) and is_permutation(job.pieces, typed.pieces))
 

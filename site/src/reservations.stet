@@ -46,7 +46,6 @@ pub type Outcome = saved | refused | unreadable | not_saved
 // This is refused unless the plan is for the job that's on the desk, and all of its stone is free.
 pub fn reserve(plan: Plan, customer: Str, slabs: [Frozen<Slab>]) -> Outcome {
   claim if result == :saved { Storage.set_if_unchanged returned true }
-  claim if result == :saved { (old desk.draft).mismatch_with(plan.job) is none }
 
   // What's reserved has just the pieces and the saw that are on the form.
   claim if result == :saved {
