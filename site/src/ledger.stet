@@ -26,6 +26,8 @@ pub fn HeldSlab.id(self) -> SlabId {
   SlabId { block: @block, number: @number, remnant: @remnant else 0 }
 }
 
+// A customer's stone: a reservation, or once it's sawn, what the page calls a cut job.
+//
 // The holds that the yard starts with have no layout. One that was saved but can't be read is kept
 // as `unread_layout`, in case someone can mend it.
 pub data Hold is Json {
@@ -86,7 +88,9 @@ fn Hold.as_reserved(self) -> Hold {
 // A job that's marked as cut and taken back is just as it was, with any fields of a later version.
 pub proof fn taking_back_undoes_a_cut(hold: Hold, remnants: [Rect?]) {
   require remnants.size == hold.slabs.size and not hold.is_cut()
-  claim if hold.as_cut(remnants) returns job and job.as_reserved() returns back { back == hold }
+  claim if hold.as_cut(remnants) returns marked and marked.as_reserved() returns back {
+    back == hold
+  }
 }
 
 // Whether this hold stands in the way of reserving that slab or remnant. A cut leaves only the
@@ -155,18 +159,18 @@ pub fn Ledger.with_unknown_fields_of(self, other: Ledger) -> Ledger {
 
 pub fn Ledger.reservations(self) -> List<Hold> { @holds.filter(hold => not hold.is_cut()) }
 
-pub fn Ledger.cut_jobs(self) -> List<Hold> { @holds.filter(hold => hold.is_cut()) }
+pub fn Ledger.cut_holds(self) -> List<Hold> { @holds.filter(hold => hold.is_cut()) }
 
 pub fn Hold.has_part_of(self, id: SlabId) -> Bool {
   @slab_ids().any(held => held.shares_stone_with(id))
 }
 
-// Whether that's a remnant that this job's cut left, or a later one of the same slab.
+// Whether that's a remnant that this hold's cut left, or a later one of the same slab.
 pub fn Hold.led_to(self, id: SlabId) -> Bool { @has_part_of(id) and not @rules_out(id) }
 
-// The jobs that have reserved or cut what this job left.
-pub fn Ledger.jobs_on_remnants_of(self, job: Hold) -> List<Hold> {
-  @holds.filter(other => other.slab_ids().any(id => job.led_to(id)))
+// The holds that have reserved or cut what this one left.
+pub fn Ledger.holds_on_remnants_of(self, hold: Hold) -> List<Hold> {
+  @holds.filter(other => other.slab_ids().any(id => hold.led_to(id)))
 }
 
 pub fn Ledger.is_reserved(self, id: SlabId) -> Bool {
@@ -183,13 +187,13 @@ pub fn Ledger.hold_on(self, id: SlabId) -> Hold? {
 }
 
 pub fn Ledger.last_cut_of(self, id: SlabId) -> Hold? {
-  claim if result is some(job) { @holds.has(job) and job.is_cut() }
+  claim if result is some(last) { @holds.has(last) and last.is_cut() }
 
   // No cut of this slab is overlooked, and none took a later remnant of it.
   claim every other in @holds {
     every taken in other.slab_ids() {
       if other.is_cut() and taken.block == id.block and taken.number == id.number {
-        result is some(job) and job.rules_out(taken)
+        result is some(last) and last.rules_out(taken)
       }
     }
   }
@@ -241,11 +245,11 @@ pub fn Ledger.mark_as_cut(edit self, hold: Hold, remnants: [Rect?]) -> Bool {
 
   // It keeps its customer, its slabs and its ticket.
   claim if result {
-    any job in @holds {
-      job.is_cut()
-        and job.customer == hold.customer
-        and job.slab_ids() == hold.slab_ids()
-        and job.layout == hold.layout
+    any marked in @holds {
+      marked.is_cut()
+        and marked.customer == hold.customer
+        and marked.slab_ids() == hold.slab_ids()
+        and marked.layout == hold.layout
     }
   }
 
@@ -254,31 +258,31 @@ pub fn Ledger.mark_as_cut(edit self, hold: Hold, remnants: [Rect?]) -> Bool {
   true
 }
 
-// Some job has a later remnant of one of this job's slabs.
-spec fn Ledger.has_job_after(self, job: Hold) -> Bool {
+// Some hold has a later remnant of one of this one's slabs.
+spec fn Ledger.has_hold_after(self, hold: Hold) -> Bool {
   any other in @holds {
     any id in other.slab_ids() {
-      (any taken in job.slab_ids() { taken.block == id.block and taken.number == id.number })
-        and not job.rules_out(id)
+      (any taken in hold.slab_ids() { taken.block == id.block and taken.number == id.number })
+        and not hold.rules_out(id)
     }
   }
 }
 
 // Turns a cut job back into a reservation, unless another job has some of what it left. As for a
 // release, the whole hold has to match.
-pub fn Ledger.take_back(edit self, job: Hold) -> Bool {
-  claim result == ((old @holds).has(job) and job.is_cut() and not (old self).has_job_after(job))
+pub fn Ledger.take_back(edit self, hold: Hold) -> Bool {
+  claim result == ((old @holds).has(hold) and hold.is_cut() and not (old self).has_hold_after(hold))
   claim result or @holds == old @holds
   claim @holds.size == old @holds.size
 
   // It keeps its customer, its slabs and its ticket, and no other job changes.
   claim if result {
-    any at, hold in @holds {
-      (old @holds)[at] == job
-        and not hold.is_cut()
-        and hold.customer == job.customer
-        and hold.slab_ids() == job.slab_ids()
-        and hold.layout == job.layout
+    any at, back in @holds {
+      (old @holds)[at] == hold
+        and not back.is_cut()
+        and back.customer == hold.customer
+        and back.slab_ids() == hold.slab_ids()
+        and back.layout == hold.layout
         and every other in 0..@holds.size { other == at or @holds[other] == (old @holds)[other] }
     }
   }
@@ -288,7 +292,7 @@ pub fn Ledger.take_back(edit self, job: Hold) -> Bool {
     if @is_free(id) { (old self).is_free(id) }
   }
 
-  if not job.is_cut() or not @jobs_on_remnants_of(job).is_empty() { return false }
-  @holds[@holds.find(job) else return false] = job.as_reserved()
+  if not hold.is_cut() or not @holds_on_remnants_of(hold).is_empty() { return false }
+  @holds[@holds.find(hold) else return false] = hold.as_reserved()
   true
 }

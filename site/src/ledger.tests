@@ -53,7 +53,7 @@ test "a cut job can't be released, and leaves only the next remnant to reserve" 
   expect ledger.reserve(ada) and not ledger.reserve(hold_on_remnant("Ben", 1))
   expect ledger.mark_as_cut(ada, [rect(5, 5, 2000, 1000)])
   cut = copy ledger.holds[0]
-  expect ledger.reservations().is_empty() and ledger.cut_jobs() == [cut]
+  expect ledger.reservations().is_empty() and ledger.cut_holds() == [cut]
   for stale in [copy ada, copy cut] {
     expect not ledger.release(stale)
       and not ledger.mark_as_cut(stale, [none])
@@ -103,7 +103,7 @@ test "cuts of one slab are taken back from the last, and not while a remnant is 
   expect ledger.reserve(ben) and ledger.mark_as_cut(ben, [rect(10, 10, 1000, 900)])
   expect ledger.reserve(cy)
   (adas_cut, bens_cut) = (copy ledger.holds[0], copy ledger.holds[1])
-  expect ledger.jobs_on_remnants_of(adas_cut) == [bens_cut, cy]
+  expect ledger.holds_on_remnants_of(adas_cut) == [bens_cut, cy]
   expect not ledger.take_back(adas_cut) and not ledger.take_back(bens_cut)
   expect ledger.release(cy) and not ledger.take_back(adas_cut)
   expect ledger.take_back(bens_cut) and ledger.holds == [adas_cut, ben]

@@ -1,4 +1,10 @@
 // A plan, with the remnant that it leaves on each slab.
+//
+// Four things say where a job's pieces lie.
+// - A `Plan` is a job, its slabs and each piece's place, and has passed the rules of cutting.
+// - An `Offer` is a Plan with its remnants worked out. The page draws one, and calls that a layout.
+// - A `Layout` is a Plan as it's saved in a hold. It's unchecked, since it may have been damaged.
+// - A ticket is the Offer that `rack.ticket_of` builds from a hold's Layout, by checking it again.
 import ./geometry { Rect }
 import ./plan { Place, Plan }
 import ./remnant { is_useful, largest_useful }

@@ -1,4 +1,4 @@
-// What's left of each slab, by the ledger's cut tickets. `stock` has the yard's slabs as they came.
+// What's left of each slab, by the ledger's cut tickets. `stocked` has the slabs as they came.
 import json
 import ./geometry { Rect }
 import ./ledger { HeldSlab, Hold, Ledger }
@@ -14,7 +14,7 @@ pub fn Left.slab(self) -> Frozen<Slab>? {
 }
 
 // A hold's layout, on its stone as that was when it was reserved. This is none if it's damaged.
-pub fn ticket_of(hold: Hold, ledger: Ledger, stock: [Frozen<Slab>]) -> Offer? {
+pub fn ticket_of(hold: Hold, ledger: Ledger, stocked: [Frozen<Slab>]) -> Offer? {
   claim if result is some(ticket) {
     ticket.plan.slabs.map(slab => slab.id) == hold.slab_ids()
       and hold.layout is some(saved)
@@ -25,7 +25,7 @@ pub fn ticket_of(hold: Hold, ledger: Ledger, stock: [Frozen<Slab>]) -> Offer? {
   layout = try hold.layout
   var slabs = List<Frozen<Slab>>()
   for at, id in hold.slab_ids() {
-    whole = try stock.first_where(slab => slab.id == id.whole())
+    whole = try stocked.first_where(slab => slab.id == id.whole())
     if id.is_whole() {
       slabs.push(whole)
     } else {
@@ -54,19 +54,19 @@ fn was_used_up(slab: HeldSlab) -> Bool { slab.leaves?.text() == "null" }
 
 // A remnant is saved when it's cut, and only counts while its ticket shows the same one. So damage
 // to either is noticed.
-pub fn left_of(whole: Frozen<Slab>, ledger: Ledger, stock: [Frozen<Slab>]) -> Left {
+pub fn left_of(whole: Frozen<Slab>, ledger: Ledger, stocked: [Frozen<Slab>]) -> Left {
   claim if ledger.last_cut_of(whole.id) is none { result == :stone(whole) }
 
   // What's left of a slab is just the remnant on its last cut ticket.
-  claim if result is :stone(left) and ledger.last_cut_of(whole.id) is some(job) {
-    ticket_of(job, ledger, stock) is some(ticket) and shows(ticket, whole, left)
+  claim if result is :stone(left) and ledger.last_cut_of(whole.id) is some(last_cut) {
+    ticket_of(last_cut, ledger, stocked) is some(ticket) and shows(ticket, whole, left)
   }
 
-  job = ledger.last_cut_of(whole.id) else return :stone(whole)
-  at = job.slabs.find_where(slab => slab.id().shares_stone_with(whole.id))
+  last_cut = ledger.last_cut_of(whole.id) else return :stone(whole)
+  at = last_cut.slabs.find_where(slab => slab.id().shares_stone_with(whole.id))
     else panic("a slab's last cut has that slab")
-  taken = job.slabs[at]
-  edges = shown_on(ticket_of(job, ledger, stock), at)
+  taken = last_cut.slabs[at]
+  edges = shown_on(ticket_of(last_cut, ledger, stocked), at)
     else return if was_used_up(taken) { :used_up } else { :damaged }
   if saved_edges(taken) != edges { return :damaged }
   :stone(Frozen.of(whole.remnant(taken.id().remnant + 1, edges) else return :damaged))
@@ -85,35 +85,35 @@ spec fn shows(ticket: Offer, whole: Slab, remnant: Slab) -> Bool {
 }
 
 // What cutting this hold puts on the rack, for each of its slabs.
-pub fn remnants_from(hold: Hold, ledger: Ledger, stock: [Frozen<Slab>]) -> List<Rect?> {
+pub fn remnants_from(hold: Hold, ledger: Ledger, stocked: [Frozen<Slab>]) -> List<Rect?> {
   claim result.size == hold.slabs.size
-  claim if ticket_of(hold, ledger, stock) is some(ticket) {
+  claim if ticket_of(hold, ledger, stocked) is some(ticket) {
     result == ticket.remnants
   } else {
     result.all(it => it is none)
   }
 
-  ticket = ticket_of(hold, ledger, stock) else return hold.slabs.map(_ => none)
+  ticket = ticket_of(hold, ledger, stocked) else return hold.slabs.map(_ => none)
   ticket.remnants
 }
 
 // Reserves a plan, unless some of its stone is taken, or is no longer what's left of its slab.
-pub fn reserve(edit ledger: Ledger, plan: Plan, customer: Str, stock: [Frozen<Slab>]) -> Bool {
+pub fn reserve(edit ledger: Ledger, plan: Plan, customer: Str, stocked: [Frozen<Slab>]) -> Bool {
   claim if result {
     every slab in plan.slabs {
       (old ledger).is_free(slab.id)
-        and any whole in stock { left_of(whole, old ledger, stock) == :stone(slab) }
+        and any whole in stocked { left_of(whole, old ledger, stocked) == :stone(slab) }
     }
   }
 
-  plan.slabs.all(slab => is_on_rack(slab, ledger, stock))
+  plan.slabs.all(slab => is_on_rack(slab, ledger, stocked))
     and ledger.reserve(Hold.of(plan, customer))
 }
 
 // Undoes a release. `seen` is the ledger that the hold was in. A cut that left its remnant may have
 // been taken back since, so unless its slabs' cuts are as they were, its stone has to be on the
 // rack.
-pub fn restore(edit ledger: Ledger, hold: Hold, seen: Ledger, stock: [Frozen<Slab>]) -> Bool {
+pub fn restore(edit ledger: Ledger, hold: Hold, seen: Ledger, stocked: [Frozen<Slab>]) -> Bool {
   spec has_same_cuts = every id in hold.slab_ids() {
     (old ledger).last_cut_of(id) == seen.last_cut_of(id)
   }
@@ -125,19 +125,21 @@ pub fn restore(edit ledger: Ledger, hold: Hold, seen: Ledger, stock: [Frozen<Sla
 
   // Once a slab's last cut has changed, the hold only comes back on what's now left of it.
   claim if result and not has_same_cuts {
-    ticket_of(hold, old ledger, stock) is some(ticket) and every slab in ticket.plan.slabs {
-      any whole in stock { left_of(whole, old ledger, stock) == :stone(slab) }
+    ticket_of(hold, old ledger, stocked) is some(ticket) and every slab in ticket.plan.slabs {
+      any whole in stocked { left_of(whole, old ledger, stocked) == :stone(slab) }
     }
   }
 
   is_there = hold.slab_ids().all(id => ledger.last_cut_of(id) == seen.last_cut_of(id))
-    or (ticket_of(hold, ledger, stock) is some(ticket)
-      and ticket.plan.slabs.all(slab => is_on_rack(slab, ledger, stock)))
+    or (ticket_of(hold, ledger, stocked) is some(ticket)
+      and ticket.plan.slabs.all(slab => is_on_rack(slab, ledger, stocked)))
   is_there and ledger.reserve(hold)
 }
 
-fn is_on_rack(slab: Frozen<Slab>, ledger: Ledger, stock: [Frozen<Slab>]) -> Bool {
-  stock.any(whole => whole.id == slab.id.whole() and left_of(whole, ledger, stock) == :stone(slab))
+fn is_on_rack(slab: Frozen<Slab>, ledger: Ledger, stocked: [Frozen<Slab>]) -> Bool {
+  stocked.any(
+    whole => whole.id == slab.id.whole() and left_of(whole, ledger, stocked) == :stone(slab)
+  )
 }
 
 // Marks a reservation as cut, unless its ticket no longer shows the remnants that were `agreed`.
@@ -145,9 +147,9 @@ pub fn mark_as_cut(
   edit ledger: Ledger,
   hold: Hold,
   agreed: [Rect?],
-  stock: [Frozen<Slab>],
+  stocked: [Frozen<Slab>],
 ) -> Bool {
-  claim if result { agreed == remnants_from(hold, old ledger, stock) }
+  claim if result { agreed == remnants_from(hold, old ledger, stocked) }
 
-  agreed == remnants_from(hold, ledger, stock) and ledger.mark_as_cut(hold, agreed)
+  agreed == remnants_from(hold, ledger, stocked) and ledger.mark_as_cut(hold, agreed)
 }

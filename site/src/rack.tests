@@ -143,16 +143,16 @@ fn pieces_of(plan: Plan) -> List<(Int, Rect)> {
 // back. A job that's taken back was never sawn.
 test "whatever is done, no sawn stone is offered or reserved, and none is reserved twice" {
   set_time_limit(2m)
-  slabs = calacatta()
+  stocked = calacatta()
   var rng = random.new(each(0..12)), ledger = Ledger(), deepest = 0, taken_back = 0
   var offers = List<Offer>(), made = List<(Hold, Offer, Ledger)>(), cuts = List<(Text, Offer)>()
   for step in 0..180 {
-    var expected = Map.of(slabs, slab => (slab.id.number, some(slab.outline.bounds())))
+    var expected = Map.of(stocked, slab => (slab.id.number, some(slab.outline.bounds())))
     for (_, done) in cuts {
       for at, slab in done.plan.slabs { expected[slab.id.number] = done.remnants[at] }
     }
 
-    left = slabs.filter_map(slab => left_of(slab, ledger, slabs).slab())
+    left = stocked.filter_map(slab => left_of(slab, ledger, stocked).slab())
     expect left.map(slab => some(slab.outline.bounds()))
       == expected.values().filter(it => it is not none)
     deepest = max(deepest, left.map(slab => slab.id.remnant).max() else 0)
@@ -166,19 +166,19 @@ test "whatever is done, no sawn stone is offered or reserved, and none is reserv
 
       job = Job { pieces: [piece], kerf: rng.between(1, 12) }
       found = search_block(job, left.map(Survey.of), ledger).offers
-      for offer in found { expect_uncut(offer.plan, cuts, slabs) }
+      for offer in found { expect_uncut(offer.plan, cuts, stocked) }
       offers += found[..min(2, found.size)]
     }
 
     offer = offers[max(0, offers.size - 1 - rng.below(4))]
-    if reserve(edit ledger, offer.plan, "{step}", slabs) {
+    if reserve(edit ledger, offer.plan, "{step}", stocked) {
       made.push((Hold.of(offer.plan, "{step}"), offer, ledger))
     }
 
     (hold, booked, seen) = made[max(0, made.size - 1 - rng.below(5))]
     match rng.below(5) {
       0 => _ = ledger.release(hold)
-      1 => _ = restore(edit ledger, hold, seen, slabs)
+      1 => _ = restore(edit ledger, hold, seen, stocked)
       2 => if not cuts.is_empty() {
         if rng.chance(0.5) {
           for held in ledger.reservations() { expect ledger.release(held) }
@@ -189,8 +189,8 @@ test "whatever is done, no sawn stone is offered or reserved, and none is reserv
         later = cuts[at + 1..].flat_map(it => it.1.plan.slab_ids())
           + ledger.reservations().flat_map(it => it.slab_ids())
         is_last = later.all(id => mistake.plan.slabs.all(slab => slab.id.number != id.number))
-        job = copy ledger.cut_jobs().filter(it => it.customer == customer)[0]
-        expect ledger.take_back(job) == is_last
+        marked = copy ledger.cut_holds().filter(it => it.customer == customer)[0]
+        expect ledger.take_back(marked) == is_last
         if is_last {
           expect ledger.holds.has(Hold.of(mistake.plan, customer))
           if rng.chance(0.5) { expect ledger.release(Hold.of(mistake.plan, customer)) }
@@ -198,7 +198,7 @@ test "whatever is done, no sawn stone is offered or reserved, and none is reserv
           taken_back += 1
         }
       }
-      else => if mark_as_cut(edit ledger, hold, booked.remnants, slabs) {
+      else => if mark_as_cut(edit ledger, hold, booked.remnants, stocked) {
         cuts.push((hold.customer, booked))
       }
     }
@@ -207,9 +207,9 @@ test "whatever is done, no sawn stone is offered or reserved, and none is reserv
     numbers = ledger.reservations().flat_map(it => it.slabs.map(slab => slab.number))
     expect Set.of(numbers).size == numbers.size
     for held in ledger.reservations() {
-      plan = (ticket_of(held, ledger, slabs) else panic("it has its ticket")).plan
-      expect_uncut(plan, cuts, slabs)
-      expect plan.slabs.all(slab => is_on_rack(slab, ledger, slabs))
+      plan = (ticket_of(held, ledger, stocked) else panic("it has its ticket")).plan
+      expect_uncut(plan, cuts, stocked)
+      expect plan.slabs.all(slab => is_on_rack(slab, ledger, stocked))
     }
   }
 
@@ -217,9 +217,9 @@ test "whatever is done, no sawn stone is offered or reserved, and none is reserv
 }
 
 // The plan would do on the whole slabs too, and keeps the saw's width from all that was sawn.
-fn expect_uncut(plan: Plan, cuts: [(Text, Offer)], slabs: [Frozen<Slab>]) {
+fn expect_uncut(plan: Plan, cuts: [(Text, Offer)], stocked: [Frozen<Slab>]) {
   sawn = cuts.flat_map(((_, done)) => pieces_of(done.plan))
-  expect Plan.checked(plan.job, plan.slabs.map(slab => slabs[slab.id.number - 1]), plan.places)
+  expect Plan.checked(plan.job, plan.slabs.map(slab => stocked[slab.id.number - 1]), plan.places)
     is not none
   for (number, piece) in pieces_of(plan) {
     expect sawn.all(((on, gone)) => on != number or gone.is_apart(piece, plan.job.kerf))
@@ -228,23 +228,23 @@ fn expect_uncut(plan: Plan, cuts: [(Text, Offer)], slabs: [Frozen<Slab>]) {
 
 test "no sawn stone comes back when any one character of a cut job is lost" {
   set_time_limit(2m)
-  slabs = calacatta()
+  stocked = calacatta()
   var ledger = Ledger()
   for customer in ["Ada", "Ben"] {
-    left = left_of(slabs[2], ledger, slabs).slab() else panic("there's a remnant")
+    left = left_of(stocked[2], ledger, stocked).slab() else panic("there's a remnant")
     offer = search_block(job_of([single(1500, 600)]), [Survey.of(left)], ledger).offers[0]
-    expect reserve(edit ledger, offer.plan, customer, slabs)
-    expect mark_as_cut(edit ledger, Hold.of(offer.plan, customer), offer.remnants, slabs)
+    expect reserve(edit ledger, offer.plan, customer, stocked)
+    expect mark_as_cut(edit ledger, Hold.of(offer.plan, customer), offer.remnants, stocked)
   }
 
-  (saved, sound) = (json.encode(ledger), left_of(slabs[2], ledger, slabs))
+  (saved, sound) = (json.encode(ledger), left_of(stocked[2], ledger, stocked))
   expect sound.slab()?.id.label() == "322-3R2"
   var times_damaged = 0
   for at in 0..saved.size {
     damaged =
       read_ledger(concat([saved.bytes[..at], saved.bytes[at + 1..]]).utf8_lossy()) else continue
     expect damaged.reservations().is_empty()
-    left = left_of(slabs[2], damaged, slabs)
+    left = left_of(stocked[2], damaged, stocked)
     expect left == sound or left == :damaged
     times_damaged += Int(left == :damaged)
   }

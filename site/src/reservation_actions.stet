@@ -70,7 +70,7 @@ pub action ask_to_cut(hold: Hold) {
 pub action ask_to_take_back(hold: Hold) {
   skip if running
 
-  if not (reservations.ledger else return).jobs_on_remnants_of(hold).is_empty() {
+  if not (reservations.ledger else return).holds_on_remnants_of(hold).is_empty() {
     refuse_taking_back(hold)
     return
   }
@@ -92,7 +92,7 @@ pub action ask_to_take_back(hold: Hold) {
 
 fn refuse_taking_back(hold: Hold) {
   now = reservations.ledger else return
-  others = now.jobs_on_remnants_of(hold)
+  others = now.holds_on_remnants_of(hold)
   if now.holds.has(hold) and not others.is_empty() {
     show_error(reservation_words.cannot_take_back(hold, others))
   } else {

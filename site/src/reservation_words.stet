@@ -122,8 +122,8 @@ fn describe_salvage(salvage: Salvage) -> Text {
     losses.push("{unread}{if losses.is_empty() { "" } else { " more" }} that can't be read")
   }
 
-  cut_jobs = salvage.kept.cut_jobs()
-  cut = if cut_jobs.is_empty() { "" } else { "Still cut: {list_holds(cut_jobs)}.\n" }
+  cut_holds = salvage.kept.cut_holds()
+  cut = if cut_holds.is_empty() { "" } else { "Still cut: {list_holds(cut_holds)}.\n" }
   "Still reserved: {reserved}.\n{cut}Given up: {list_of(losses)}.\n{warning}"
 }
 

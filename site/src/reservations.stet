@@ -42,9 +42,10 @@ fn text_that_counts(newest: Text?) -> Text? { or_earlier(newest, Storage.get(:lo
 pub type Outcome = saved | refused | unreadable | not_saved
 
 // The changes that the page can make. Each has a function of its own, so that a claim can name it.
+// `stocked` has the yard's slabs as they came.
 
 // This is refused unless the plan is for the job that's on the desk, and all of its stone is free.
-pub fn reserve(plan: Plan, customer: Str, slabs: [Frozen<Slab>]) -> Outcome {
+pub fn reserve(plan: Plan, customer: Str, stocked: [Frozen<Slab>]) -> Outcome {
   claim if result == :saved { Storage.set_if_unchanged returned true }
 
   // What's reserved has just the pieces and the saw that are on the form.
@@ -55,20 +56,20 @@ pub fn reserve(plan: Plan, customer: Str, slabs: [Frozen<Slab>]) -> Outcome {
   }
 
   if desk.draft.mismatch_with(plan.job) is not none { return :refused }
-  save(it => rack.reserve(edit it, plan, customer, slabs))
+  save(it => rack.reserve(edit it, plan, customer, stocked))
 }
 
 pub fn release(hold: Hold) -> Outcome { save(it => it.release(hold)) }
 
 // `seen` is the ledger that the hold was released from.
-pub fn undo_release(hold: Hold, seen: Ledger, slabs: [Frozen<Slab>]) -> Outcome {
-  save(it => rack.restore(edit it, hold, seen, slabs))
+pub fn undo_release(hold: Hold, seen: Ledger, stocked: [Frozen<Slab>]) -> Outcome {
+  save(it => rack.restore(edit it, hold, seen, stocked))
 }
 
-pub fn mark_as_cut(hold: Hold, remnants: [Rect?], slabs: [Frozen<Slab>]) -> Outcome {
+pub fn mark_as_cut(hold: Hold, remnants: [Rect?], stocked: [Frozen<Slab>]) -> Outcome {
   claim if result == :saved { Storage.set_if_unchanged(area: :unsent) returned true }
 
-  save(it => rack.mark_as_cut(edit it, hold, remnants, slabs))
+  save(it => rack.mark_as_cut(edit it, hold, remnants, stocked))
 }
 
 pub fn take_back(hold: Hold) -> Outcome {

@@ -17,10 +17,10 @@ pub view Reserved(ledger: Ledger) {
   if ledger.reservations().is_empty() {
     <p class="empty">"Nothing is reserved. Open a layout on the shortlist to reserve its slabs."</p>
   }
-  if not ledger.cut_jobs().is_empty() {
+  if not ledger.cut_holds().is_empty() {
     <section class="cut-jobs">
       <h2>"Cut"</h2>
-      <Cards label="Cut" holds={ledger.cut_jobs()} ledger={ledger}/>
+      <Cards label="Cut" holds={ledger.cut_holds()} ledger={ledger}/>
     </section>
   }
 }
@@ -46,13 +46,13 @@ view HoldCard(hold: Hold, ledger: Ledger) {
   var is_open = false
 
   live slabs = hold.slab_ids().filter_map(id => yard.find_slab(id))
-  live booked = rack.ticket_of(hold, ledger, yard.stocked)
+  live ticket = rack.ticket_of(hold, ledger, yard.stocked)
   live damaged = yard.damaged.filter(id => ledger.last_cut_of(id) == hold)
 
   <li class="hold">
     <div class="stage">
-      if @booked is some(offer) {
-        <CutDrawing offer={offer}/>
+      if @ticket is some(ticket) {
+        <CutDrawing offer={ticket}/>
       } else {
         <div class="uncut">
           for index, slab in @slabs key index { <SlabPicture slab={slab}></SlabPicture> }
@@ -64,7 +64,7 @@ view HoldCard(hold: Hold, ledger: Ledger) {
         <h2>{hold.customer}</h2>
         <p>{yard.find_slab(hold.slab_ids()[0].whole())?.stone.label else "Unknown stone"}</p>
         <p>{words.whereabouts(hold.slab_ids())}</p>
-        if hold.had_layout() and @booked is none {
+        if hold.had_layout() and @ticket is none {
           <p class="problem">
             "Its cut ticket is damaged."
             if not hold.is_cut() { " The slabs are still reserved." }
@@ -74,7 +74,7 @@ view HoldCard(hold: Hold, ledger: Ledger) {
           <p class="problem">{reservation_words.damage_to(@damaged)}</p>
         }
       </hgroup>
-      if @booked is not none {
+      if @ticket is not none {
         <button
           class="small"
           aria-label="Cut ticket for {hold.customer}"
@@ -108,16 +108,16 @@ view HoldCard(hold: Hold, ledger: Ledger) {
         </button>
       }
     </div>
-    if @is_open and @booked is some(offer) {
-      <Ticket offer={offer} hold={hold} on.close={@is_open = false}/>
+    if @is_open and @ticket is some(ticket) {
+      <TicketDialog ticket={ticket} hold={hold} on.close={@is_open = false}/>
     }
   </li>
 }
 
-view Ticket(offer: Offer, hold: Hold, on.close) {
+view TicketDialog(ticket: Offer, hold: Hold, on.close) {
   <dialog.Dialog class="layout" aria-label="Cut ticket" on.close={on.close()}>
-    <LayoutSheet offer={offer} on.close={on.close()}>
-      view drawing() { <CutDrawing offer={offer}/> }
+    <LayoutSheet offer={ticket} on.close={on.close()}>
+      view drawing() { <CutDrawing offer={ticket}/> }
       view actions() {
         <p class="customer">
           "{if hold.is_cut() { "Cut" } else { "Reserved" }} for {hold.customer}"

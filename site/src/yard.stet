@@ -12,12 +12,15 @@ import ./slab { Slab, SlabId }
 import ./stock { Block }
 
 pub live blocks = stock.blocks()
+
+// The yard's slabs as they came, before any cut.
 pub live stocked = @blocks.flat_map(block => block.slabs)
+
 live ledger = reservations.ledger
 
 // What's left of each slab that was stocked. Nothing is known while the ledger can't be read.
-live left: Map<SlabId, Left> = if @ledger is some(holds) {
-  Map.of(@stocked, slab => (slab.id, rack.left_of(slab, holds, @stocked)))
+live left: Map<SlabId, Left> = if @ledger is some(seen) {
+  Map.of(@stocked, slab => (slab.id, rack.left_of(slab, seen, @stocked)))
 } else {
   Map()
 }
@@ -63,12 +66,12 @@ pub live ruled_out =
 
 // While there's no job to judge a slab by, only a reserved one has a verdict.
 pub fn verdict_on(block: Block, slab: Slab) -> Verdict? {
-  holds = try @ledger
-  if holds.hold_on(slab.id) is some(hold) { return :reserved(hold.customer) }
+  seen = try @ledger
+  if seen.hold_on(slab.id) is some(hold) { return :reserved(hold.customer) }
   latest = try @results
   if desk.job is none or latest.job.pieces.is_empty() { return none }
   ids = on_rack_in(block).map(it => it.id)
-  latest.findings[block.number].verdict_on(slab, latest.job, ids, holds)
+  latest.findings[block.number].verdict_on(slab, latest.job, ids, seen)
 }
 
 pub fn find_slab(id: SlabId) -> Frozen<Slab>? {
@@ -83,7 +86,7 @@ task search {
   restart on desk.job, @ledger
 
   job = copy (desk.job else return)
-  holds = copy (@ledger else return)
+  seen = copy (@ledger else return)
   if @has_searched { await sleep(150ms) }
   var findings = Map<Int, Finding>(), in_yard = List<Survey>()
   for block in copy @blocks {
@@ -91,8 +94,8 @@ task search {
     known = slabs.filter_map(slab => @surveys.get(slab.id))
 
     // If the worker's script can't be loaded, a slow page is better than no search.
-    (surveyed, finding) = await worker.run(() => survey_and_search(job, slabs, known, holds))
-      else survey_and_search(job, slabs, known, holds)
+    (surveyed, finding) = await worker.run(() => survey_and_search(job, slabs, known, seen))
+      else survey_and_search(job, slabs, known, seen)
     for survey in surveyed {
       if survey.slab.id.is_whole() { @surveys[survey.slab.id] = survey }
     }
@@ -101,7 +104,7 @@ task search {
     in_yard += surveyed
   }
 
-  @results = Results { job, ledger: holds, findings, too_big: too_big_for(in_yard, job) }
+  @results = Results { job, ledger: seen, findings, too_big: too_big_for(in_yard, job) }
 }
 
 fn survey_and_search(
