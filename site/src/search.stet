@@ -35,41 +35,61 @@ pub fn search_block(job: Job, block: [Survey], ledger: Ledger) -> Finding {
   // An offer is for the whole job, with the saw that was asked for.
   claim every offer in result.offers { offer.plan.job == job }
 
-  var finding = Finding {}
-  if job.pieces.is_empty() { return finding }
-  free = block.filter(survey => ledger.is_free(survey.slab.id))
-  whole_count = free.count(survey => survey.slab.id.is_whole())
+  if job.pieces.is_empty() { return Finding {} }
+  (offers, rounds) = search_for_offers(job, block.filter(survey => ledger.is_free(survey.slab.id)))
+  Finding { offers, on_paper: search_on_paper(job, rounds) }
+}
+
+// All the sets that have a certain number of whole slabs, and this many remnants.
+data Round { remnants: Int, sets: List<List<Survey>> }
+
+// Gives the offers, and the rounds that it tried, in order.
+fn search_for_offers(job: Job, free: [Survey]) -> (List<Offer>, List<Round>) {
+  claim every offer in result.0 { offer.plan.job == job }
+
+  var offers = List<Offer>(), rounds = List<Round>()
+  whole_count = count_whole(free)
 
   // A set with more whole slabs than one that does the job is only worth trying if it has fewer
   // remnants. So the search ends with the fewest whole slabs that do it alone.
-  var remnant_limit = free.size - whole_count + 1, limit_on_paper = remnant_limit
+  var remnant_limit = free.size - whole_count + 1
   for whole in 0..=whole_count {
     for remnants in 0..remnant_limit {
-      sets = sets_of(free, whole + remnants)
-        .filter(set => set.count(it => it.slab.id.is_whole()) == whole)
-      if remnants < limit_on_paper {
-        needed = slabs_needed_on_paper(job, sets)
-        if not needed.is_empty() { limit_on_paper = remnants }
-        finding.on_paper += needed
-      }
-
-      offers = sets.filter_map(set => offer_from(job, set))
-      for offer in offers {
+      sets = sets_of(free, whole + remnants).filter(set => count_whole(set) == whole)
+      found = sets.filter_map(set => offer_from(job, set))
+      rounds.push(Round { remnants, sets })
+      for offer in found {
         // Two sets come to the same slabs if each has one that nothing is cut from.
-        if not finding.offers.any(other => other.plan.slab_ids() == offer.plan.slab_ids()) {
-          finding.offers.push(offer)
+        if not offers.any(other => other.plan.slab_ids() == offer.plan.slab_ids()) {
+          offers.push(offer)
         }
       }
 
-      if not offers.is_empty() {
+      if not found.is_empty() {
         remnant_limit = remnants
         break
       }
     }
   }
 
-  finding
+  (offers, rounds)
 }
+
+// Goes through the same rounds as if no slab had a flaw, and gives the slabs that would then have
+// been offered. Here too, once a round does the job, only those with fewer remnants are tried.
+fn search_on_paper(job: Job, rounds: [Round]) -> List<SlabId> {
+  var on_paper = List<SlabId>(), remnant_limit = Int.max_value()
+  for round in rounds {
+    if round.remnants >= remnant_limit { continue }
+    needed = slabs_needed_on_paper(job, round.sets)
+    if not needed.is_empty() { remnant_limit = round.remnants }
+    on_paper += needed
+  }
+
+  on_paper
+}
+
+fn count_whole(slabs: [Survey]) -> Int { slabs.count(survey => survey.slab.id.is_whole()) }
 
 // Every way to choose this many of the slabs, keeping their order. A block of six has at most 20.
 fn sets_of(slabs: [Survey], count: Int) -> List<List<Survey>> {
