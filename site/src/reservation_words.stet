@@ -1,5 +1,5 @@
-// Every question, toast and refusal about reservations and cuts. A view keeps only the fixed text
-// of its own markup.
+// Every question and toast about reservations and cuts, and the notice of damage that two views
+// share. Text that only one view draws stays in its markup.
 import ./geometry { Rect }
 import ./ledger { Hold }
 import ./question { Question }
