@@ -112,9 +112,9 @@ pub fn recovery_question(salvage: Salvage) -> Question {
 }
 
 fn describe_salvage(salvage: Salvage) -> Text {
-  reserved = list_holds(salvage.kept.reservations())
+  kept = list_holds(salvage.kept.reservations())
   given_up = salvage.given_up
-    else return "{no_list} So is every cut job.\nThe opening three are kept: {reserved}.\n{warning}"
+    else return "{no_list} So is every cut job.\nThe opening three are kept: {kept}.\n{warning}"
 
   var losses = given_up.filter_map(describe_loss)
   unread = given_up.size - losses.size
@@ -124,7 +124,7 @@ fn describe_salvage(salvage: Salvage) -> Text {
 
   cut_holds = salvage.kept.cut_holds()
   cut = if cut_holds.is_empty() { "" } else { "Still cut: {list_holds(cut_holds)}.\n" }
-  "Still reserved: {reserved}.\n{cut}Given up: {list_of(losses)}.\n{warning}"
+  "Still reserved: {kept}.\n{cut}Given up: {list_of(losses)}.\n{warning}"
 }
 
 fn list_holds(holds: [Hold]) -> Text {

@@ -41,8 +41,8 @@ fn text_that_counts(newest: Text?) -> Text? { or_earlier(newest, Storage.get(:lo
 // Unless a change is `saved`, it hasn't happened. One that's `refused` would have broken a rule.
 pub type Outcome = saved | refused | unreadable | not_saved
 
-// The changes that the page can make. Each has a function of its own, so that a claim can name it.
-// `stocked` has the yard's slabs as they came.
+// The five changes that the page can make, which all go through `save`. A claim in app.stet names
+// `mark_as_cut`, to say that a yes comes first. `stocked` has the yard's slabs as they came.
 
 // This is refused unless the plan is for the job that's on the desk, and all of its stone is free.
 pub fn reserve(plan: Plan, customer: Str, stocked: [Frozen<Slab>]) -> Outcome {
@@ -119,7 +119,8 @@ fn write_change(change: pure fn(edit Ledger) -> Bool) -> Outcome {
 
 pub fn saved_text() -> Text? { text_that_counts(Storage.get(:unsent, key)) }
 
-// Keeps a copy of the damaged text, and leaves alone any that another tab has saved since.
+// Keeps a copy of the damaged text, and leaves alone any that another tab has saved since. A
+// claim in app.stet names this too, to say that a yes comes first.
 pub fn replace_unreadable(damaged: Str, kept: Ledger) -> Bool {
   claim if result { Storage.set_if_unchanged(area: :unsent) returned true }
 
